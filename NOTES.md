@@ -1,0 +1,23 @@
+# Notes
+
+## Open questions about the spec
+- **Does revoking a handle revoke that handle, or only its descendants?** Both, since the spec speaks
+  of "a handle being revoked". To keep your own access, lend a copy and revoke the copy.
+- **Do handles work while their revocation is under way?** No. The spec only asks that they can't be
+  copied, but here they stop working altogether as soon as it starts.
+- **What is wrapping?** A wrapper is a child handle with the same or fewer rights, and for a region,
+  the same or a smaller area. It runs no code of the mod's.
+- **Should a handle's history be kept forever?** It's kept for as long as the handle exists. So two
+  mods that pass a handle back and forth use more memory with each pass, until it's closed or
+  revoked. The spec gives no quotas, and there are none.
+
+## Rules that must always hold
+1. Once a revocation has finished, no handle that descends from the revoked one works, even if it
+   was in an undelivered message.
+2. Unloading a mod leaves nobody with access that came through it, even if it had closed its own
+   handle.
+3. A revocation never touches a handle from another branch.
+4. A handle that's being revoked can't be copied, wrapped or sent.
+5. An object is destroyed exactly once, when its last handle goes.
+6. A mod reaches only what the handles in its own table allow, and passing one on never adds to that.
+7. Cleanup never holds up a frame: each step does a bounded amount of work, and allocates nothing.

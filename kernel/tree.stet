@@ -1,0 +1,179 @@
+// The derivation tree, and the mods' tables of handles.
+//
+// Each handle is a node, whose parent is the handle that it was made from. A node is also in its
+// holder's table, which is a list threaded through the nodes. T is what a handle gives access to.
+//
+// A closed handle stays in the tree while it has descendants. Otherwise a mod could hide what it
+// had passed on by closing its own handle. So only leaves are ever removed.
+import ./pool { Id, Key, Pool }
+
+pub type ModId = distinct u32
+
+pub type Origin = created | copied | wrapped | sent | granted
+
+// One entry in a handle's history. The giver is none for the handle that came with the object.
+pub data Passing { origin: Origin, giver: ModId?, receiver: ModId }
+
+// A spent node is a closed one whose last descendant has gone, and that's waiting to be removed.
+type State = held | in_message | closed | spent
+
+pub type Node<T: Plain> {
+  access: T,
+  holder: ModId,  // While the handle is in a message, this is the sender.
+  origin: Origin,
+  state: State,
+  parent: Id<Node<T>>? = none,
+  first_child: Id<Node<T>>? = none,
+  next_sibling: Id<Node<T>>? = none,
+  previous_sibling: Id<Node<T>>? = none,
+  next_in_list: Id<Node<T>>? = none,
+  previous_in_list: Id<Node<T>>? = none,
+}
+
+type Table<T: Plain> { first: Id<Node<T>>? = none }
+
+pub type Tree<T: Plain> {
+  nodes: Pool<Node<T>>,
+  tables: List<Table<T>> = [],
+  first_spent: Id<Node<T>>? = none,
+}
+
+pub fn Tree.new() -> Tree<T> { Tree { nodes: Pool.new() } }
+
+pub fn Tree.add_table(edit self) -> ModId {
+  @tables.push(Table {})
+  ModId(u32(@tables.size - 1))
+}
+
+// Finds a handle that this mod may use. The methods that take an Id expect one that came from here.
+pub fn Tree.find(self, holder: ModId, handle: Key<Node<T>>) -> Id<Node<T>>? {
+  id = try @nodes.find(handle)
+  node = @nodes.at(id)
+  if node.state == :held and node.holder == holder { id } else { none }
+}
+
+pub fn Tree.access(self, id: Id<Node<T>>) -> T { @nodes.at(id).access }
+
+pub fn Tree.add_root(edit self, holder: ModId, access: T) -> Key<Node<T>> {
+  id = @nodes.insert(Node { access, holder, origin: :created, state: :held })
+  @join_list(id)
+  @nodes.key(id)
+}
+
+// Makes a child for the parent's holder. If it's sent or granted, nobody can use it until it's
+// delivered.
+pub fn Tree.derive(edit self, parent: Id<Node<T>>, origin: Origin, access: T) -> Key<Node<T>> {
+  holder = @nodes.at(parent).holder
+  next_sibling = @nodes.at(parent).first_child
+  state: State = if origin is :sent | :granted { :in_message } else { :held }
+  id = @nodes.insert(Node { access, holder, origin, state, parent, next_sibling })
+
+  if next_sibling is some(next) { @nodes.at(next).previous_sibling = id }
+  @nodes.at(parent).first_child = id
+  @join_list(id)
+  @nodes.key(id)
+}
+
+// Moves a handle from a message to the receiver's table. Returns false if it no longer works.
+pub fn Tree.deliver(edit self, handle: Key<Node<T>>, receiver: ModId) -> Bool {
+  id = @nodes.find(handle) else return false
+  @leave_list(id)
+  @nodes.at(id).holder = receiver
+  @nodes.at(id).state = :held
+  @join_list(id)
+  true
+}
+
+// Removes a handle whose message will never be delivered. Returns its access, unless it had
+// already gone.
+pub fn Tree.discard(edit self, handle: Key<Node<T>>) -> T? { @remove_leaf(try @nodes.find(handle)) }
+
+pub fn Tree.close(edit self, id: Id<Node<T>>) {
+  if @nodes.at(id).first_child is none {
+    _ = @remove_leaf(id)
+  } else {
+    @nodes.at(id).state = :closed
+  }
+}
+
+// Removes one spent node, if there is one. That may leave its parent spent, so a long line of
+// closed handles goes one call at a time.
+pub fn Tree.forget_one(edit self) {
+  if @first_spent is some(id) { _ = @remove_leaf(id) }
+}
+
+pub fn Tree.is_idle(self) -> Bool { @first_spent is none }
+
+// The handles that this mod can use, newest first.
+pub fn Tree.table(self, holder: ModId) -> List<Key<Node<T>>> {
+  var handles = List<Key<Node<T>>>(), at = @tables[Int(holder)].first
+  while at is some(id) {
+    handle = @nodes.key(id)
+    if @find(holder, handle) is not none { handles.push(handle) }
+    at = @nodes.at(id).next_in_list
+  }
+
+  handles
+}
+
+// How a handle came to be, starting with the creation of its object.
+pub fn Tree.history(self, id: Id<Node<T>>) -> List<Passing> {
+  var history = List<Passing>(), at = some(id)
+  while at is some(current) {
+    node = @nodes.at(current)
+    giver = node.parent.map(parent => @nodes.at(parent).holder)
+    history.push(Passing { origin: node.origin, giver, receiver: node.holder })
+    at = node.parent
+  }
+
+  history.reverse()
+  history
+}
+
+// Returns the node's access if it was still a handle, and not just the record of a closed one.
+fn Tree.remove_leaf(edit self, id: Id<Node<T>>) -> T? {
+  @leave_list(id)
+  node = @nodes.remove(id)
+  if node.next_sibling is some(next) { @nodes.at(next).previous_sibling = node.previous_sibling }
+
+  if node.previous_sibling is some(previous) {
+    @nodes.at(previous).next_sibling = node.next_sibling
+  } else if node.parent is some(parent) {
+    @nodes.at(parent).first_child = node.next_sibling
+    if node.next_sibling is none and @nodes.at(parent).state == :closed { @mark_spent(parent) }
+  }
+
+  if node.state is :held | :in_message { node.access } else { none }
+}
+
+fn Tree.mark_spent(edit self, id: Id<Node<T>>) {
+  @leave_list(id)
+  @nodes.at(id).state = :spent
+  @join_list(id)
+}
+
+// Each node is in one list: that of the spent nodes, or else its holder's table. This makes another
+// node the first in that list, and returns the one that was.
+fn Tree.replace_first(edit self, member: Id<Node<T>>, first: Id<Node<T>>?) -> Id<Node<T>>? {
+  if @nodes.at(member).state == :spent { return replace(edit @first_spent, first) }
+  holder = @nodes.at(member).holder
+  replace(edit @tables[Int(holder)].first, first)
+}
+
+fn Tree.join_list(edit self, id: Id<Node<T>>) {
+  next = @replace_first(id, id)
+  @nodes.at(id).previous_in_list = none
+  @nodes.at(id).next_in_list = next
+  if next is some(other) { @nodes.at(other).previous_in_list = id }
+}
+
+fn Tree.leave_list(edit self, id: Id<Node<T>>) {
+  previous = @nodes.at(id).previous_in_list
+  next = @nodes.at(id).next_in_list
+  if next is some(other) { @nodes.at(other).previous_in_list = previous }
+  if previous is some(other) {
+    @nodes.at(other).next_in_list = next
+  } else {
+    _ = @replace_first(id, next)
+  }
+}

@@ -5,7 +5,10 @@
 //
 // A closed handle stays in the tree while it has descendants. Otherwise a mod could hide what it
 // had passed on by closing its own handle. So only leaves are ever removed.
+part revocation
+
 import ./pool { Id, Key, Pool }
+import ./spans { Span, Spans }
 
 pub type ModId = distinct u32
 
@@ -22,6 +25,8 @@ pub type Node<T: Plain> {
   holder: ModId,  // While the handle is in a message, this is the sender.
   origin: Origin,
   state: State,
+  is_revoked: Bool = false,  // Only set on the handle where a revocation started.
+  span: Id<Span>? = none,
   parent: Id<Node<T>>? = none,
   first_child: Id<Node<T>>? = none,
   next_sibling: Id<Node<T>>? = none,
@@ -36,9 +41,13 @@ pub type Tree<T: Plain> {
   nodes: Pool<Node<T>>,
   tables: List<Table<T>> = [],
   first_spent: Id<Node<T>>? = none,
+  spans: Spans = Spans.new(),
+  pending: Deque<Key<Node<T>>>,
+  walk: Walk<T>? = none,
+  finished_count: Int = 0,
 }
 
-pub fn Tree.new() -> Tree<T> { Tree { nodes: Pool.new() } }
+pub fn Tree.new() -> Tree<T> { Tree { nodes: Pool.new(), pending: Deque() } }
 
 pub fn Tree.add_table(edit self) -> ModId {
   @tables.push(Table {})
@@ -49,7 +58,11 @@ pub fn Tree.add_table(edit self) -> ModId {
 pub fn Tree.find(self, holder: ModId, handle: Key<Node<T>>) -> Id<Node<T>>? {
   id = try @nodes.find(handle)
   node = @nodes.at(id)
-  if node.state == :held and node.holder == holder { id } else { none }
+  if node.state == :held and node.holder == holder and not @is_being_revoked(id) {
+    id
+  } else {
+    none
+  }
 }
 
 pub fn Tree.access(self, id: Id<Node<T>>) -> T { @nodes.at(id).access }
@@ -63,6 +76,7 @@ pub fn Tree.add_root(edit self, holder: ModId, access: T) -> Key<Node<T>> {
 // Makes a child for the parent's holder. If it's sent or granted, nobody can use it until it's
 // delivered.
 pub fn Tree.derive(edit self, parent: Id<Node<T>>, origin: Origin, access: T) -> Key<Node<T>> {
+  @ensure_span(parent)
   holder = @nodes.at(parent).holder
   next_sibling = @nodes.at(parent).first_child
   state: State = if origin is :sent | :granted { :in_message } else { :held }
@@ -77,6 +91,8 @@ pub fn Tree.derive(edit self, parent: Id<Node<T>>, origin: Origin, access: T) ->
 // Moves a handle from a message to the receiver's table. Returns false if it no longer works.
 pub fn Tree.deliver(edit self, handle: Key<Node<T>>, receiver: ModId) -> Bool {
   id = @nodes.find(handle) else return false
+  if @is_being_revoked(id) { return false }
+
   @leave_list(id)
   @nodes.at(id).holder = receiver
   @nodes.at(id).state = :held
@@ -102,7 +118,7 @@ pub fn Tree.forget_one(edit self) {
   if @first_spent is some(id) { _ = @remove_leaf(id) }
 }
 
-pub fn Tree.is_idle(self) -> Bool { @first_spent is none }
+pub fn Tree.is_idle(self) -> Bool { @first_spent is none and @pending.is_empty() }
 
 // The handles that this mod can use, newest first.
 pub fn Tree.table(self, holder: ModId) -> List<Key<Node<T>>> {
@@ -132,8 +148,10 @@ pub fn Tree.history(self, id: Id<Node<T>>) -> List<Passing> {
 
 // Returns the node's access if it was still a handle, and not just the record of a closed one.
 fn Tree.remove_leaf(edit self, id: Id<Node<T>>) -> T? {
+  @move_walk_off(id)
   @leave_list(id)
   node = @nodes.remove(id)
+  if node.span is some(span) { @spans.remove(span) }
   if node.next_sibling is some(next) { @nodes.at(next).previous_sibling = node.previous_sibling }
 
   if node.previous_sibling is some(previous) {

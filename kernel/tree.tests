@@ -71,3 +71,64 @@ test "a handle in a message is discarded once" {
   expect tree.discard(sent) == 8
   expect tree.discard(sent) is none and not tree.deliver(sent, bo)
 }
+
+// Returns the number of handles that were removed.
+fn finish_cleanup(edit tree: Tree<Int>) -> Int {
+  var removed = 0
+  while not tree.is_idle() {
+    if tree.advance_revocation() is not none { removed += 1 }
+    tree.forget_one()
+  }
+
+  removed
+}
+
+test "a revocation cuts off one branch at once, and then removes it" {
+  var tree = tree_of_three_mods()
+  root = tree.add_root(ann, 7)
+  lent = pass(edit tree, root, bo)
+  passed_on = pass(edit tree, lent, cy)
+  in_message = tree.derive(tree.id(passed_on), :sent, 7)
+  other_branch = pass(edit tree, root, cy)
+
+  revocation = tree.revoke(tree.id(lent))
+  expect tree.table(ann) == [root] and tree.table(bo) == [] and tree.table(cy) == [other_branch]
+  expect not tree.deliver(in_message, ann)
+  expect not tree.has_finished(revocation)
+
+  expect finish_cleanup(edit tree) == 3
+  expect tree.has_finished(revocation) and tree.nodes.size == 2
+  expect tree.table(ann) == [root] and tree.table(bo) == [] and tree.table(cy) == [other_branch]
+}
+
+test "a walk carries on when the leaf that it's on is discarded" (steps: u8) {
+  var tree = tree_of_three_mods()
+  root = tree.add_root(ann, 7)
+  lent = pass(edit tree, root, bo)
+  in_message = tree.derive(tree.id(lent), :sent, 7)
+  tree.close(tree.id(lent))
+  _ = tree.revoke(tree.id(root))
+
+  var removed = 0
+  for _ in 0..steps % 7 { removed += Int(tree.advance_revocation() is not none) }
+  removed += Int(tree.discard(in_message) is not none)
+  tree.forget_one()
+
+  // This takes a slot that was just freed, which a walk that hadn't moved would then remove.
+  newcomer = tree.add_root(cy, 8)
+  expect removed + finish_cleanup(edit tree) == 2
+  expect tree.table(cy) == [newcomer] and tree.nodes.size == 1 and tree.spans.is_empty()
+}
+
+test "a handle can be revoked while one of its descendants is" {
+  var tree = tree_of_three_mods()
+  root = tree.add_root(ann, 7)
+  lent = pass(edit tree, root, bo)
+  _ = pass(edit tree, lent, cy)
+
+  inner = tree.revoke(tree.id(lent))
+  _ = tree.advance_revocation()
+  outer = tree.revoke(tree.id(root))
+  expect finish_cleanup(edit tree) == 3
+  expect tree.has_finished(inner) and tree.has_finished(outer) and tree.nodes.size == 0
+}

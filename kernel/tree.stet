@@ -27,6 +27,10 @@ pub type Node<T: Plain> {
   state: State,
   is_revoked: Bool = false,  // Only set on the handle where a revocation started.
   span: Id<Span>? = none,
+  // A handle is an arrival if its holder held none of its ancestors. Following the links from one
+  // arrival to the one before lists each mod in a history once, however long that history is.
+  is_arrival: Bool = false,
+  earlier_arrival: Id<Node<T>>? = none,
   parent: Id<Node<T>>? = none,
   first_child: Id<Node<T>>? = none,
   next_sibling: Id<Node<T>>? = none,
@@ -35,14 +39,14 @@ pub type Node<T: Plain> {
   previous_in_list: Id<Node<T>>? = none,
 }
 
-type Table<T: Plain> { first: Id<Node<T>>? = none }
+type Table<T: Plain> { first: Id<Node<T>>? = none, is_revoked: Bool = false }
 
 pub type Tree<T: Plain> {
   nodes: Pool<Node<T>>,
   tables: List<Table<T>> = [],
   first_spent: Id<Node<T>>? = none,
   spans: Spans = Spans.new(),
-  pending: Deque<Key<Node<T>>>,
+  pending: Deque<Target<T>>,
   walk: Walk<T>? = none,
   finished_count: Int = 0,
 }
@@ -68,7 +72,7 @@ pub fn Tree.find(self, holder: ModId, handle: Key<Node<T>>) -> Id<Node<T>>? {
 pub fn Tree.access(self, id: Id<Node<T>>) -> T { @nodes.at(id).access }
 
 pub fn Tree.add_root(edit self, holder: ModId, access: T) -> Key<Node<T>> {
-  id = @nodes.insert(Node { access, holder, origin: :created, state: :held })
+  id = @nodes.insert(Node { access, holder, origin: :created, state: :held, is_arrival: true })
   @join_list(id)
   @nodes.key(id)
 }
@@ -77,10 +81,12 @@ pub fn Tree.add_root(edit self, holder: ModId, access: T) -> Key<Node<T>> {
 // delivered.
 pub fn Tree.derive(edit self, parent: Id<Node<T>>, origin: Origin, access: T) -> Key<Node<T>> {
   @ensure_span(parent)
-  holder = @nodes.at(parent).holder
-  next_sibling = @nodes.at(parent).first_child
+  source = @nodes.at(parent)
+  holder = source.holder
+  next_sibling = source.first_child
+  earlier_arrival = if source.is_arrival { some(parent) } else { source.earlier_arrival }
   state: State = if origin is :sent | :granted { :in_message } else { :held }
-  id = @nodes.insert(Node { access, holder, origin, state, parent, next_sibling })
+  id = @nodes.insert(Node { access, holder, origin, state, earlier_arrival, parent, next_sibling })
 
   if next_sibling is some(next) { @nodes.at(next).previous_sibling = id }
   @nodes.at(parent).first_child = id
@@ -94,8 +100,11 @@ pub fn Tree.deliver(edit self, handle: Key<Node<T>>, receiver: ModId) -> Bool {
   if @is_being_revoked(id) { return false }
 
   @leave_list(id)
-  @nodes.at(id).holder = receiver
-  @nodes.at(id).state = :held
+  is_arrival = not @came_through(id, holder => holder == receiver)
+  edit node = @nodes.at(id)
+  node.holder = receiver
+  node.state = :held
+  node.is_arrival = is_arrival
   @join_list(id)
   true
 }
@@ -144,6 +153,13 @@ pub fn Tree.history(self, id: Id<Node<T>>) -> List<Passing> {
 
   history.reverse()
   history
+}
+
+// Whether the handle or any of its ancestors has a holder that passes the test.
+fn Tree.came_through(self, id: Id<Node<T>>, matches: fn(ModId) -> Bool) -> Bool {
+  var at = id
+  while not matches(@nodes.at(at).holder) { at = @nodes.at(at).earlier_arrival else return false }
+  true
 }
 
 // Returns the node's access if it was still a handle, and not just the record of a closed one.

@@ -132,3 +132,32 @@ test "a handle can be revoked while one of its descendants is" {
   expect finish_cleanup(edit tree) == 3
   expect tree.has_finished(inner) and tree.has_finished(outer) and tree.nodes.size == 0
 }
+
+test "revoking a table takes back what its mod passed on, even through a handle that it closed" {
+  var tree = tree_of_three_mods()
+  root = tree.add_root(ann, 7)
+  lent = pass(edit tree, root, bo)
+  _ = pass(edit tree, pass(edit tree, lent, cy), ann)
+  tree.close(tree.id(lent))
+  _ = pass(edit tree, tree.add_root(bo, 8), cy)
+  other_branch = pass(edit tree, root, cy)
+
+  revocation = tree.revoke_table(bo)
+  expect tree.table(ann) == [root] and tree.table(bo) == [] and tree.table(cy) == [other_branch]
+  expect finish_cleanup(edit tree) == 4
+  expect tree.has_finished(revocation) and tree.nodes.size == 2
+  expect tree.table(ann) == [root] and tree.table(cy) == [other_branch]
+}
+
+test "passing a handle back and forth doesn't lengthen the search for an unloaded mod" {
+  var tree = tree_of_three_mods(), handle = tree.add_root(ann, 7)
+  for round in 0..300 { handle = pass(edit tree, handle, ModId(u32(round % 3))) }
+
+  var arrivals = 0, at = tree.id(handle)
+  while tree.nodes.at(at).earlier_arrival is some(earlier) {
+    arrivals += 1
+    at = earlier
+  }
+
+  expect arrivals == 3
+}

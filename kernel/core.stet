@@ -1,0 +1,104 @@
+// The kernel's state, and the calls that mods make on it.
+part host
+
+import ./access { Area, Permit, Refusal, Rights }
+import ./objects { Body, Destroyed, Kind, Object, ObjectId, Objects }
+import ./pool { Id, Key }
+import ./task { HandleInfo, Task }
+import ./tree { ModId, Node, Origin, Passing, Revocation, Tree }
+
+type Access { object: Id<Object>, permit: Permit }
+pub type Handle { key: Key<Node<Access>> }
+
+Handle is Equal
+
+type Use = reading | writing
+
+pub unique type Core {
+  tree: Tree<Access>,
+  objects: Objects,
+  caller: ModId,
+  world: Area,
+  cells: List<u32>,
+}
+
+pub Core is Task {
+  fn id(self) -> ModId { @caller }
+
+  fn holds(self, handle: Handle) -> Bool { @tree.find(@caller, handle.key) is not none }
+
+  fn inspect(self, handle: Handle) -> HandleInfo fails Refusal {
+    Access { object, permit } = @tree.access(@find(handle))
+    kind = @objects.kind(object)
+    area = if kind == :region { some(permit.area) } else { none }
+    HandleInfo { object: @objects.public_id(object), kind, rights: permit.rights, area }
+  }
+
+  fn duplicate(edit self, handle: Handle) -> Handle fails Refusal {
+    id = @find(handle)
+    @derive(id, :copied, @tree.access(id))
+  }
+
+  fn wrap(edit self, handle: Handle, rights: Rights) -> Handle fails Refusal {
+    id = @find(handle)
+    Access { object, permit } = @tree.access(id)
+    @derive(id, :wrapped, Access { object, permit: permit.narrow(Permit { ..permit, rights }) })
+  }
+
+  fn wrap_region(edit self, region: Handle, rights: Rights, area: Area) -> Handle fails Refusal {
+    id = @find(region)
+    Access { object, permit } = @tree.access(id)
+    if @objects.kind(object) != :region { fail :wrong_kind }
+    @derive(id, :wrapped, Access { object, permit: permit.narrow(Permit { rights, area }) })
+  }
+
+  fn close(edit self, handle: Handle) fails Refusal {
+    id = @find(handle)
+    @objects.drop_handle(@tree.access(id).object)
+    @tree.close(id)
+  }
+
+  fn revoke(edit self, handle: Handle) -> Revocation fails Refusal { @tree.revoke(@find(handle)) }
+
+  fn has_finished(self, revocation: Revocation) -> Bool { @tree.has_finished(revocation) }
+
+  fn read_cell(self, region: Handle, x: Int, y: Int) -> u32 fails Refusal {
+    @cells[@cell_index(region, :reading, x, y)]
+  }
+
+  fn write_cell(edit self, region: Handle, x: Int, y: Int, value: u32) fails Refusal {
+    index = @cell_index(region, :writing, x, y)
+    @cells[index] = value
+  }
+}
+
+fn Core.find(self, handle: Handle) -> Id<Node<Access>> fails Refusal {
+  @tree.find(@caller, handle.key) else fail :not_held
+}
+
+// Every use of an object comes through here.
+fn Core.authorize(self, handle: Handle, kind: Kind, use: Use) -> Access fails Refusal {
+  access = @tree.access(@find(handle))
+  if @objects.kind(access.object) != kind { fail :wrong_kind }
+  is_allowed = match use {
+    :reading => access.permit.rights.can_read
+    :writing => access.permit.rights.can_write
+  }
+
+  if not is_allowed { fail :not_allowed }
+  access
+}
+
+fn Core.cell_index(self, region: Handle, use: Use, x: Int, y: Int) -> Int fails Refusal {
+  if not @authorize(region, :region, use).permit.area.has(x, y) { fail :out_of_bounds }
+  y * @world.width + x
+}
+
+fn Core.create(edit self, take body: Body, permit: Permit) -> Handle {
+  Handle { key: @tree.add_root(@caller, Access { object: @objects.create(body), permit }) }
+}
+
+fn Core.derive(edit self, parent: Id<Node<Access>>, origin: Origin, access: Access) -> Handle {
+  @objects.add_handle(access.object)
+  Handle { key: @tree.derive(parent, origin, access) }
+}

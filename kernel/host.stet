@@ -1,0 +1,104 @@
+// What only the game can do. It keeps the Kernel, and lends each mod just a Task.
+part of core
+
+// The game's own table, where regions start. It can't be unloaded.
+pub const host: ModId = 0
+
+pub unique type Kernel { core: Core, names: List<Text> }
+
+// Makes a kernel with no mods, for a world of this many cells, which all start at 0.
+pub fn Kernel.new(width: u32, height: u32) -> Kernel {
+  var tree = Tree<Access>.new()
+  caller = tree.add_table()
+  world = Area { x: 0, y: 0, width, height }
+  cells = List.filled(Int(width) * height, u32(0))
+  Kernel { core: Core { tree, objects: Objects.new(), caller, world, cells }, names: ["host"] }
+}
+
+// Adds a mod with an empty table. Its id is never given to another, even after it's unloaded.
+pub fn Kernel.load(edit self, take name: Text) -> ModId {
+  @names.push(name)
+  @core.tree.add_table()
+}
+
+// Revokes every handle that the mod holds or has ever held, with all their descendants.
+pub fn Kernel.unload(edit self, mod: ModId) -> Revocation fails Refusal {
+  if mod == host { fail :not_allowed }
+  if not @is_loaded(mod) { fail :not_loaded }
+  @core.tree.revoke_table(mod)
+}
+
+pub fn Kernel.is_loaded(self, mod: ModId) -> Bool { @core.tree.has_table(mod) }
+
+// The name that a mod was loaded with, even if it has been unloaded since.
+pub fn Kernel.name(self, mod: ModId) -> Str {
+  require Int(mod) < @names.size
+
+  @names[Int(mod)]
+}
+
+// Acts as a mod, or as the host. The result is a Task.
+pub fn Kernel.task(edit self, mod: ModId) -> edit Core fails Refusal {
+  if not @is_loaded(mod) { fail :not_loaded }
+  @core.caller = mod
+  @core
+}
+
+// Returns the host's handle to a new region. Regions that overlap share those cells.
+pub fn Kernel.create_region(edit self, area: Area) -> Handle fails Refusal {
+  if not @core.world.contains(area) { fail :out_of_bounds }
+  @task(host).create(:region, Permit { rights: :read_write, area })
+}
+
+// Puts a descendant of one of the host's handles in a mod's table, and returns it.
+pub fn Kernel.grant(edit self, handle: Handle, receiver: ModId) -> Handle fails Refusal {
+  if not @is_loaded(receiver) { fail :not_loaded }
+
+  edit core = @task(host)
+  id = core.find(handle)
+  granted = core.derive(id, :granted, core.tree.access(id))
+  if not core.tree.deliver(granted.key, receiver) { panic("a working handle's new child works") }
+  granted
+}
+
+// The handles that work for a mod, newest first.
+pub fn Kernel.table(self, mod: ModId) -> List<Handle> {
+  if @is_loaded(mod) { @core.tree.table(mod).map(key => Handle { key }) } else { [] }
+}
+
+// Who passed one of a mod's handles to whom, starting with the creation of its object.
+pub fn Kernel.history(self, mod: ModId, handle: Handle) -> List<Passing> fails Refusal {
+  @core.tree.history(@core.tree.find(mod, handle.key) else fail :not_held)
+}
+
+// An object exists until its last handle has been closed, or removed by a cleanup step.
+pub fn Kernel.exists(self, object: ObjectId) -> Bool { @core.objects.exists(object) }
+
+// Whether all of a revocation's handles have been removed.
+pub fn Kernel.has_finished(self, revocation: Revocation) -> Bool {
+  @core.tree.has_finished(revocation)
+}
+
+// Whether there's no cleanup left to do.
+pub fn Kernel.is_idle(self) -> Bool { @core.tree.is_idle() and @core.objects.is_idle() }
+
+// Takes one step of cleanup. Each destroyed object is returned by exactly one step. Anything may be
+// done between two steps.
+pub fn Kernel.step(edit self) -> Destroyed? {
+  // Each kind of work gets a turn, so that no kind can hold up another.
+  if @core.tree.advance_revocation() is some(access) { @core.objects.drop_handle(access.object) }
+  @core.tree.forget_one()
+  @core.objects.reclaim_one()
+}
+
+// Takes steps until the budget is spent or there's nothing left to do, and returns how many.
+pub fn Kernel.clean_up(edit self, budget: Size, on_destroyed: fn(Destroyed)) -> Size {
+  claim result == budget or (result < budget and @is_idle())
+
+  for taken in 0..budget {
+    if @is_idle() { return taken }
+    if @step() is some(destroyed) { on_destroyed(destroyed) }
+  }
+
+  budget
+}

@@ -1,0 +1,47 @@
+// All that a mod can ask of the kernel.
+import ./access { Area, Refusal, Rights }
+import ./core { Handle }
+import ./objects { Kind, ObjectId }
+import ./tree { ModId, Revocation }
+
+// Two handles are for the same object if their `object` is equal. Only a region's has an area.
+pub data HandleInfo { object: ObjectId, kind: Kind, rights: Rights, area: Area? }
+
+// A mod's code takes an `edit task: any Task`. It's a trait so that the code can't copy, replace or
+// look inside the kernel behind it.
+//
+// A call that's refused changes nothing. Each one refuses a handle with :not_held if it's another
+// mod's, has been closed, or is being or has been revoked.
+pub trait Task {
+  // The mod whose table these calls use.
+  id(self) -> ModId
+
+  // Whether the handle is in this mod's table, and still works.
+  holds(self, handle: Handle) -> Bool
+
+  inspect(self, handle: Handle) -> HandleInfo fails Refusal
+
+  // Makes a copy, which descends from the handle and can be revoked without it.
+  duplicate(edit self, handle: Handle) -> Handle fails Refusal
+
+  // Makes a copy with the same or fewer rights.
+  wrap(edit self, handle: Handle, rights: Rights) -> Handle fails Refusal
+
+  // Makes a copy of a region's handle with the same or fewer rights, for a part of its area.
+  wrap_region(edit self, region: Handle, rights: Rights, area: Area) -> Handle fails Refusal
+
+  // Gives up one handle. Its descendants go on working.
+  close(edit self, handle: Handle) fails Refusal
+
+  // Stops the handle and all its descendants from working. Cleanup steps then remove them.
+  revoke(edit self, handle: Handle) -> Revocation fails Refusal
+
+  // Whether all of a revocation's handles have been removed.
+  has_finished(self, revocation: Revocation) -> Bool
+
+  // Needs the right to read. The coordinates are the world's.
+  read_cell(self, region: Handle, x: Int, y: Int) -> u32 fails Refusal
+
+  // Needs the right to write.
+  write_cell(edit self, region: Handle, x: Int, y: Int, value: u32) fails Refusal
+}

@@ -1,0 +1,90 @@
+import revocable { Area, Destroyed, Passing, Task, host }
+import ./helpers { farm, finish_cleanup, small_kernel }
+
+test "a mod reaches only the cells and rights of its own handles" {
+  var kernel = small_kernel()
+  ann = kernel.load("ann")
+  bo = kernel.load("bo")
+  field = kernel.grant(kernel.create_region(farm), ann)
+  expect kernel.task(bo).read_cell(field, 5, 3) fails :not_held
+
+  edit task = kernel.task(ann)
+  task.write_cell(field, 5, 3, 9)
+  expect task.write_cell(
+    field,
+    each(1, 6, Int.min_value(), Int.max_value()),
+    3,
+    9,
+  ) fails :out_of_bounds
+
+  corner = task.wrap_region(field, :read_only, Area { x: 5, y: 3, width: 1, height: 1 })
+  expect task.read_cell(corner, 5, 3) == 9
+  expect task.read_cell(corner, 4, 3) fails :out_of_bounds
+  expect task.write_cell(corner, 5, 3, 1) fails :not_allowed
+  expect task.wrap(corner, :read_write) fails :not_allowed
+  expect task.wrap_region(corner, :read_only, farm) fails :out_of_bounds
+}
+
+test "a region has to be inside the world" {
+  var kernel = small_kernel()
+  expect kernel.create_region(Area { x: 5, y: 0, width: 4, height: 1 }) fails :out_of_bounds
+}
+
+test "a history says who passed a handle to whom" {
+  var kernel = small_kernel()
+  ann = kernel.load("ann")
+  field = kernel.grant(kernel.create_region(farm), ann)
+  view = kernel.task(ann).wrap(field, :read_only)
+  expect kernel.history(ann, view) == [
+    Passing { origin: :created, giver: none, receiver: host },
+    Passing { origin: :granted, giver: host, receiver: ann },
+    Passing { origin: :wrapped, giver: ann, receiver: ann },
+  ]
+}
+
+test "no descendant can be copied at any step of a revocation, and the others all can" {
+  var kernel = small_kernel()
+  ann = kernel.load("ann")
+  region = kernel.create_region(farm)
+  lent = kernel.task(host).duplicate(region)
+  var doomed = kernel.grant(lent, ann)
+  for _ in 0..5 { doomed = kernel.task(ann).duplicate(doomed) }
+  var spared = kernel.grant(region, ann)
+
+  revocation = kernel.task(host).revoke(lent)
+  while not kernel.has_finished(revocation) {
+    expect kernel.task(ann).duplicate(doomed) fails :not_held
+    expect kernel.task(ann).wrap(doomed, :read_only) fails :not_held
+    expect kernel.grant(lent, ann) fails :not_held
+    spared = kernel.task(ann).duplicate(spared)
+    expect kernel.step() is none
+  }
+
+  expect not kernel.task(ann).holds(doomed) and kernel.task(ann).holds(spared)
+}
+
+test "an object is destroyed once, when its last handle goes" {
+  var kernel = small_kernel()
+  ann = kernel.load("ann")
+  region = kernel.create_region(farm)
+  object = kernel.task(host).inspect(region).object
+  field = kernel.grant(region, ann)
+  kernel.task(host).close(region)
+  expect finish_cleanup(edit kernel) == [] and kernel.exists(object)
+
+  if each(true, false) { kernel.task(ann).close(field) } else { _ = kernel.unload(ann) }
+  expect finish_cleanup(edit kernel) == [Destroyed { object, kind: :region }]
+  expect finish_cleanup(edit kernel) == [] and not kernel.exists(object)
+}
+
+test "an unloaded mod can't act, be granted a handle or be unloaded again" {
+  var kernel = small_kernel()
+  ann = kernel.load("ann")
+  region = kernel.create_region(farm)
+  _ = kernel.unload(ann)
+  expect kernel.task(ann) fails :not_loaded
+  expect kernel.grant(region, ann) fails :not_loaded
+  expect kernel.unload(ann) fails :not_loaded
+  expect kernel.unload(host) fails :not_allowed
+  expect kernel.name(ann) == "ann" and kernel.load("ann") != ann
+}

@@ -8,6 +8,7 @@
 pub module
 
 import ./kernel/access
+import ./kernel/channels
 import ./kernel/core
 import ./kernel/objects
 import ./kernel/task
@@ -33,6 +34,7 @@ pub type Handle = core.Handle
 pub type HandleInfo = task.HandleInfo
 pub type Rights = access.Rights
 pub type Area = access.Area
+pub type Message = channels.Message
 pub type Passing = tree.Passing
 pub type Origin = tree.Origin
 pub type Revocation = tree.Revocation

@@ -2,6 +2,7 @@
 part host
 
 import ./access { Area, Permit, Refusal, Rights }
+import ./channels { Channel, Envelope, Mail, Message }
 import ./objects { Body, Destroyed, Kind, Object, ObjectId, Objects }
 import ./pool { Id, Key }
 import ./task { HandleInfo, Task }
@@ -17,6 +18,7 @@ type Use = reading | writing
 pub unique type Core {
   tree: Tree<Access>,
   objects: Objects,
+  mail: Mail,
   caller: ModId,
   world: Area,
   cells: List<u32>,
@@ -61,6 +63,25 @@ pub Core is Task {
   fn revoke(edit self, handle: Handle) -> Revocation fails Refusal { @tree.revoke(@find(handle)) }
 
   fn has_finished(self, revocation: Revocation) -> Bool { @tree.has_finished(revocation) }
+
+  fn create_channel(edit self) -> Handle {
+    @create(:channel(Channel.new()), Permit { rights: :read_write })
+  }
+
+  fn send(edit self, channel: Handle, body: [u8], handles: [Handle]) fails Refusal {
+    object = @authorize(channel, :channel, :writing).object
+    sources = handles.map(handle => @find(handle))
+    sent = sources.map(source => @derive(source, :sent, @tree.access(source)))
+    @mail.push(edit @objects.channel(object), Envelope { sender: @caller, body, handles: sent })
+  }
+
+  fn receive(edit self, channel: Handle) -> Message? fails Refusal {
+    object = @authorize(channel, :channel, :reading).object
+    Envelope { sender, body, handles } = take try @mail.pop(edit @objects.channel(object))
+    delivered =
+      handles.map(sent => if @tree.deliver(sent.key, @caller) { some(sent) } else { none })
+    Message { sender, body, handles: delivered }
+  }
 
   fn read_cell(self, region: Handle, x: Int, y: Int) -> u32 fails Refusal {
     @cells[@cell_index(region, :reading, x, y)]

@@ -12,7 +12,8 @@ pub fn Kernel.new(width: u32, height: u32) -> Kernel {
   caller = tree.add_table()
   world = Area { x: 0, y: 0, width, height }
   cells = List.filled(Int(width) * height, u32(0))
-  Kernel { core: Core { tree, objects: Objects.new(), caller, world, cells }, names: ["host"] }
+  core = Core { tree, objects: Objects.new(), mail: Mail.new(), caller, world, cells }
+  Kernel { core, names: ["host"] }
 }
 
 // Adds a mod with an empty table. Its id is never given to another, even after it's unloaded.
@@ -88,7 +89,14 @@ pub fn Kernel.step(edit self) -> Destroyed? {
   // Each kind of work gets a turn, so that no kind can hold up another.
   if @core.tree.advance_revocation() is some(access) { @core.objects.drop_handle(access.object) }
   @core.tree.forget_one()
-  @core.objects.reclaim_one()
+  @core.advance_reclaiming()
+}
+
+fn Core.advance_reclaiming(edit self) -> Destroyed? {
+  channel = @objects.channel_to_empty() else return @objects.reclaim_one()
+  handle = try @mail.discard_piece(edit @objects.channel(channel))
+  if @tree.discard(handle.key) is some(access) { @objects.drop_handle(access.object) }
+  none
 }
 
 // Takes steps until the budget is spent or there's nothing left to do, and returns how many.

@@ -1,7 +1,8 @@
 // The objects that handles refer to, and the queue of those whose last handle has gone.
+import ./channels { Channel }
 import ./pool { Id, Key, Pool }
 
-pub type Kind = region
+pub type Kind = channel | region
 
 // Never refers to another object, even after this one has been destroyed.
 pub type ObjectId { key: Key<Object> }
@@ -12,7 +13,7 @@ ObjectId is Equal
 pub data Destroyed { object: ObjectId, kind: Kind }
 
 // A region's cells are the world's, so it has no state of its own.
-pub type Body = region
+pub type Body = channel(Channel) | region
 
 // The count includes the handles in messages, and those that a revocation has yet to remove.
 pub type Object { body: Body, handle_count: Size = 1, next_destroyed: Id<Object>? = none }
@@ -32,8 +33,14 @@ pub fn Objects.public_id(self, id: Id<Object>) -> ObjectId { ObjectId { key: @po
 
 pub fn Objects.kind(self, id: Id<Object>) -> Kind {
   match @pool.at(id).body {
+    :channel(_) => :channel
     :region => :region
   }
+}
+
+pub fn Objects.channel(self, id: Id<Object>) -> edit Channel {
+  :channel(channel) = edit @pool.at(id).body else panic("the caller has checked the kind")
+  channel
 }
 
 pub fn Objects.exists(self, object: ObjectId) -> Bool {
@@ -54,6 +61,12 @@ pub fn Objects.drop_handle(edit self, id: Id<Object>) {
   }
 
   @last_destroyed = id
+}
+
+// The next object to be reclaimed, if it's a channel whose messages have to be discarded first.
+pub fn Objects.channel_to_empty(self) -> Id<Object>? {
+  id = try @first_destroyed
+  if @pool.at(id).body is :channel(channel) and not channel.is_empty() { id } else { none }
 }
 
 // Frees the object that was destroyed the longest ago, if any are waiting.

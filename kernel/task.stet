@@ -1,5 +1,6 @@
 // All that a mod can ask of the kernel.
 import ./access { Area, Refusal, Rights }
+import ./channels { Message }
 import ./core { Handle }
 import ./objects { Kind, ObjectId }
 import ./tree { ModId, Revocation }
@@ -38,6 +39,16 @@ pub trait Task {
 
   // Whether all of a revocation's handles have been removed.
   has_finished(self, revocation: Revocation) -> Bool
+
+  // Makes a queue of messages, and returns a handle that can both send and receive.
+  create_channel(edit self) -> Handle
+
+  // Needs the right to write. The message carries a new descendant of each of the handles, and the
+  // sender keeps its own.
+  send(edit self, channel: Handle, body: [u8], handles: [Handle]) fails Refusal
+
+  // Needs the right to read. Takes the oldest message, and puts its handles in this mod's table.
+  receive(edit self, channel: Handle) -> Message? fails Refusal
 
   // Needs the right to read. The coordinates are the world's.
   read_cell(self, region: Handle, x: Int, y: Int) -> u32 fails Refusal

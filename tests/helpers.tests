@@ -1,8 +1,18 @@
-import revocable { Area, Destroyed, Kernel }
+import revocable { Area, Destroyed, Handle, Kernel, ModId, Task, host }
 
 pub const farm = Area { x: 2, y: 1, width: 4, height: 3 }
 
 pub fn small_kernel() -> Kernel { Kernel.new(8, 6) }
+
+// Two mods, each with a handle to one channel that the host made.
+pub data Pair { ann: ModId, bo: ModId, ann_line: Handle, bo_line: Handle }
+
+pub fn load_pair(edit kernel: Kernel) -> Pair {
+  ann = kernel.load("ann")
+  bo = kernel.load("bo")
+  line = kernel.task(host).create_channel()
+  Pair { ann, bo, ann_line: kernel.grant(line, ann), bo_line: kernel.grant(line, bo) }
+}
 
 pub fn finish_cleanup(edit kernel: Kernel) -> List<Destroyed> {
   var notices = List<Destroyed>()

@@ -1,0 +1,45 @@
+// The channels' undelivered messages. They share one pool, so that destroying a channel never has
+// to free a queue of unknown size in one go.
+import ./core { Handle }
+import ./pool { Id, Pool }
+import ./tree { ModId }
+
+// The handles are in the order that they were sent. One that was revoked on the way is none.
+pub data Message { sender: ModId, body: List<u8>, handles: List<Handle?> }
+
+// A message that's on its way. Its handles are in the derivation tree like any others, so a
+// revocation finds them without searching the channels.
+pub data Envelope { sender: ModId, body: List<u8>, handles: List<Handle> }
+
+type Queued { envelope: Envelope, next: Id<Queued>? = none }
+
+pub type Channel { first: Id<Queued>? = none, last: Id<Queued>? = none }
+
+pub type Mail { queued: Pool<Queued> }
+
+pub fn Channel.new() -> Channel { Channel {} }
+
+pub fn Channel.is_empty(self) -> Bool { @first is none }
+
+pub fn Mail.new() -> Mail { Mail { queued: Pool.new() } }
+
+pub fn Mail.push(edit self, edit channel: Channel, take envelope: Envelope) {
+  id = @queued.insert(Queued { envelope })
+  if channel.last is some(last) { @queued.at(last).next = id } else { channel.first = id }
+  channel.last = id
+}
+
+pub fn Mail.pop(edit self, edit channel: Channel) -> Envelope? {
+  Queued { envelope, next } = take @queued.remove(try channel.first)
+  channel.first = next
+  if next is none { channel.last = none }
+  envelope
+}
+
+// Takes one piece out of a destroyed channel: a handle from its first message, which is returned,
+// or else that message, once it has none left.
+pub fn Mail.discard_piece(edit self, edit channel: Channel) -> Handle? {
+  handle = @queued.at(try channel.first).envelope.handles.pop()
+  if handle is none { _ = @pop(edit channel) }
+  handle
+}

@@ -23,6 +23,9 @@ pub type Core = core.Core
 
 pub type Refusal = access.Refusal
 
+pub type Next = core.Next
+pub type Fault = core.Fault
+
 pub type ModId = tree.ModId
 
 // The game's own table, where regions start. It can't be unloaded.

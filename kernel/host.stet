@@ -4,7 +4,7 @@ part of core
 // The game's own table, where regions start. It can't be unloaded.
 pub const host: ModId = 0
 
-pub unique type Kernel { core: Core, names: List<Text> }
+pub unique type Kernel { core: Core, names: List<Text>, schedule: List<Scheduled> = [] }
 
 // Makes a kernel with no mods, for a world of this many cells, which all start at 0.
 pub fn Kernel.new(width: u32, height: u32) -> Kernel {
@@ -19,13 +19,16 @@ pub fn Kernel.new(width: u32, height: u32) -> Kernel {
 // Adds a mod with an empty table. Its id is never given to another, even after it's unloaded.
 pub fn Kernel.load(edit self, take name: Text) -> ModId {
   @names.push(name)
-  @core.tree.add_table()
+  mod = @core.tree.add_table()
+  @schedule.push(Scheduled { mod })
+  mod
 }
 
 // Revokes every handle that the mod holds or has ever held, with all their descendants.
 pub fn Kernel.unload(edit self, mod: ModId) -> Revocation fails Refusal {
   if mod == host { fail :not_allowed }
   if not @is_loaded(mod) { fail :not_loaded }
+  @schedule.retain(scheduled => scheduled.mod != mod)
   @core.tree.revoke_table(mod)
 }
 

@@ -43,6 +43,13 @@ pub fn Objects.channel(self, id: Id<Object>) -> edit Channel {
   channel
 }
 
+pub fn Objects.has_nothing_to_read(self, id: Id<Object>) -> Bool {
+  match @pool.at(id).body {
+    :channel(channel) => channel.is_empty()
+    :region => false
+  }
+}
+
 pub fn Objects.exists(self, object: ObjectId) -> Bool {
   @pool.find(object.key) is some(id) and @pool.at(id).handle_count > 0
 }

@@ -1,0 +1,42 @@
+// Runs the mods as cooperative tasks, which take at most one turn in each frame.
+part of core
+
+// When a mod wants its next turn. `wait_for` gives it one in each frame where one of the handles
+// has something to read, or would be refused, as when it has been revoked. A mod that's `finished`
+// gets no more turns, but keeps its handles until it's unloaded.
+pub type Next = next_frame | wait_for(List<Handle>) | finished
+
+// A refusal that a mod didn't handle, which ended its turn.
+pub data Fault { mod: ModId, refusal: Refusal }
+
+type Scheduled { mod: ModId, next: Next = :next_frame }
+
+// Gives a turn to each mod that's ready, in the order that they were loaded. A mod that faults
+// keeps what it had done, and gets another turn in the next frame. This does no cleanup.
+pub fn Kernel.run_frame(edit self, turn: fn(edit Core) -> Next fails Refusal) -> List<Fault> {
+  var faults = List<Fault>()
+  for edit scheduled in @schedule {
+    @core.caller = scheduled.mod
+    if not @core.is_ready(scheduled.next) { continue }
+
+    scheduled.next = turn(edit @core) catch refusal {
+      faults.push(Fault { mod: scheduled.mod, refusal })
+      :next_frame
+    }
+  }
+
+  faults
+}
+
+fn Core.is_ready(self, next: Next) -> Bool {
+  match next {
+    :next_frame => true
+    :wait_for(handles) => handles.any(handle => not @would_wait(handle))
+    :finished => false
+  }
+}
+
+fn Core.would_wait(self, handle: Handle) -> Bool {
+  access = @tree.access(@tree.find(@caller, handle.key) else return false)
+  access.permit.rights.can_read and @objects.has_nothing_to_read(access.object)
+}

@@ -12,6 +12,7 @@ import ./kernel/channels
 import ./kernel/core
 import ./kernel/objects
 import ./kernel/task
+import ./kernel/timers
 import ./kernel/tree
 
 pub type Kernel = core.Kernel
@@ -38,6 +39,7 @@ pub type HandleInfo = task.HandleInfo
 pub type Rights = access.Rights
 pub type Area = access.Area
 pub type Message = channels.Message
+pub type Schedule = timers.Schedule
 pub type Passing = tree.Passing
 pub type Origin = tree.Origin
 pub type Revocation = tree.Revocation

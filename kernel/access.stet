@@ -1,6 +1,6 @@
 // What a handle allows, and why a call can be refused.
 
-pub type Refusal = not_held | wrong_kind | not_allowed | out_of_bounds | not_loaded
+pub type Refusal = not_held | wrong_kind | not_allowed | out_of_bounds | zero_period | not_loaded
 
 Refusal is Shown {
   fn text(self) -> Text {
@@ -9,6 +9,7 @@ Refusal is Shown {
       :wrong_kind => "the handle is for another kind of object"
       :not_allowed => "the caller doesn't have the right to do that"
       :out_of_bounds => "that's outside the region"
+      :zero_period => "a timer can't repeat every 0 frames"
       :not_loaded => "the mod isn't loaded"
     }
   }

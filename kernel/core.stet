@@ -6,6 +6,7 @@ import ./channels { Channel, Envelope, Mail, Message }
 import ./objects { Body, Destroyed, Kind, Object, ObjectId, Objects }
 import ./pool { Id, Key }
 import ./task { HandleInfo, Task }
+import ./timers { Schedule, Timer }
 import ./tree { ModId, Node, Origin, Passing, Revocation, Tree }
 
 type Access { object: Id<Object>, permit: Permit }
@@ -22,6 +23,7 @@ pub unique type Core {
   caller: ModId,
   world: Area,
   cells: List<u32>,
+  frame: Size = 0,
 }
 
 pub Core is Task {
@@ -63,6 +65,20 @@ pub Core is Task {
   fn revoke(edit self, handle: Handle) -> Revocation fails Refusal { @tree.revoke(@find(handle)) }
 
   fn has_finished(self, revocation: Revocation) -> Bool { @tree.has_finished(revocation) }
+
+  fn create_timer(edit self, schedule: Schedule) -> Handle fails Refusal {
+    @create(:timer(Timer.new(schedule, @frame)), Permit { rights: :read_write })
+  }
+
+  fn set_timer(edit self, timer: Handle, schedule: Schedule) fails Refusal {
+    object = @authorize(timer, :timer, :writing).object
+    @objects.timer(object) = Timer.new(schedule, @frame)
+  }
+
+  fn take_ticks(edit self, timer: Handle) -> Int fails Refusal {
+    object = @authorize(timer, :timer, :reading).object
+    @objects.timer(object).take_ticks(@frame)
+  }
 
   fn create_channel(edit self) -> Handle {
     @create(:channel(Channel.new()), Permit { rights: :read_write })

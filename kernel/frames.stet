@@ -11,9 +11,11 @@ pub data Fault { mod: ModId, refusal: Refusal }
 
 type Scheduled { mod: ModId, next: Next = :next_frame }
 
-// Gives a turn to each mod that's ready, in the order that they were loaded. A mod that faults
-// keeps what it had done, and gets another turn in the next frame. This does no cleanup.
+// Advances the timers by a frame, and gives a turn to each mod that's ready, in the order that they
+// were loaded. A mod that faults keeps what it had done, and gets another turn in the next frame.
+// This does no cleanup.
 pub fn Kernel.run_frame(edit self, turn: fn(edit Core) -> Next fails Refusal) -> List<Fault> {
+  @core.frame += 1
   var faults = List<Fault>()
   for edit scheduled in @schedule {
     @core.caller = scheduled.mod
@@ -38,5 +40,5 @@ fn Core.is_ready(self, next: Next) -> Bool {
 
 fn Core.would_wait(self, handle: Handle) -> Bool {
   access = @tree.access(@tree.find(@caller, handle.key) else return false)
-  access.permit.rights.can_read and @objects.has_nothing_to_read(access.object)
+  access.permit.rights.can_read and @objects.has_nothing_to_read(access.object, @frame)
 }

@@ -1,8 +1,9 @@
 // The objects that handles refer to, and the queue of those whose last handle has gone.
 import ./channels { Channel }
 import ./pool { Id, Key, Pool }
+import ./timers { Timer }
 
-pub type Kind = channel | region
+pub type Kind = timer | channel | region
 
 // Never refers to another object, even after this one has been destroyed.
 pub type ObjectId { key: Key<Object> }
@@ -13,7 +14,7 @@ ObjectId is Equal
 pub data Destroyed { object: ObjectId, kind: Kind }
 
 // A region's cells are the world's, so it has no state of its own.
-pub type Body = channel(Channel) | region
+pub type Body = timer(Timer) | channel(Channel) | region
 
 // The count includes the handles in messages, and those that a revocation has yet to remove.
 pub type Object { body: Body, handle_count: Size = 1, next_destroyed: Id<Object>? = none }
@@ -33,9 +34,15 @@ pub fn Objects.public_id(self, id: Id<Object>) -> ObjectId { ObjectId { key: @po
 
 pub fn Objects.kind(self, id: Id<Object>) -> Kind {
   match @pool.at(id).body {
+    :timer(_) => :timer
     :channel(_) => :channel
     :region => :region
   }
+}
+
+pub fn Objects.timer(self, id: Id<Object>) -> edit Timer {
+  :timer(timer) = edit @pool.at(id).body else panic("the caller has checked the kind")
+  timer
 }
 
 pub fn Objects.channel(self, id: Id<Object>) -> edit Channel {
@@ -43,8 +50,9 @@ pub fn Objects.channel(self, id: Id<Object>) -> edit Channel {
   channel
 }
 
-pub fn Objects.has_nothing_to_read(self, id: Id<Object>) -> Bool {
+pub fn Objects.has_nothing_to_read(self, id: Id<Object>, now: Size) -> Bool {
   match @pool.at(id).body {
+    :timer(timer) => not timer.is_due(now)
     :channel(channel) => channel.is_empty()
     :region => false
   }

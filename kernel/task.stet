@@ -3,6 +3,7 @@ import ./access { Area, Refusal, Rights }
 import ./channels { Message }
 import ./core { Handle }
 import ./objects { Kind, ObjectId }
+import ./timers { Schedule }
 import ./tree { ModId, Revocation }
 
 // Two handles are for the same object if their `object` is equal. Only a region's has an area.
@@ -39,6 +40,15 @@ pub trait Task {
 
   // Whether all of a revocation's handles have been removed.
   has_finished(self, revocation: Revocation) -> Bool
+
+  // Makes a timer, and returns a handle that can both set and read it.
+  create_timer(edit self, schedule: Schedule) -> Handle fails Refusal
+
+  // Needs the right to write. Any ticks that haven't been taken are lost.
+  set_timer(edit self, timer: Handle, schedule: Schedule) fails Refusal
+
+  // Needs the right to read. Returns the number of ticks since any handle last took them.
+  take_ticks(edit self, timer: Handle) -> Int fails Refusal
 
   // Makes a queue of messages, and returns a handle that can both send and receive.
   create_channel(edit self) -> Handle

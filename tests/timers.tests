@@ -1,0 +1,53 @@
+import revocable { Kernel, Schedule, Task, host }
+import ./helpers { small_kernel }
+
+fn skip_frames(edit kernel: Kernel, count: Int) {
+  for _ in 0..count { _ = kernel.run_frame((edit _task) => :finished) }
+}
+
+// The frames, out of the first ten, in which a mod that waits for this timer sees a tick.
+fn waking_frames(schedule: Schedule) -> List<Int> {
+  var kernel = small_kernel(), frames = List<Int>()
+  ann = kernel.load("ann")
+  timer = kernel.task(ann).create_timer(schedule)
+  for frame in 1..=10 {
+    faults = kernel.run_frame((edit task) => {
+      ticks = task.take_ticks(timer)
+      expect ticks == 1 or frame == 1
+      if ticks > 0 { frames.push(frame) }
+      :wait_for([timer])
+    })
+
+    expect faults == []
+  }
+
+  frames
+}
+
+test waking_frames {
+  :stopped               => []
+  :once(0)               => [1]
+  :once(4)               => [4]
+  :once(u32.max_value()) => []
+  :repeating(3)          => [3, 6, 9]
+}
+
+test "ticks add up until they're taken, and keep their rhythm" {
+  var kernel = small_kernel()
+  timer = kernel.task(host).create_timer(:repeating(3))
+  skip_frames(edit kernel, 8)
+  expect kernel.task(host).take_ticks(timer) == 2
+  skip_frames(edit kernel, 1)
+  expect kernel.task(host).take_ticks(timer) == 1
+}
+
+test "a refused call leaves a timer as it was" {
+  var kernel = small_kernel()
+  edit task = kernel.task(host)
+  timer = task.create_timer(:once(0))
+  view = task.wrap(timer, :read_only)
+  expect task.set_timer(timer, :repeating(0)) fails :zero_period
+  expect task.set_timer(view, :stopped) fails :not_allowed
+  expect task.receive(timer) fails :wrong_kind
+  expect task.take_ticks(view) == 1
+}

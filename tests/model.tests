@@ -1,0 +1,202 @@
+// Has several mods make random calls on both the real kernel and the plain one, with unloads,
+// frames and a few steps of cleanup in between.
+import random { Rng }
+import revocable {
+  Area, Handle, Kernel, Kind, ModId, ObjectId, Refusal, Rights, Schedule, Task, host,
+}
+import ./helpers { farm, small_kernel }
+import ./plain { Call, PlainKernel, Reply, Thing }
+
+unique type Game {
+  rng: Rng,
+  real: Kernel,
+  plain: PlainKernel = PlainKernel {},
+  mods: List<ModId> = [host],
+  handles: Map<Int, Handle> = Map(),
+  objects: Map<ObjectId, Int> = Map(),
+  destroyed: Set<ObjectId> = Set(),
+}
+
+// A slow cleanup leaves many revocations under way at once, and a fast one reuses slots sooner.
+test "the kernel agrees with a plain one" (seed: u32) {
+  var game = Game { rng: random.new(seed), real: small_kernel() }
+  for _ in 0..3 { game.mods.push(game.real.load("mod")) }
+  most_steps = game.rng.between(1, 6)
+  for round in 0..400 {
+    if round % 40 == 0 { game.share_new_objects() }
+    if game.rng.below(80) == 0 { game.replace_a_mod() }
+    if game.rng.below(10) == 0 { game.next_frame() }
+    game.make_a_call()
+    if game.rng.below(4) == 0 { game.clean_up(game.rng.below(most_steps + 1)) }
+    if round % 8 == 0 { game.compare() }
+  }
+
+  game.clean_up(100_000)
+  game.compare()
+
+  // Once the mods are unloaded and the host has closed its handles, only the host's own messages
+  // can keep anything, and the plain kernel knows what.
+  for _ in 1..game.mods.size { game.unload(game.mods.pop() else panic("there are four")) }
+  for at in game.plain.table(host) { game.call(host, :close(at)) }
+  game.clean_up(100_000)
+  expect game.real.is_idle()
+  game.compare()
+}
+
+fn Game.compare(edit self) {
+  for mod in @mods {
+    expected = @plain.table(mod)
+    listed = @real.table(mod)
+    expect listed.size == expected.size and expected.all(at => listed.has(@handle(at)))
+    for at in expected {
+      expect @real.history(mod, @handle(at)) == @plain.history(at)
+      info = @real.task(mod).inspect(@handle(at))
+      entry = @plain.entries[at]
+      expect info.rights == entry.rights and info.area == entry.area
+      expect info.kind == @plain.things[entry.object].kind
+      expect @objects.get(info.object) == entry.object
+    }
+  }
+
+  for object, number in @objects {
+    if @plain.exists(number) {
+      expect @real.exists(object)
+    } else if @real.is_idle() {
+      expect @destroyed.has(object) and not @real.exists(object)
+    }
+  }
+}
+
+fn Game.clean_up(edit self, budget: Size) {
+  _ = @real.clean_up(budget, destroyed => {
+    expect @objects.get(destroyed.object) is some(number) and not @plain.exists(number)
+    expect not @destroyed.has(destroyed.object)
+    @destroyed.add(destroyed.object)
+  })
+}
+
+fn Game.call(edit self, mod: ModId, call: Call) {
+  expected = @plain.call(mod, call) catch refusal {
+    _ = call_real(edit @real.task(mod), @handles, call) catch actual {
+      expect actual == refusal
+      return
+    }
+
+    panic("{call} should have been refused with {refusal.name}")
+  }
+
+  reply = call_real(edit @real.task(mod), @handles, call)
+  expect reply.numbers == expected.numbers
+  expect reply.handles.map(made => made is none) == expected.handles.map(made => made is none)
+  for position, made in reply.handles {
+    @remember(mod, expected.handles[position] else continue, made else continue)
+  }
+}
+
+fn call_real(edit task: any Task, known: Map<Int, Handle>, call: Call) -> Reply<Handle>
+    fails Refusal {
+  var reply = Reply<Handle> {}
+  match call {
+    :create_timer(schedule) => reply.handles = [task.create_timer(schedule)]
+    :create_channel => reply.handles = [task.create_channel()]
+    :duplicate(at) => reply.handles = [task.duplicate(look_up(known, at))]
+    :wrap(at, rights) => reply.handles = [task.wrap(look_up(known, at), rights)]
+    :wrap_region(at, rights, area) =>
+      reply.handles = [task.wrap_region(look_up(known, at), rights, area)]
+    :close(at) => task.close(look_up(known, at))
+    :revoke(at) => _ = task.revoke(look_up(known, at))
+    :set_timer(at, schedule) => task.set_timer(look_up(known, at), schedule)
+    :take_ticks(at) => reply.numbers = [task.take_ticks(look_up(known, at))]
+    :send(at, body, sources) =>
+      task.send(look_up(known, at), [body], sources.map(source => look_up(known, source)))
+    :receive(at) => if task.receive(look_up(known, at)) is some(message) {
+      reply = Reply { numbers: [Int(message.sender), message.body[0]], handles: message.handles }
+    }
+    :read_cell(at, x, y) => reply.numbers = [task.read_cell(look_up(known, at), x, y)]
+    :write_cell(at, x, y, value) => task.write_cell(look_up(known, at), x, y, value)
+  }
+
+  reply
+}
+
+fn look_up(known: Map<Int, Handle>, at: Int) -> Handle {
+  known.get(at) else panic("never delivered")
+}
+
+fn Game.handle(self, at: Int) -> Handle { look_up(@handles, at) }
+
+fn Game.remember(edit self, mod: ModId, at: Int, handle: Handle) {
+  expect not @handles.any((_, earlier) => earlier == handle)
+  @handles[at] = handle
+  object = @real.task(mod).inspect(handle).object
+  expect @objects.get_or_insert(object, @plain.entries[at].object) == @plain.entries[at].object
+}
+
+// Gives each mod a new channel and a new region.
+fn Game.share_new_objects(edit self) {
+  @call(host, :create_channel)
+  channel = @plain.entries.size - 1
+  region = @plain.create(host, Thing { kind: :region }, farm)
+  @remember(host, region, @real.create_region(farm))
+  for mod in copy @mods[1..] {
+    for at in [channel, region] {
+      @remember(mod, @plain.pass(at, :granted, mod), @real.grant(@handle(at), mod))
+    }
+  }
+}
+
+fn Game.unload(edit self, mod: ModId) {
+  @plain.unload(mod)
+  _ = @real.unload(mod)
+}
+
+fn Game.replace_a_mod(edit self) {
+  position = @rng.between(1, @mods.size - 1)
+  @unload(@mods[position])
+  @mods[position] = @real.load("mod")
+  @compare()
+}
+
+fn Game.next_frame(edit self) {
+  @plain.next_frame()
+  expect @real.run_frame((edit _task) => :next_frame) == []
+}
+
+fn Game.make_a_call(edit self) {
+  mod = @mods[@rng.below(@mods.size)]
+  rights = Rights.all[min(@rng.below(6), 2)]
+  schedule = [Schedule.stopped, :once(@small()), :repeating(@small())][@rng.below(3)]
+  area = Area { x: 1 + @small(), y: @small(), width: 1 + @small(), height: 1 + @small() }
+  call: Call = match @rng.below(32) {
+    0 => :create_timer(schedule)
+    1 => :create_channel
+    2..=4 => :duplicate(@pick(mod, none))
+    5 => :wrap(@pick(mod, none), rights)
+    6..=7 => :wrap_region(@pick(mod, :region), rights, area)
+    8..=11 => :close(@pick(mod, none))
+    12..=13 => :revoke(@pick(mod, none))
+    14 => :set_timer(@pick(mod, :timer), schedule)
+    15 => :take_ticks(@pick(mod, :timer))
+    16..=21 => :send(
+      @pick(mod, :channel),
+      u8(@rng.below(256)),
+      List.filled_by(@small(), _ => @pick(mod, none)),
+    )
+    22..=27 => :receive(@pick(mod, :channel))
+    28..=29 => :read_cell(@pick(mod, :region), @rng.between(1, 6), @rng.below(5))
+    else => :write_cell(@pick(mod, :region), @rng.between(1, 6), @rng.below(5), @small())
+  }
+
+  @call(mod, call)
+  if call is :revoke(_) { @compare() }
+}
+
+fn Game.small(edit self) -> u32 { u32(@rng.below(4)) }
+
+// Usually one of the mod's own handles of this kind, and otherwise any that there has ever been.
+fn Game.pick(edit self, mod: ModId, kind: Kind?) -> Int {
+  own = @plain.table(mod)
+    .filter(at => kind is none or @plain.things[@plain.entries[at].object].kind == kind)
+  choices = if own.is_empty() or @rng.below(10) == 0 { @handles.keys() } else { own }
+  choices[@rng.below(choices.size)]
+}

@@ -1,0 +1,219 @@
+// A slow and obvious kernel, written from the spec. It never forgets a handle, does all cleanup at
+// once, and shares only types with the real one. Handles and objects are positions in its lists.
+import revocable { Area, Kind, ModId, Origin, Passing, Refusal, Rights, Schedule }
+
+pub type Call =
+  | create_timer(Schedule)
+  | create_channel
+  | duplicate(Int)
+  | wrap(Int, Rights)
+  | wrap_region(Int, Rights, Area)
+  | close(Int)
+  | revoke(Int)
+  | set_timer(Int, Schedule)
+  | take_ticks(Int)
+  | send(Int, u8, List<Int>)
+  | receive(Int)
+  | read_cell(Int, Int, Int)
+  | write_cell(Int, Int, Int, u32)
+
+// The numbers and the new handles that a call returned.
+pub data Reply<H> { numbers: List<Int> = [], handles: List<H?> = [] }
+
+// The holder is none while the handle is in a message.
+pub data Entry {
+  object: Int,
+  rights: Rights,
+  area: Area?,
+  holder: ModId?,
+  origin: Origin = :created,
+  parent: Int? = none,
+  is_alive: Bool = true,
+}
+
+pub data Letter { sender: ModId, body: u8, entries: List<Int> }
+
+// A timer counts the frames that it has waited since it was set.
+pub data Thing {
+  kind: Kind,
+  schedule: Schedule = :stopped,
+  waited: Int = 0,
+  ticks: Int = 0,
+  letters: List<Letter> = [],
+}
+
+pub data PlainKernel {
+  entries: List<Entry> = [],
+  things: List<Thing> = [],
+  cells: Map<(Int, Int), u32> = Map(),
+}
+
+pub fn PlainKernel.call(edit self, mod: ModId, call: Call) -> Reply<Int> fails Refusal {
+  var reply = Reply<Int> {}
+  match call {
+    :create_timer(schedule) => reply.handles = [@create(mod, new_timer(schedule), none)]
+    :create_channel => reply.handles = [@create(mod, Thing { kind: :channel }, none)]
+    :duplicate(at) => reply.handles = [@add_child(at, :copied, @held(mod, at))]
+    :wrap(at, rights) => reply.handles = [@wrap(mod, at, rights, @held(mod, at).area)]
+    :wrap_region(at, rights, area) => {
+      if @held(mod, at).area is none { fail :wrong_kind }
+      reply.handles = [@wrap(mod, at, rights, area)]
+    }
+    :close(at) => {
+      _ = @held(mod, at)
+      @entries[at].is_alive = false
+    }
+    :revoke(at) => {
+      _ = @held(mod, at)
+      @kill(at)
+    }
+    :set_timer(at, schedule) => {
+      object = @usable(mod, at, :timer, :write_only)
+      @things[object] = new_timer(schedule)
+    }
+    :take_ticks(at) => {
+      object = @usable(mod, at, :timer, :read_only)
+      reply.numbers = [replace(edit @things[object].ticks, 0)]
+    }
+    :send(at, body, sources) => {
+      object = @usable(mod, at, :channel, :write_only)
+      for source in sources { _ = @held(mod, source) }
+      entries = sources.map(source => @pass(source, :sent, none))
+      @things[object].letters.push(Letter { sender: mod, body, entries })
+    }
+    :receive(at) => {
+      object = @usable(mod, at, :channel, :read_only)
+      if @things[object].letters.is_empty() { return reply }
+      letter = @things[object].letters.remove(0)
+      reply.numbers = [Int(letter.sender), letter.body]
+      for sent in letter.entries {
+        if @entries[sent].is_alive { @entries[sent].holder = mod }
+        reply.handles.push(if @entries[sent].is_alive { sent } else { none })
+      }
+    }
+    :read_cell(at, x, y) => {
+      @check_cell(mod, at, :read_only, x, y)
+      reply.numbers = [@cells.get((x, y)) else 0]
+    }
+    :write_cell(at, x, y, value) => {
+      @check_cell(mod, at, :write_only, x, y)
+      @cells[(x, y)] = value
+    }
+  }
+
+  @empty_destroyed_channels()
+  reply
+}
+
+pub fn PlainKernel.create(edit self, mod: ModId, thing: Thing, area: Area?) -> Int {
+  @things.push(thing)
+  @entries.push(Entry { object: @things.size - 1, rights: :read_write, area, holder: mod })
+  @entries.size - 1
+}
+
+pub fn PlainKernel.pass(edit self, at: Int, origin: Origin, holder: ModId?) -> Int {
+  @add_child(at, origin, Entry { ..@entries[at], holder })
+}
+
+pub fn PlainKernel.unload(edit self, mod: ModId) {
+  for at in 0..@entries.size {
+    if @entries[at].holder == mod { @kill(at) }
+  }
+
+  @empty_destroyed_channels()
+}
+
+pub fn PlainKernel.next_frame(edit self) {
+  for edit thing in @things {
+    thing.waited += 1
+    if thing.schedule is :once(delay) and thing.waited == delay { thing.ticks += 1 }
+    if thing.schedule is :repeating(period) and thing.waited % period == 0 { thing.ticks += 1 }
+  }
+}
+
+pub fn PlainKernel.table(self, mod: ModId) -> List<Int> {
+  var found = List<Int>()
+  for at, entry in @entries {
+    if entry.is_alive and entry.holder == mod { found.push(at) }
+  }
+
+  found
+}
+
+pub fn PlainKernel.exists(self, object: Int) -> Bool {
+  @entries.any(entry => entry.is_alive and entry.object == object)
+}
+
+pub fn PlainKernel.history(self, at: Int) -> List<Passing> {
+  Entry { origin, holder, parent, .. } = @entries[at]
+  receiver = holder else panic("a handle in a message has no descendants")
+  source = parent else return [Passing { origin, giver: none, receiver }]
+  @history(source) + [Passing { origin, giver: @entries[source].holder, receiver }]
+}
+
+fn PlainKernel.held(self, mod: ModId, at: Int) -> Entry fails Refusal {
+  if not @entries[at].is_alive or @entries[at].holder != mod { fail :not_held }
+  @entries[at]
+}
+
+fn PlainKernel.usable(self, mod: ModId, at: Int, kind: Kind, needed: Rights) -> Int fails Refusal {
+  entry = @held(mod, at)
+  if @things[entry.object].kind != kind { fail :wrong_kind }
+  if not includes(entry.rights, needed) { fail :not_allowed }
+  entry.object
+}
+
+fn PlainKernel.check_cell(self, mod: ModId, at: Int, needed: Rights, x: Int, y: Int) fails Refusal {
+  _ = @usable(mod, at, :region, needed)
+  if not cells_of(@entries[at].area).has((x, y)) { fail :out_of_bounds }
+}
+
+fn PlainKernel.wrap(edit self, mod: ModId, at: Int, rights: Rights, area: Area?) -> Int
+    fails Refusal {
+  entry = @held(mod, at)
+  if not includes(entry.rights, rights) { fail :not_allowed }
+  allowed = cells_of(entry.area)
+  if not cells_of(area).all(cell => allowed.has(cell)) { fail :out_of_bounds }
+  @add_child(at, :wrapped, Entry { ..entry, rights, area })
+}
+
+fn PlainKernel.add_child(edit self, parent: Int, origin: Origin, entry: Entry) -> Int {
+  @entries.push(Entry { ..entry, origin, parent })
+  @entries.size - 1
+}
+
+fn PlainKernel.kill(edit self, at: Int) {
+  @entries[at].is_alive = false
+  for child in at + 1..@entries.size {
+    if @entries[child].parent == at { @kill(child) }
+  }
+}
+
+fn PlainKernel.empty_destroyed_channels(edit self) {
+  for object in 0..@things.size {
+    if @things[object].letters.is_empty() or @exists(object) { continue }
+    letters = replace(edit @things[object].letters, [])
+    for letter in letters {
+      for sent in letter.entries { @entries[sent].is_alive = false }
+    }
+
+    return @empty_destroyed_channels()
+  }
+}
+
+fn new_timer(schedule: Schedule) -> Thing fails Refusal {
+  if schedule == :repeating(0) { fail :zero_period }
+  Thing { kind: :timer, schedule, ticks: if schedule == :once(0) { 1 } else { 0 } }
+}
+
+fn includes(rights: Rights, needed: Rights) -> Bool { rights == :read_write or rights == needed }
+
+fn cells_of(area: Area?) -> List<(Int, Int)> {
+  Area { x, y, width, height } = area else return []
+  var cells = List<(Int, Int)>()
+  for column in Int(x)..x + width {
+    for row in Int(y)..y + height { cells.push((column, row)) }
+  }
+
+  cells
+}

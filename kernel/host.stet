@@ -89,6 +89,11 @@ pub fn Kernel.is_idle(self) -> Bool { @core.tree.is_idle() and @core.objects.is_
 // Takes one step of cleanup. Each destroyed object is returned by exactly one step. Anything may be
 // done between two steps.
 pub fn Kernel.step(edit self) -> Destroyed? {
+  claim never allocates
+
+  // Whatever the size of the tree, a step removes at most three nodes, with two brackets each.
+  claim cost.steps() <= 3 * 2 * spans.removal_cost
+
   // Each kind of work gets a turn, so that no kind can hold up another.
   if @core.tree.advance_revocation() is some(access) { @core.objects.drop_handle(access.object) }
   @core.tree.forget_one()

@@ -20,6 +20,7 @@ pub type Pool<T: Owned> { slots: List<Slot<T>>, first_vacant: Id<T>?, pub readon
 pub fn Pool.new() -> Pool<T> { Pool { slots: [], first_vacant: none, size: 0 } }
 
 pub fn Pool.insert(edit self, take value: T) -> Id<T> {
+  claim @find(@key(result)) == result and (old self).find(@key(result)) is none
   claim every key: Key<T> {
     if (old self).is_stale(key) { @is_stale(key) }
   }

@@ -1,3 +1,5 @@
+import random
+
 type Handle = Key<Node<Int>>
 
 const ann: ModId = 0
@@ -160,4 +162,35 @@ test "passing a handle back and forth doesn't lengthen the search for an unloade
   }
 
   expect arrivals == 3
+}
+
+test "nothing is left behind, whatever was closed or revoked along the way" (seed: u32) {
+  var rng = random.new(seed), tree = tree_of_three_mods(), handles = List<(ModId, Handle)>()
+  for _ in 0..1000 {
+    receiver = ModId(u32(rng.below(3)))
+    handles.retain(((holder, handle)) => tree.find(holder, handle) is not none)
+    (_, chosen) = rng.choice(handles.last_items(8)) else {
+      handles.push((receiver, tree.add_root(receiver, 7)))
+      continue
+    }
+
+    match rng.below(20) {
+      0 => _ = tree.revoke(tree.id(chosen))
+      1..=4 => tree.close(tree.id(chosen))
+      5..=7 => _ = tree.advance_revocation()
+      8 => tree.forget_one()
+      else => handles.push((receiver, pass(edit tree, chosen, receiver)))
+    }
+  }
+
+  if each(true, false) {
+    for mod in [ann, bo, cy] { _ = tree.revoke_table(mod) }
+  } else {
+    for mod in [ann, bo, cy] {
+      for handle in tree.table(mod) { tree.close(tree.id(handle)) }
+    }
+  }
+
+  _ = finish_cleanup(edit tree)
+  expect tree.nodes.size == 0 and tree.spans.is_empty()
 }

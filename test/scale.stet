@@ -1,0 +1,100 @@
+// Cleans up after a mod that has left a million handles, in each of the shapes that are hardest on
+// the kernel. It checks the results and the number of steps, and prints how long things took.
+import random
+import revocable { Area, Handle, Kernel, ModId, Task, host }
+
+const handle_count = 1_000_000
+const steps_per_frame = 1000
+
+type Shape = wide | deep | bushy | undelivered | many_objects | nested_channels
+
+// The culprit makes the handles, and passes some to its helper over the line.
+unique type Scene { kernel: Kernel, culprit: ModId, helper: ModId, lines: Map<ModId, Handle> }
+
+fn Scene.line(self, mod: ModId) -> Handle { @lines.get(mod) else panic("each mod has a line") }
+
+fn Scene.pass(edit self, handle: Handle, giver: ModId, receiver: ModId) -> Handle {
+  (out, back) = (@line(giver), @line(receiver))
+  @kernel.task(giver).send(out, "", [handle])
+  message = @kernel.task(receiver).receive(back) else panic("a message was just sent")
+  message.handles[0] else panic("nothing has been revoked")
+}
+
+// Returns the newest of the handles, which is the culprit's.
+fn Scene.grow(edit self, shape: Shape, root: Handle) -> Handle {
+  var rng = random.new(1), made: List<Handle> = [root]
+  (culprit, helper, line) = (@culprit, @helper, @line(@culprit))
+  for _ in 0..if shape == :deep { handle_count / 2 } else { handle_count } {
+    newest = made[made.size - 1]
+    edit task = @kernel.task(culprit)
+    match shape {
+      :wide => made.push(task.duplicate(root))
+      :deep => made.push(@pass(@pass(newest, culprit, helper), helper, culprit))
+      :bushy => made.push(task.duplicate(made[rng.below(made.size)]))
+      :undelivered => task.send(line, "", [root])
+      :many_objects => made.push(task.create_timer(:repeating(1)))
+      :nested_channels => {
+        outer = task.create_channel()
+        task.send(outer, "", [newest])
+        task.close(newest)
+        made.push(outer)
+      }
+    }
+  }
+
+  made[made.size - 1]
+}
+
+fn check(condition: Bool, rule: Str) {
+  if not condition { panic("broken: {rule}") }
+}
+
+fn run(shape: Shape) {
+  var kernel = Kernel.new(16, 16)
+  (culprit, helper) = (kernel.load("culprit"), kernel.load("helper"))
+  line = kernel.task(host).create_channel()
+  lines = Map.of([culprit, helper], mod => (mod, kernel.grant(line, mod)))
+  region = kernel.create_region(Area { x: 0, y: 0, width: 16, height: 16 })
+  (root, spared) = (kernel.grant(region, culprit), kernel.grant(region, helper))
+  var scene = Scene { kernel, culprit, helper, lines }
+
+  growing = Clock.monotonic()
+  newest = scene.grow(shape, root)
+  starting = Clock.monotonic()
+  match shape {
+    :wide | :deep | :bushy => _ = scene.kernel.task(culprit).revoke(root)
+    :undelivered | :many_objects => _ = scene.kernel.unload(culprit)
+    :nested_channels => scene.kernel.task(culprit).close(newest)
+  }
+
+  started = Clock.monotonic()
+  var steps = 0, destroyed = 0, frames = List<Duration>()
+  while not scene.kernel.is_idle() {
+    frame_start = Clock.monotonic()
+    steps += scene.kernel.clean_up(steps_per_frame, _ => { destroyed += 1 })
+    if scene.kernel.is_loaded(culprit) {
+      check(not scene.kernel.task(culprit).holds(newest), "a revoked handle doesn't work")
+    }
+
+    check(scene.kernel.task(helper).holds(spared), "another branch is untouched")
+    frames.push(Clock.monotonic() - frame_start)
+  }
+
+  objects = if shape is :many_objects | :nested_channels { handle_count } else { 0 }
+  check(destroyed == objects, "each object is destroyed once")
+  check(steps <= 3 * handle_count + 10, "the steps are in proportion to the handles")
+  check(scene.kernel.table(helper).size == 2, "the helper keeps just its own handles")
+  while scene.kernel.task(helper).receive(scene.line(helper)) is some(message) {
+    check(message.handles == [none], "a handle in a message is revoked too")
+  }
+
+  frames.sort()
+  Console.print(
+    "{shape.name}: made in {starting - growing}, cut off in {started - starting}, {steps} steps; "
+      + "{steps_per_frame} take {frames[frames.size / 2]}, and at worst {frames[frames.size - 1]}"
+  )
+}
+
+fn main() {
+  for shape in Shape.all { run(shape) }
+}

@@ -1,12 +1,10 @@
 // The kernel's state, and the calls that mods make on it.
 part frames, host
 
-import cost
 import ./access { Area, Permit, Refusal, Rights }
 import ./channels { Channel, Envelope, Mail, Message }
 import ./objects { Body, Destroyed, Kind, Object, ObjectId, Objects }
 import ./pool { Id, Key }
-import ./spans
 import ./task { HandleInfo, Task }
 import ./timers { Schedule, Timer }
 import ./tree { ModId, Node, Origin, Passing, Revocation, Tree }

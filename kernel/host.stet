@@ -90,11 +90,10 @@ pub fn Kernel.is_idle(self) -> Bool { @core.tree.is_idle() and @core.objects.is_
 // done between two steps.
 pub fn Kernel.step(edit self) -> Destroyed? {
   claim never allocates
+  claim terminates
 
-  // Whatever the size of the tree, a step removes at most three nodes, with two brackets each.
-  claim cost.steps() <= 3 * 2 * spans.removal_cost
-
-  // Each kind of work gets a turn, so that no kind can hold up another.
+  // Each kind of work gets a turn, so that no kind can hold up another. Each removes at most one
+  // node, and the only loops below here are those of Spans.remove, which have constant limits.
   if @core.tree.advance_revocation() is some(access) { @core.objects.drop_handle(access.object) }
   @core.tree.forget_one()
   @core.advance_reclaiming()

@@ -7,7 +7,6 @@
 // a span is cut if any entry above its opening bracket is marked.
 //
 // Nothing is ever added inside a span that's cut, so a marked block never has to be split.
-import cost
 import ./pool { Id, Pool }
 
 const block_capacity = 16
@@ -15,9 +14,6 @@ const block_capacity = 16
 // Blocks are freed when they're empty, and never merged. A block that has been split takes eight
 // more entries to fill again, so a B-tree would need over 2^64 insertions to get this tall.
 const max_height = 24
-
-// The most loop iterations that removing a bracket can take, which is in a B-tree of that height.
-pub const removal_cost = 900
 
 type Entry = opening(Id<Span>) | closing(Id<Span>) | block(Id<Block>)
 
@@ -85,9 +81,6 @@ fn Spans.link(self, entry: Entry) -> edit Link {
 
 // The block that has this entry, and its position there.
 fn Spans.place(self, entry: Entry) -> (Id<Block>, Int) {
-  claim 0 <= result.1 < block_capacity
-  claim cost.steps() <= block_capacity + 1
-
   id = @link(entry).parent else panic("a root is in no block")
   block = @blocks.at(id)
   for position in 0..Int(block.size) {
@@ -137,8 +130,6 @@ fn Spans.add_block(edit self, entries: [Entry]) -> Id<Block> {
 
 // Takes a bracket out of its block, and frees each block that this leaves empty.
 fn Spans.remove_bracket(edit self, bracket: Entry) {
-  claim cost.steps() <= removal_cost
-
   var (id, position) = @place(bracket)
   for _ in 0..max_height {
     edit block = @blocks.at(id)

@@ -88,3 +88,17 @@ test "an unloaded mod can't act, be granted a handle or be unloaded again" {
   expect kernel.unload(host) fails :not_allowed
   expect kernel.name(ann) == "ann" and kernel.load("ann") != ann
 }
+
+test "a mod can tell when its revocation has finished, and a budget is never overspent" {
+  var kernel = small_kernel()
+  ann = kernel.load("ann")
+  field = kernel.grant(kernel.create_region(farm), ann)
+  for _ in 0..10 { _ = kernel.task(ann).duplicate(field) }
+  revocation = kernel.task(ann).revoke(field)
+  expect kernel.history(ann, field) fails :not_held
+
+  expect kernel.clean_up(0, _ => {}) == 0 and kernel.clean_up(5, _ => {}) == 5
+  expect not kernel.task(ann).has_finished(revocation)
+  expect kernel.clean_up(100, _ => {}) < 100
+  expect kernel.task(ann).has_finished(revocation)
+}

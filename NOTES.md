@@ -21,3 +21,19 @@
 5. An object is destroyed exactly once, when its last handle goes.
 6. A mod reaches only what the handles in its own table allow, and passing one on never adds to that.
 7. Cleanup never holds up a frame: each step does a bounded amount of work, and allocates nothing.
+
+## Other rules
+- A handle that's closed, revoked or another mod's is refused in the same way, with `:not_held`.
+- Any holder can copy, wrap or send a handle. Rights only cover reading and writing its object.
+- Sending a handle doesn't give it up. Closing a handle gives up the power to revoke its descendants.
+- Only the host makes regions. Regions that overlap share cells, and destroying one leaves them as
+  they are.
+- Unloading a mod doesn't undo what it did. Its messages are still delivered, without their handles.
+- A revoked handle keeps its object in existence until a cleanup step removes it. The notice that an
+  object was destroyed always comes from a step, even if its last handle was closed.
+- A handle in a message keeps its object. Destroying a channel discards its messages. A channel whose
+  last handle is in its own queue lasts until that handle's ancestor is revoked or its sender is
+  unloaded, so one that the host leaves that way lasts as long as the kernel.
+- Revocations finish in the order that they started.
+- A mod that doesn't handle a refusal loses the rest of its turn, and runs again in the next frame.
+- Having about four billion handles at once is treated like running out of memory, and panics.

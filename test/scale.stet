@@ -6,7 +6,7 @@ import revocable { Area, Handle, Kernel, ModId, Task, host }
 const handle_count = 1_000_000
 const steps_per_frame = 1000
 
-type Shape = wide | deep | bushy | undelivered | many_objects | nested_channels
+type Shape = wide | deep | bushy | undelivered | many_objects | nested_channels | full_channel
 
 // The culprit makes the handles, and passes some to its helper over the line.
 unique type Scene { kernel: Kernel, culprit: ModId, helper: ModId, lines: Map<ModId, Handle> }
@@ -24,6 +24,7 @@ fn Scene.pass(edit self, handle: Handle, giver: ModId, receiver: ModId) -> Handl
 fn Scene.grow(edit self, shape: Shape, root: Handle) -> Handle {
   var rng = random.new(1), made: List<Handle> = [root]
   (culprit, helper, line) = (@culprit, @helper, @line(@culprit))
+  if shape == :full_channel { made.push(@kernel.task(culprit).create_channel()) }
   for _ in 0..if shape == :deep { handle_count / 2 } else { handle_count } {
     newest = made[made.size - 1]
     edit task = @kernel.task(culprit)
@@ -39,6 +40,7 @@ fn Scene.grow(edit self, shape: Shape, root: Handle) -> Handle {
         task.close(newest)
         made.push(outer)
       }
+      :full_channel => task.send(newest, "", [root])
     }
   }
 
@@ -64,7 +66,7 @@ fn run(shape: Shape) {
   match shape {
     :wide | :deep | :bushy => _ = scene.kernel.task(culprit).revoke(root)
     :undelivered | :many_objects => _ = scene.kernel.unload(culprit)
-    :nested_channels => scene.kernel.task(culprit).close(newest)
+    :nested_channels | :full_channel => scene.kernel.task(culprit).close(newest)
   }
 
   started = Clock.monotonic()
@@ -80,8 +82,14 @@ fn run(shape: Shape) {
     frames.push(Clock.monotonic() - frame_start)
   }
 
-  objects = if shape is :many_objects | :nested_channels { handle_count } else { 0 }
+  objects = match shape {
+    :many_objects | :nested_channels => handle_count
+    :full_channel => 1
+    :wide | :deep | :bushy | :undelivered => 0
+  }
+
   check(destroyed == objects, "each object is destroyed once")
+  check(steps >= handle_count, "no step does the work of many")
   check(steps <= 3 * handle_count + 10, "the steps are in proportion to the handles")
   check(scene.kernel.table(helper).size == 2, "the helper keeps just its own handles")
   while scene.kernel.task(helper).receive(scene.line(helper)) is some(message) {

@@ -1,0 +1,101 @@
+import revocable { Handle, Kernel, ModId, ObjectId, Task, host }
+import ./helpers { small_kernel }
+
+fn new_timers(edit task: any Task, count: Int) -> List<Handle> {
+  List.filled_by(count, _ => task.create_timer(:stopped))
+}
+
+fn objects_of(task: any Task, handles: [Handle]) -> List<ObjectId> {
+  handles.map(handle => task.inspect(handle).object)
+}
+
+// Returns a channel that has the last handles of these timers, with this many in each message.
+fn fill_channel(edit task: any Task, timers: [Handle], per_message: Size) -> Handle {
+  line = task.create_channel()
+  for batch in timers.chunks(per_message) { task.send(line, "", batch) }
+  for timer in timers { task.close(timer) }
+  line
+}
+
+test "a destroyed channel gives up one handle in each step, however they were packed" {
+  var kernel = small_kernel()
+  edit task = kernel.task(host)
+  timers = new_timers(edit task, 60)
+  objects = objects_of(task, timers)
+  line = fill_channel(edit task, timers, each(1, 7, 60))
+  task.close(line)
+
+  var left = objects.size
+  while not kernel.is_idle() {
+    _ = kernel.step()
+    now_left = objects.count(object => kernel.exists(object))
+    expect left - now_left <= 1
+    left = now_left
+  }
+
+  expect left == 0
+}
+
+test "a destroyed channel gives up one message in each step, even if they have no handles" {
+  var kernel = small_kernel()
+  edit task = kernel.task(host)
+  line = task.create_channel()
+  for _ in 0..60 { task.send(line, "hello", []) }
+  task.close(line)
+
+  for _ in 0..60 { expect kernel.step() is none }
+  expect kernel.step()?.kind == :channel and kernel.is_idle()
+}
+
+test "unloading a mod removes one of its handles in each step" {
+  var kernel = small_kernel()
+  ann = kernel.load("ann")
+  timers = new_timers(edit kernel.task(ann), 60)
+  objects = objects_of(kernel.task(ann), timers)
+  _ = kernel.unload(ann)
+  for left in reverse 0..60 {
+    expect kernel.step() is not none
+    expect objects.count(object => kernel.exists(object)) == left
+  }
+}
+
+test "a line of closed handles takes a step for each" {
+  var kernel = small_kernel()
+  edit task = kernel.task(host)
+  var handle = task.create_channel()
+  for _ in 0..60 {
+    next = task.duplicate(handle)
+    task.close(handle)
+    handle = next
+  }
+
+  task.close(handle)
+  expect kernel.clean_up(1000, _ => {}) == 60
+}
+
+fn kernel_with_work() -> Kernel {
+  var kernel = small_kernel()
+  ann = kernel.load("ann")
+  edit task = kernel.task(ann)
+  timers = new_timers(edit task, 5)
+  line = fill_channel(edit task, timers, 2)
+  task.close(line)
+  _ = new_timers(edit task, 3)
+  _ = kernel.unload(ann)
+  kernel
+}
+
+test "cleaning up with a budget does what that many steps do" {
+  var budgeted = kernel_with_work(), stepped = kernel_with_work()
+  budget = each(1, 2, 5, 100)
+  while not stepped.is_idle() {
+    var notices = List<ObjectId>(), expected = List<ObjectId>(), steps = 0
+    while steps < budget and not stepped.is_idle() {
+      if stepped.step() is some(destroyed) { expected.push(destroyed.object) }
+      steps += 1
+    }
+
+    expect budgeted.clean_up(budget, destroyed => notices.push(destroyed.object)) == steps
+    expect notices == expected and budgeted.is_idle() == stepped.is_idle()
+  }
+}

@@ -1,4 +1,4 @@
-import revocable { Handle, Kernel, ModId, ObjectId, Task, host }
+import revocable { Handle, Kernel, ObjectId, Revocation, Task, host }
 import ./helpers { small_kernel }
 
 fn new_timers(edit task: any Task, count: Int) -> List<Handle> {
@@ -98,4 +98,41 @@ test "cleaning up with a budget does what that many steps do" {
     expect budgeted.clean_up(budget, destroyed => notices.push(destroyed.object)) == steps
     expect notices == expected and budgeted.is_idle() == stepped.is_idle()
   }
+}
+
+// A revocation that takes all the handles of one object.
+data Started { revocation: Revocation, object: ObjectId }
+
+fn start_revocation(edit kernel: Kernel, copies: Int, is_unload: Bool) -> Started {
+  mod = kernel.load("mod")
+  edit task = kernel.task(mod)
+  root = task.create_timer(:stopped)
+  object = task.inspect(root).object
+  for _ in 0..copies { _ = task.duplicate(root) }
+  revocation = if is_unload { kernel.unload(mod) } else { task.revoke(root) }
+  Started { revocation, object }
+}
+
+test "of several revocations, each finishes once its own handles have gone" {
+  var kernel = small_kernel(), started = List<Started>()
+  (gap, unloads) = (each(0, 1, 3, 20), each(0, 2, 5))
+  for step in 0..200 {
+    while started.size < 5 and started.size * gap <= step {
+      copies = [3, 0, 6, 1, 2][started.size]
+      started.push(start_revocation(edit kernel, copies, started.size < unloads))
+    }
+
+    // The oldest one finishes in the first step that finds nothing left of it.
+    oldest = started.find_where(one => not kernel.has_finished(one.revocation)) else started.size
+    is_done = started.get(oldest) is some(first) and not kernel.exists(first.object)
+    _ = kernel.step()
+    for position, Started { revocation, object } in started {
+      has_finished = position < oldest or (position == oldest and is_done)
+      expect kernel.has_finished(revocation) == has_finished
+      expect kernel.task(host).has_finished(revocation) == has_finished
+      if has_finished { expect not kernel.exists(object) }
+    }
+  }
+
+  expect started.size == 5 and started.all(one => kernel.has_finished(one.revocation))
 }

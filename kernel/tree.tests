@@ -164,6 +164,23 @@ test "passing a handle back and forth doesn't lengthen the search for an unloade
   expect arrivals == 3
 }
 
+// Following a link to a node that has been taken out of the pool panics.
+test "a check reads only the arrivals in a history, and the handle's parent" {
+  var tree = tree_of_three_mods(), history: List<Handle> = [tree.add_root(ann, 7)]
+  for round in 1..=300 {
+    history.push(pass(edit tree, history[round - 1], ModId(u32(round % 3))))
+  }
+
+  newcomer = tree.add_table()
+  _ = tree.revoke(tree.id(tree.add_root(ann, 8)))
+  for handle in history[3..299] { tree.nodes.remove(tree.id(handle)) }
+
+  expect tree.find(ann, history[300]) is not none
+  expect tree.find(newcomer, pass(edit tree, history[300], newcomer)) is not none
+  _ = tree.revoke_table(bo)
+  expect tree.find(ann, history[300]) is none
+}
+
 test "nothing is left behind, whatever was closed or revoked along the way" (seed: u32) {
   var rng = random.new(seed), tree = tree_of_three_mods(), handles = List<(ModId, Handle)>()
   for _ in 0..1000 {

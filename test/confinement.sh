@@ -1,0 +1,63 @@
+#!/bin/sh
+# A mod that takes `any Task` can only make the Task's calls. This writes mods that try other
+# things, and expects the compiler to refuse each of them for the right reason.
+set -eu
+mkdir -p tmp
+folder=$(mktemp -d tmp/confinement.XXXXXX)
+trap 'rm -rf "$folder"' EXIT
+
+# Checks a game whose mod takes a task of type $1, and has the body $2.
+check() {
+  cat > "$folder/main.stet" <<STET
+import revocable { Core, Handle, Kernel, Next, Task, host }
+
+fn run_mod(edit task: $1, handle: Handle) -> Next {
+  var own = Kernel.new(1, 1)
+  edit other = own.task(host)
+  _ = (task.holds(handle), other.create_channel())
+  $2
+  :finished
+}
+
+fn main() {
+  var kernel = Kernel.new(1, 1)
+  handle = kernel.task(host).create_channel()
+  _ = kernel.run_frame((edit task) => run_mod(edit task, handle))
+}
+STET
+  stet check "$folder/main.stet" > "$folder/report" 2>&1
+}
+
+stop() {
+  echo "$1"
+  cat "$folder/report"
+  exit 1
+}
+
+allowed() { check "$1" "$2" || stop "should compile with $1: $2"; }
+
+refused() {
+  if check "$1" "$2"; then stop "a mod with $1 got away with: $2"; fi
+  grep -q "main.stet:[0-9:]* error: $3:" "$folder/report" || stop "should be refused as $3: $2"
+}
+
+allowed 'any Task' '_ = task.duplicate(handle)'
+
+# This is why a mod mustn't take a Core.
+allowed Core 'swap(edit task, edit other)'
+
+# It can't take the kernel away, or keep a copy in which its handles still work.
+refused 'any Task' 'swap(edit task, edit other)' types-differ
+refused 'any Task' '_ = [take task]' move-borrowed
+refused 'any Task' 'var kept = copy task; _ = kept.create_channel()' unmet-trait
+refused 'any Task + Copy' 'var kept = copy task; _ = kept.create_channel()' unmet-trait
+
+# It can't pose as another mod, or make the host's calls or the kernel's own.
+refused 'any Task' 'task.caller = host' unknown-member
+refused 'any Task' '_ = task.unload(host)' unknown-member
+refused 'any Task' '_ = task.create(:region)' unknown-member
+
+# It can't look inside the kernel or a handle, or forge a handle.
+refused 'any Task' 'Console.print("{task}")' not-printable
+refused 'any Task' '_ = handle.key' private-field
+refused 'any Task' '_ = Handle { ..handle }' private-field

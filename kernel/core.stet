@@ -25,6 +25,7 @@ pub unique type Core {
   cells: List<u32>,
   frame: Size = 0,
 }
+  claim @tree.is_valid()
 
 pub Core is Task {
   fn id(self) -> ModId { @caller }
@@ -87,7 +88,12 @@ pub Core is Task {
   fn send(edit self, channel: Handle, body: [u8], handles: [Handle]) fails Refusal {
     object = @authorize(channel, :channel, :writing).object
     sources = handles.map(handle => @find(handle))
-    sent = sources.map(source => @derive(source, :sent, @tree.access(source)))
+    sent = sources.map(source => {
+      invariant every id in sources { @tree.is_held(id) }
+
+      @derive(source, :sent, @tree.access(source))
+    })
+
     @mail.push(edit @objects.channel(object), Envelope { sender: @caller, body, handles: sent })
   }
 
@@ -110,6 +116,8 @@ pub Core is Task {
 }
 
 fn Core.find(self, handle: Handle) -> Id<Node<Access>> fails Refusal {
+  claim if succeeds { @tree.is_held(result) }
+
   @tree.find(@caller, handle.key) else fail :not_held
 }
 
@@ -136,6 +144,12 @@ fn Core.create(edit self, take body: Body, permit: Permit) -> Handle {
 }
 
 fn Core.derive(edit self, parent: Id<Node<Access>>, origin: Origin, access: Access) -> Handle {
+  claim every id: Id<Node<Access>> {
+    if (old @tree).is_held(id) { @tree.is_held(id) }
+  }
+
+  proved require @tree.is_held(parent)
+
   @objects.add_handle(access.object)
   Handle { key: @tree.derive(parent, origin, access) }
 }

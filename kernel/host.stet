@@ -44,9 +44,12 @@ pub fn Kernel.name(self, mod: ModId) -> Str {
 // Acts as a mod, or as the host. The result is a Task.
 pub fn Kernel.task(edit self, mod: ModId) -> edit Core fails Refusal {
   if not @is_loaded(mod) { fail :not_loaded }
-  @core.caller = mod
+  @core.act_as(mod)
   @core
 }
+
+// Stet's prover stops with an internal error if `task`, which lends the Core, assigns this itself.
+fn Core.act_as(edit self, mod: ModId) { @caller = mod }
 
 // Returns the host's handle to a new region. Regions that overlap share those cells.
 pub fn Kernel.create_region(edit self, area: Area) -> Handle fails Refusal {

@@ -5,9 +5,10 @@
 //
 // A closed handle stays in the tree while it has descendants. Otherwise a mod could hide what it
 // had passed on by closing its own handle. So only leaves are ever removed.
-part revocation
+part revocation, proofs/links
 
 import ./pool { Id, Key, Pool }
+import ./proofs/notes { Ages }
 import ./spans { Span, Spans }
 
 pub type ModId = distinct u32
@@ -49,11 +50,20 @@ pub type Tree<T: Plain> {
   pending: Deque<Target<T>>,
   walk: Walk<T>? = none,
   finished_count: Int = 0,
+  births: ProofOnly<Ages> = proof_only(Ages.new()),
+  joinings: ProofOnly<Ages> = proof_only(Ages.new()),
 }
 
-pub fn Tree.new() -> Tree<T> { Tree { nodes: Pool.new(), pending: Deque() } }
+pub fn Tree.new() -> Tree<T> {
+  claim result.is_valid()
+
+  Tree { nodes: Pool.new(), pending: Deque() }
+}
 
 pub fn Tree.add_table(edit self) -> ModId {
+  proved require @is_valid()
+  claim @is_valid()
+
   @tables.push(Table {})
   ModId(u32(@tables.size - 1))
 }
@@ -72,31 +82,38 @@ pub fn Tree.find(self, holder: ModId, handle: Key<Node<T>>) -> Id<Node<T>>? {
 pub fn Tree.access(self, id: Id<Node<T>>) -> T { @nodes.at(id).access }
 
 pub fn Tree.add_root(edit self, holder: ModId, access: T) -> Key<Node<T>> {
-  id = @nodes.insert(Node { access, holder, origin: :created, state: :held, is_arrival: true })
-  @join_list(id)
-  @nodes.key(id)
+  proved require @is_valid()
+  claim @is_valid()
+
+  @nodes.key(@add_leaf(Node { access, holder, origin: :created, state: :held, is_arrival: true }))
 }
 
 // Makes a child for the parent's holder. If it's sent or granted, nobody can use it until it's
 // delivered.
 pub fn Tree.derive(edit self, parent: Id<Node<T>>, origin: Origin, access: T) -> Key<Node<T>> {
+  proved require @is_valid() and @is_held(parent)
+  claim @is_valid()
+  claim every id: Id<Node<T>> {
+    if (old self).is_held(id) { @is_held(id) }
+  }
+
   @ensure_span(parent)
   source = @nodes.at(parent)
   holder = source.holder
   next_sibling = source.first_child
   earlier_arrival = if source.is_arrival { some(parent) } else { source.earlier_arrival }
   state: State = if origin is :sent | :granted { :in_message } else { :held }
-  id = @nodes.insert(Node { access, holder, origin, state, earlier_arrival, parent, next_sibling })
-
-  if next_sibling is some(next) { @nodes.at(next).previous_sibling = id }
-  @nodes.at(parent).first_child = id
-  @join_list(id)
+  id = @add_leaf(Node { access, holder, origin, state, earlier_arrival, parent, next_sibling })
   @nodes.key(id)
 }
 
 // Moves a handle from a message to the receiver's table. Returns false if it no longer works.
 pub fn Tree.deliver(edit self, handle: Key<Node<T>>, receiver: ModId) -> Bool {
+  proved require @is_valid()
+  claim @is_valid()
+
   id = @nodes.find(handle) else return false
+  if @nodes.at(id).state != :in_message { panic("a handle is only delivered once") }
   if @is_being_revoked(id) { return false }
 
   @leave_list(id)
@@ -111,9 +128,20 @@ pub fn Tree.deliver(edit self, handle: Key<Node<T>>, receiver: ModId) -> Bool {
 
 // Removes a handle whose message will never be delivered. Returns its access, unless it had
 // already gone.
-pub fn Tree.discard(edit self, handle: Key<Node<T>>) -> T? { @remove_leaf(try @nodes.find(handle)) }
+pub fn Tree.discard(edit self, handle: Key<Node<T>>) -> T? {
+  proved require @is_valid()
+  claim @is_valid()
+
+  id = try @nodes.find(handle)
+  if @nodes.at(id).state != :in_message { panic("a delivered handle is in no message") }
+  @remove_leaf(id)
+}
 
 pub fn Tree.close(edit self, id: Id<Node<T>>) {
+  proved require @is_valid() and @is_held(id)
+  claim @is_valid()
+
+  proof childless_is_leaf(self, id)
   if @nodes.at(id).first_child is none {
     _ = @remove_leaf(id)
   } else {
@@ -124,6 +152,9 @@ pub fn Tree.close(edit self, id: Id<Node<T>>) {
 // Removes one spent node, if there is one. That may leave its parent spent, so a long line of
 // closed handles goes one call at a time.
 pub fn Tree.forget_one(edit self) {
+  proved require @is_valid()
+  claim @is_valid()
+
   if @first_spent is some(id) { _ = @remove_leaf(id) }
 }
 
@@ -162,28 +193,89 @@ fn Tree.came_through(self, id: Id<Node<T>>, matches: fn(ModId) -> Bool) -> Bool 
   true
 }
 
+fn Tree.add_leaf(edit self, node: Node<T>) -> Id<Node<T>> {
+  proved require @is_linked() and @can_be_first_child(node)
+  claim @is_linked() and @has_gained(old self, result, node)
+  claim every mod: ModId { @has_table(mod) == (old self).has_table(mod) }
+  claim @tables.size == old @tables.size
+
+  id = @join_family(node)
+  @join_list(id)
+  id
+}
+
 // Returns the node's access if it was still a handle, and not just the record of a closed one.
 fn Tree.remove_leaf(edit self, id: Id<Node<T>>) -> T? {
+  proved require @is_valid() and @is_leaf(id)
+  claim @is_valid()
+
   @move_walk_off(id)
-  @leave_list(id)
-  node = @nodes.remove(id)
+  node = @take_leaf(id)
   if node.span is some(span) { @spans.remove(span) }
+  if node.previous_sibling is none
+      and node.next_sibling is none
+      and node.parent is some(parent)
+      and @nodes.at(parent).state == :closed {
+    proof childless_is_leaf(self, parent)
+    @mark_spent(parent)
+  }
+
+  if node.state is :held | :in_message { node.access } else { none }
+}
+
+fn Tree.take_leaf(edit self, id: Id<Node<T>>) -> Node<T> {
+  proved require @is_linked() and @is_leaf(id)
+  claim @is_linked() and @has_lost(old self, id, result)
+  claim every mod: ModId { @has_table(mod) == (old self).has_table(mod) }
+  claim @tables.size == old @tables.size
+
+  @leave_list(id)
+  @leave_family(id)
+}
+
+fn Tree.mark_spent(edit self, id: Id<Node<T>>) {
+  proved require @is_linked()
+  claim @is_linked() and @same_records(old self, id) and @same_generations(old self, none)
+  claim (old self).record(id) is some(was)
+    and identical(@record(id), Record { ..was, state: :spent })
+  claim every mod: ModId { @has_table(mod) == (old self).has_table(mod) }
+  claim @tables.size == old @tables.size
+
+  @leave_list(id)
+  @nodes.at(id).state = :spent
+  @join_list(id)
+}
+
+// Puts a new node in the pool, in front of its siblings.
+fn Tree.join_family(edit self, node: Node<T>) -> Id<Node<T>> {
+  proved require @children_are_linked() and @can_be_first_child(node)
+  claim @children_are_linked() and @has_gained(old self, result, node)
+  claim @same_listings(old self, result) and (old self).listing(result) is none
+
+  id = @nodes.insert(node)
+  @births = proof_only(@births.with_newest(u32(id)))
+  if node.next_sibling is some(next) { @nodes.at(next).previous_sibling = id }
+  if node.parent is some(parent) { @nodes.at(parent).first_child = id }
+  id
+}
+
+// Takes a leaf out of the pool, and closes the gap between its siblings.
+fn Tree.leave_family(edit self, id: Id<Node<T>>) -> Node<T> {
+  proved require @children_are_linked() and @is_leaf(id)
+  claim @children_are_linked() and @has_lost(old self, id, result)
+  claim @same_listings(old self, id) and @listing(id) is none
+
+  proof childless_is_leaf(self, id)
+  node = @nodes.remove(id)
   if node.next_sibling is some(next) { @nodes.at(next).previous_sibling = node.previous_sibling }
 
   if node.previous_sibling is some(previous) {
     @nodes.at(previous).next_sibling = node.next_sibling
   } else if node.parent is some(parent) {
     @nodes.at(parent).first_child = node.next_sibling
-    if node.next_sibling is none and @nodes.at(parent).state == :closed { @mark_spent(parent) }
   }
 
-  if node.state is :held | :in_message { node.access } else { none }
-}
-
-fn Tree.mark_spent(edit self, id: Id<Node<T>>) {
-  @leave_list(id)
-  @nodes.at(id).state = :spent
-  @join_list(id)
+  node
 }
 
 // Each node is in one list: that of the spent nodes, or else its holder's table. This makes another
@@ -195,13 +287,21 @@ fn Tree.replace_first(edit self, member: Id<Node<T>>, first: Id<Node<T>>?) -> Id
 }
 
 fn Tree.join_list(edit self, id: Id<Node<T>>) {
+  proved require @lists_are_linked(id)
+  claim @lists_are_linked(none) and @only_lists_differ(old self)
+
+  @joinings = proof_only(@joinings.with_newest(u32(id)))
   next = @replace_first(id, id)
+  prove (old self).listing(id) is some(listing) and next == (old self).first_in(listing.list)
   @nodes.at(id).previous_in_list = none
   @nodes.at(id).next_in_list = next
   if next is some(other) { @nodes.at(other).previous_in_list = id }
 }
 
 fn Tree.leave_list(edit self, id: Id<Node<T>>) {
+  proved require @lists_are_linked(none)
+  claim @lists_are_linked(id) and @only_lists_differ(old self)
+
   previous = @nodes.at(id).previous_in_list
   next = @nodes.at(id).next_in_list
   if next is some(other) { @nodes.at(other).previous_in_list = previous }

@@ -5,10 +5,10 @@
 //
 // A closed handle stays in the tree while it has descendants. Otherwise a mod could hide what it
 // had passed on by closing its own handle. So only leaves are ever removed.
-part revocation, proofs/links
+part revocation, proofs/links, proofs/lineage
 
 import ./pool { Id, Key, Pool }
-import ./proofs/notes { Ages }
+import ./proofs/notes { Ages, Notes }
 import ./spans { Span, Spans }
 
 pub type ModId = distinct u32
@@ -52,6 +52,8 @@ pub type Tree<T: Plain> {
   finished_count: Int = 0,
   births: ProofOnly<Ages> = proof_only(Ages.new()),
   joinings: ProofOnly<Ages> = proof_only(Ages.new()),
+  lineages: ProofOnly<Notes<Lineage<T>>> = proof_only(Notes.new(Lineage {})),
+  targets: ProofOnly<List<Target<T>>> = proof_only([]),
 }
 
 pub fn Tree.new() -> Tree<T> {
@@ -82,6 +84,7 @@ pub fn Tree.find(self, holder: ModId, handle: Key<Node<T>>) -> Id<Node<T>>? {
 pub fn Tree.access(self, id: Id<Node<T>>) -> T { @nodes.at(id).access }
 
 pub fn Tree.add_root(edit self, holder: ModId, access: T) -> Key<Node<T>> {
+  require @has_table(holder)
   proved require @is_valid()
   claim @is_valid()
 
@@ -109,6 +112,7 @@ pub fn Tree.derive(edit self, parent: Id<Node<T>>, origin: Origin, access: T) ->
 
 // Moves a handle from a message to the receiver's table. Returns false if it no longer works.
 pub fn Tree.deliver(edit self, handle: Key<Node<T>>, receiver: ModId) -> Bool {
+  require @has_table(receiver)
   proved require @is_valid()
   claim @is_valid()
 
@@ -116,14 +120,24 @@ pub fn Tree.deliver(edit self, handle: Key<Node<T>>, receiver: ModId) -> Bool {
   if @nodes.at(id).state != :in_message { panic("a handle is only delivered once") }
   if @is_being_revoked(id) { return false }
 
-  @leave_list(id)
   is_arrival = not @came_through(id, holder => holder == receiver)
+  @move_to_table(id, receiver, is_arrival)
+  true
+}
+
+fn Tree.move_to_table(edit self, id: Id<Node<T>>, holder: ModId, is_arrival: Bool) {
+  proved require @is_linked()
+  claim @is_linked() and @only_record_differs(old self, id) and @has_new_lineage(old self, id)
+  claim (old self).record(id) is some(was)
+    and identical(@record(id), Record { ..was, holder, state: :held, is_arrival })
+
+  @leave_list(id)
   edit node = @nodes.at(id)
-  node.holder = receiver
+  node.holder = holder
   node.state = :held
   node.is_arrival = is_arrival
   @join_list(id)
-  true
+  @note_lineage(id)
 }
 
 // Removes a handle whose message will never be delivered. Returns its access, unless it had
@@ -196,11 +210,12 @@ fn Tree.came_through(self, id: Id<Node<T>>, matches: fn(ModId) -> Bool) -> Bool 
 fn Tree.add_leaf(edit self, node: Node<T>) -> Id<Node<T>> {
   proved require @is_linked() and @can_be_first_child(node)
   claim @is_linked() and @has_gained(old self, result, node)
-  claim every mod: ModId { @has_table(mod) == (old self).has_table(mod) }
-  claim @tables.size == old @tables.size
+  claim @has_new_lineage(old self, result)
+  claim @same_tables(old self)
 
   id = @join_family(node)
   @join_list(id)
+  @note_lineage(id)
   id
 }
 
@@ -226,8 +241,7 @@ fn Tree.remove_leaf(edit self, id: Id<Node<T>>) -> T? {
 fn Tree.take_leaf(edit self, id: Id<Node<T>>) -> Node<T> {
   proved require @is_linked() and @is_leaf(id)
   claim @is_linked() and @has_lost(old self, id, result)
-  claim every mod: ModId { @has_table(mod) == (old self).has_table(mod) }
-  claim @tables.size == old @tables.size
+  claim @same_tables(old self)
 
   @leave_list(id)
   @leave_family(id)
@@ -235,11 +249,9 @@ fn Tree.take_leaf(edit self, id: Id<Node<T>>) -> Node<T> {
 
 fn Tree.mark_spent(edit self, id: Id<Node<T>>) {
   proved require @is_linked()
-  claim @is_linked() and @same_records(old self, id) and @same_generations(old self, none)
+  claim @is_linked() and @only_record_differs(old self, id)
   claim (old self).record(id) is some(was)
     and identical(@record(id), Record { ..was, state: :spent })
-  claim every mod: ModId { @has_table(mod) == (old self).has_table(mod) }
-  claim @tables.size == old @tables.size
 
   @leave_list(id)
   @nodes.at(id).state = :spent

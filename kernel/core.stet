@@ -89,7 +89,7 @@ pub Core is Task {
     object = @authorize(channel, :channel, :writing).object
     sources = handles.map(handle => @find(handle))
     sent = sources.map(source => {
-      invariant every id in sources { @tree.is_held(id) }
+      invariant every id in sources { @tree.is_usable(id) }
 
       @derive(source, :sent, @tree.access(source))
     })
@@ -116,7 +116,7 @@ pub Core is Task {
 }
 
 fn Core.find(self, handle: Handle) -> Id<Node<Access>> fails Refusal {
-  claim if succeeds { @tree.is_held(result) }
+  claim if succeeds { @tree.is_usable(result) }
 
   @tree.find(@caller, handle.key) else fail :not_held
 }
@@ -145,10 +145,10 @@ fn Core.create(edit self, take body: Body, permit: Permit) -> Handle {
 
 fn Core.derive(edit self, parent: Id<Node<Access>>, origin: Origin, access: Access) -> Handle {
   claim every id: Id<Node<Access>> {
-    if (old @tree).is_held(id) { @tree.is_held(id) }
+    if (old @tree).is_usable(id) { @tree.is_usable(id) }
   }
 
-  proved require @tree.is_held(parent)
+  proved require @tree.is_usable(parent)
 
   @objects.add_handle(access.object)
   Handle { key: @tree.derive(parent, origin, access) }

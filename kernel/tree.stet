@@ -5,7 +5,7 @@
 //
 // A closed handle stays in the tree while it has descendants. Otherwise a mod could hide what it
 // had passed on by closing its own handle. So only leaves are ever removed.
-part revocation, proofs/links, proofs/lineage
+part revocation, standing, proofs/links, proofs/lineage, proofs/cutoff
 
 import ./pool { Id, Key, Pool }
 import ./proofs/notes { Ages, Notes }
@@ -58,13 +58,14 @@ pub type Tree<T: Plain> {
 
 pub fn Tree.new() -> Tree<T> {
   claim result.is_valid()
+  claim every id: Id<Node<T>> { result.access_at(id) is none }
 
   Tree { nodes: Pool.new(), pending: Deque() }
 }
 
 pub fn Tree.add_table(edit self) -> ModId {
   proved require @is_valid()
-  claim @is_valid()
+  claim @is_valid() and @follows(old self) and @same_handles(old self)
 
   @tables.push(Table {})
   ModId(u32(@tables.size - 1))
@@ -72,6 +73,10 @@ pub fn Tree.add_table(edit self) -> ModId {
 
 // Finds a handle that this mod may use. The methods that take an Id expect one that came from here.
 pub fn Tree.find(self, holder: ModId, handle: Key<Node<T>>) -> Id<Node<T>>? {
+  proved require @is_valid()
+  claim (result is not none) == (@access_for(holder, handle) is not none)
+  claim if result is some(id) { id == handle.id and @key_at(id) == handle and @is_usable(id) }
+
   id = try @nodes.find(handle)
   node = @nodes.at(id)
   if node.state == :held and node.holder == holder and not @is_being_revoked(id) {
@@ -86,7 +91,13 @@ pub fn Tree.access(self, id: Id<Node<T>>) -> T { @nodes.at(id).access }
 pub fn Tree.add_root(edit self, holder: ModId, access: T) -> Key<Node<T>> {
   require @has_table(holder)
   proved require @is_valid()
-  claim @is_valid()
+  claim @is_valid() and @follows(old self) and @only_gains(old self, result)
+  claim identical(@standing(result), Standing {
+    access,
+    holder,
+    is_in_message: false,
+    lineage: Lineage { handles: [result], mods: [holder] },
+  })
 
   @nodes.key(@add_leaf(Node { access, holder, origin: :created, state: :held, is_arrival: true }))
 }
@@ -94,11 +105,15 @@ pub fn Tree.add_root(edit self, holder: ModId, access: T) -> Key<Node<T>> {
 // Makes a child for the parent's holder. If it's sent or granted, nobody can use it until it's
 // delivered.
 pub fn Tree.derive(edit self, parent: Id<Node<T>>, origin: Origin, access: T) -> Key<Node<T>> {
-  proved require @is_valid() and @is_held(parent)
-  claim @is_valid()
-  claim every id: Id<Node<T>> {
-    if (old self).is_held(id) { @is_held(id) }
-  }
+  proved require @is_valid() and @is_usable(parent)
+  claim @is_valid() and @follows(old self) and @only_gains(old self, result)
+  claim (old self).standing((old self).key_at(parent)) is some(giver)
+    and identical(@standing(result), Standing {
+      access,
+      holder: giver.holder,
+      is_in_message: origin is :sent | :granted,
+      lineage: giver.lineage.with_handle(result, giver.holder),
+    })
 
   @ensure_span(parent)
   source = @nodes.at(parent)
@@ -114,7 +129,9 @@ pub fn Tree.derive(edit self, parent: Id<Node<T>>, origin: Origin, access: T) ->
 pub fn Tree.deliver(edit self, handle: Key<Node<T>>, receiver: ModId) -> Bool {
   require @has_table(receiver)
   proved require @is_valid()
-  claim @is_valid()
+  claim @is_valid() and @follows(old self)
+  claim result == ((old self).standing(handle) is not none)
+  claim if result { @has_delivered(old self, handle, receiver) } else { identical(self, old self) }
 
   id = @nodes.find(handle) else return false
   if @nodes.at(id).state != :in_message { panic("a handle is only delivered once") }
@@ -122,6 +139,7 @@ pub fn Tree.deliver(edit self, handle: Key<Node<T>>, receiver: ModId) -> Bool {
 
   is_arrival = not @came_through(id, holder => holder == receiver)
   @move_to_table(id, receiver, is_arrival)
+  proof delivering_keeps_tree(old self, self, id, receiver)
   true
 }
 
@@ -144,7 +162,15 @@ fn Tree.move_to_table(edit self, id: Id<Node<T>>, holder: ModId, is_arrival: Boo
 // already gone.
 pub fn Tree.discard(edit self, handle: Key<Node<T>>) -> T? {
   proved require @is_valid()
-  claim @is_valid()
+  claim @is_valid() and @follows(old self)
+  claim if (old self).standing(handle) is some(was) { was.is_in_message and result is not none }
+  claim if result is some(access) {
+    (old self).key_at(handle.id) == handle
+      and identical((old self).access_at(handle.id), access)
+      and @only_loses(old self, handle.id)
+  } else {
+    identical(self, old self)
+  }
 
   id = try @nodes.find(handle)
   if @nodes.at(id).state != :in_message { panic("a delivered handle is in no message") }
@@ -152,14 +178,19 @@ pub fn Tree.discard(edit self, handle: Key<Node<T>>) -> T? {
 }
 
 pub fn Tree.close(edit self, id: Id<Node<T>>) {
-  proved require @is_valid() and @is_held(id)
-  claim @is_valid()
+  proved require @is_valid() and @is_usable(id)
+  claim @is_valid() and @follows(old self) and @only_loses(old self, id)
 
   proof childless_is_leaf(self, id)
   if @nodes.at(id).first_child is none {
     _ = @remove_leaf(id)
   } else {
     @nodes.at(id).state = :closed
+    prove @same_families(old self)
+      and @same_listings(old self, none)
+      and @only_record_differs(old self, id)
+    prove (old self).record(id) is some(was)
+      and identical(@record(id), Record { ..was, state: :closed })
   }
 }
 
@@ -167,15 +198,19 @@ pub fn Tree.close(edit self, id: Id<Node<T>>) {
 // closed handles goes one call at a time.
 pub fn Tree.forget_one(edit self) {
   proved require @is_valid()
-  claim @is_valid()
+  claim @is_valid() and @follows(old self) and @same_handles(old self)
 
-  if @first_spent is some(id) { _ = @remove_leaf(id) }
+  id = @first_spent else return
+  prove @first_in(none) == id and @record(id)?.state == :spent
+  _ = @remove_leaf(id)
 }
 
 pub fn Tree.is_idle(self) -> Bool { @first_spent is none and @pending.is_empty() }
 
 // The handles that this mod can use, newest first.
 pub fn Tree.table(self, holder: ModId) -> List<Key<Node<T>>> {
+  proved require @is_valid()
+
   var handles = List<Key<Node<T>>>(), at = @tables[Int(holder)].first
   while at is some(id) {
     handle = @nodes.key(id)
@@ -202,31 +237,56 @@ pub fn Tree.history(self, id: Id<Node<T>>) -> List<Passing> {
 
 // Whether the handle or any of its ancestors has a holder that passes the test.
 fn Tree.came_through(self, id: Id<Node<T>>, matches: fn(ModId) -> Bool) -> Bool {
+  proved require @is_a_forest() and @arrivals_are_right()
+  claim result == any mod in @lineage(id).mods { matches(mod) }
+
   var at = id
-  while not matches(@nodes.at(at).holder) { at = @nodes.at(at).earlier_arrival else return false }
+  while not matches(@nodes.at(at).holder) {
+    invariant (any mod in @lineage(at).mods { matches(mod) })
+      == any mod in @lineage(id).mods { matches(mod) }
+
+    prove @record(at) is some(record) and @has_its_arrival(record)
+    at = @nodes.at(at).earlier_arrival else return false
+  }
+
+  prove @record(at) is some(record) and @lineage(at).mods.has(record.holder)
   true
 }
 
 fn Tree.add_leaf(edit self, node: Node<T>) -> Id<Node<T>> {
-  proved require @is_linked() and @can_be_first_child(node)
-  claim @is_linked() and @has_gained(old self, result, node)
-  claim @has_new_lineage(old self, result)
-  claim @same_tables(old self)
+  proved require @is_valid() and @can_add(node) and @can_be_first_child(node)
+  claim @is_valid() and @follows(old self) and @only_gains(old self, @key_at(result))
+  claim @has_gained(old self, result, node)
+    and @has_new_lineage(old self, result)
+    and not @is_cut_off(result)
 
   id = @join_family(node)
   @join_list(id)
   @note_lineage(id)
+  proof adding_keeps_tree(old self, self, id, node)
   id
 }
 
 // Returns the node's access if it was still a handle, and not just the record of a closed one.
 fn Tree.remove_leaf(edit self, id: Id<Node<T>>) -> T? {
   proved require @is_valid() and @is_leaf(id)
-  claim @is_valid()
+  claim @is_valid() and @follows(old self) and @only_loses(old self, id)
+  claim identical(result, (old self).access_at(id))
 
   @move_walk_off(id)
   node = @take_leaf(id)
   if node.span is some(span) { @spans.remove(span) }
+  proof removing_keeps_tree(old self, self, id)
+  if node.state is :held | :in_message { node.access } else { none }
+}
+
+fn Tree.take_leaf(edit self, id: Id<Node<T>>) -> Node<T> {
+  proved require @is_linked() and @is_leaf(id)
+  claim @is_linked() and @has_removed(old self, id)
+  claim identical((old self).record(id), record_of((old self).key_at(id), result))
+
+  @leave_list(id)
+  node = @leave_family(id)
   if node.previous_sibling is none
       and node.next_sibling is none
       and node.parent is some(parent)
@@ -235,16 +295,7 @@ fn Tree.remove_leaf(edit self, id: Id<Node<T>>) -> T? {
     @mark_spent(parent)
   }
 
-  if node.state is :held | :in_message { node.access } else { none }
-}
-
-fn Tree.take_leaf(edit self, id: Id<Node<T>>) -> Node<T> {
-  proved require @is_linked() and @is_leaf(id)
-  claim @is_linked() and @has_lost(old self, id, result)
-  claim @same_tables(old self)
-
-  @leave_list(id)
-  @leave_family(id)
+  node
 }
 
 fn Tree.mark_spent(edit self, id: Id<Node<T>>) {

@@ -1,0 +1,113 @@
+// The words that the kernel's claims use for what a handle can do, and for how that may change.
+// None of this exists at run time.
+part of tree
+
+// A handle that works: it's in its holder's table, or else in a message from that mod.
+pub spec data Standing<T: Plain> {
+  access: T,
+  holder: ModId,
+  is_in_message: Bool,
+  lineage: Lineage<T>,
+}
+
+// It's none once the handle has been closed, or any revocation has started that covers it.
+pub spec fn Tree.standing(self, handle: Key<Node<T>>) -> Standing<T>? {
+  Record { key, access, holder, state, .. } = try @record(handle.id)
+  if key != handle or state is :closed | :spent or @is_cut_off(handle.id) { return none }
+  Standing { access, holder, is_in_message: state == :in_message, lineage: @lineage(handle.id) }
+}
+
+// What a mod may do with a handle, if that's in its own table and works.
+pub spec fn Tree.access_for(self, mod: ModId, handle: Key<Node<T>>) -> T? {
+  Standing { access, holder, is_in_message, .. } = try @standing(handle)
+  if holder == mod and not is_in_message { access } else { none }
+}
+
+// The handle in this slot, which may be one that a revocation has yet to remove.
+pub spec fn Tree.access_at(self, id: Id<Node<T>>) -> T? {
+  record = try @record(id)
+  if record.state is :held | :in_message { record.access } else { none }
+}
+
+pub spec fn Tree.key_at(self, id: Id<Node<T>>) -> Key<Node<T>> { @nodes.key_at(id) }
+
+pub spec fn Tree.is_usable(self, id: Id<Node<T>>) -> Bool {
+  @record(id)?.state == :held and not @is_cut_off(id)
+}
+
+// What every change keeps to. A handle that has stopped working never works again, one that works
+// keeps its access and its ancestors, and no revocation is forgotten.
+pub spec fn Tree.follows(self, before: Tree<T>) -> Bool {
+  before.targets.is_prefix_of(@targets)
+    and before.finished_count <= @finished_count
+    and every handle: Key<Node<T>> {
+      if before.has_issued(handle) {
+        @has_issued(handle)
+          and if @standing(handle) is some(now) {
+            before.standing(handle) is some(was)
+              and identical(now.access, was.access)
+              and now.lineage.handles == was.lineage.handles
+          }
+      }
+    }
+}
+
+pub spec fn Tree.same_standings(self, before: Tree<T>, changed: Key<Node<T>>?) -> Bool {
+  every handle: Key<Node<T>> {
+    handle == changed or identical(@standing(handle), before.standing(handle))
+  }
+}
+
+pub spec fn Tree.same_accesses(self, before: Tree<T>, changed: Id<Node<T>>?) -> Bool {
+  every id: Id<Node<T>> {
+    id == changed or identical(@access_at(id), before.access_at(id))
+  }
+}
+
+pub spec fn Tree.same_handles(self, before: Tree<T>) -> Bool {
+  @same_standings(before, none) and @same_accesses(before, none)
+}
+
+pub spec fn Tree.only_gains(self, before: Tree<T>, handle: Key<Node<T>>) -> Bool {
+  not before.has_issued(handle)
+    and before.access_at(handle.id) is none
+    and @same_standings(before, handle)
+    and @same_accesses(before, handle.id)
+}
+
+pub spec fn Tree.only_loses(self, before: Tree<T>, id: Id<Node<T>>) -> Bool {
+  @standing(before.key_at(id)) is none
+    and @access_at(id) is none
+    and @same_standings(before, before.key_at(id))
+    and @same_accesses(before, id)
+}
+
+// The handle has gone from a message to this mod's table, which is now in its lineage.
+pub spec fn Tree.has_delivered(
+  self,
+  before: Tree<T>,
+  handle: Key<Node<T>>,
+  receiver: ModId,
+) -> Bool {
+  was = before.standing(handle) else return false
+  now = @standing(handle) else return false
+  was.is_in_message
+    and not now.is_in_message
+    and now.holder == receiver
+    and @same_standings(before, handle)
+    and @same_accesses(before, none)
+    and every mod: ModId {
+      now.lineage.mods.has(mod) == (mod == receiver or was.lineage.mods.has(mod))
+    }
+}
+
+// All the handles that the target covers have stopped working, and no other has changed.
+pub spec fn Tree.has_revoked(self, before: Tree<T>, target: Target<T>) -> Bool {
+  @same_accesses(before, none) and every handle: Key<Node<T>> {
+    if before.standing(handle) is some(was) and not was.lineage.is_covered_by(target) {
+      identical(@standing(handle), was)
+    } else {
+      @standing(handle) is none
+    }
+  }
+}

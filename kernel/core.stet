@@ -1,9 +1,9 @@
 // The kernel's state, and the calls that mods make on it.
-part frames, host
+part frames, host, proofs/counts
 
 import ./access { Area, Permit, Refusal, Rights }
 import ./channels { Channel, Envelope, Mail, Message }
-import ./objects { Body, Destroyed, Kind, Object, ObjectId, Objects }
+import ./objects { Body, Destroyed, Kind, Object, ObjectId, Objects, slot_of }
 import ./pool { Id, Key }
 import ./task { HandleInfo, Task }
 import ./timers { Schedule, Timer }
@@ -25,7 +25,10 @@ pub unique type Core {
   cells: List<u32>,
   frame: Size = 0,
 }
-  claim @tree.is_valid()
+  claim @tree.is_valid() and @objects.is_valid()
+  claim counts_are_right(@tree, @objects)
+  claim every method { @tree.follows(old @tree) }
+  claim every method except [advance_reclaiming] { @objects.follows(old @objects) }
 
 pub Core is Task {
   fn id(self) -> ModId { @caller }
@@ -61,9 +64,14 @@ pub Core is Task {
     id = @find(handle)
     @objects.drop_handle(@tree.access(id).object)
     @tree.close(id)
+    proof count_after_change(old @tree, @tree, id)
   }
 
-  fn revoke(edit self, handle: Handle) -> Revocation fails Refusal { @tree.revoke(@find(handle)) }
+  fn revoke(edit self, handle: Handle) -> Revocation fails Refusal {
+    revocation = @tree.revoke(@find(handle))
+    proof count_is_unchanged(old @tree, @tree)
+    revocation
+  }
 
   fn has_finished(self, revocation: Revocation) -> Bool { @tree.has_finished(revocation) }
 
@@ -90,6 +98,7 @@ pub Core is Task {
     sources = handles.map(handle => @find(handle))
     sent = sources.map(source => {
       invariant every id in sources { @tree.is_usable(id) }
+      invariant @tree.follows(old @tree) and @objects.follows(old @objects)
 
       @derive(source, :sent, @tree.access(source))
     })
@@ -100,8 +109,12 @@ pub Core is Task {
   fn receive(edit self, channel: Handle) -> Message? fails Refusal {
     object = @authorize(channel, :channel, :reading).object
     Envelope { sender, body, handles } = take try @mail.pop(edit @objects.channel(object))
-    delivered =
-      handles.map(sent => if @tree.deliver(sent.key, @caller) { some(sent) } else { none })
+    delivered = handles.map(sent => {
+      invariant @tree.follows(old @tree) and @objects.follows(old @objects)
+
+      if @deliver(sent, @caller) { some(sent) } else { none }
+    })
+
     Message { sender, body, handles: delivered }
   }
 
@@ -140,7 +153,9 @@ fn Core.cell_index(self, region: Handle, use: Use, x: Int, y: Int) -> Int fails 
 }
 
 fn Core.create(edit self, take body: Body, permit: Permit) -> Handle {
-  Handle { key: @tree.add_root(@caller, Access { object: @objects.create(body), permit }) }
+  key = @tree.add_root(@caller, Access { object: @objects.create(body), permit })
+  proof count_after_change(old @tree, @tree, key.id)
+  Handle { key }
 }
 
 fn Core.derive(edit self, parent: Id<Node<Access>>, origin: Origin, access: Access) -> Handle {
@@ -148,8 +163,17 @@ fn Core.derive(edit self, parent: Id<Node<Access>>, origin: Origin, access: Acce
     if (old @tree).is_usable(id) { @tree.is_usable(id) }
   }
 
-  proved require @tree.is_usable(parent)
+  proved require @tree.is_usable(parent) and @tree.access_at(parent)?.object == access.object
 
+  proof counted_if_there(@tree, access.object)
   @objects.add_handle(access.object)
-  Handle { key: @tree.derive(parent, origin, access) }
+  key = @tree.derive(parent, origin, access)
+  proof count_after_change(old @tree, @tree, key.id)
+  Handle { key }
+}
+
+fn Core.deliver(edit self, handle: Handle, receiver: ModId) -> Bool {
+  is_delivered = @tree.deliver(handle.key, receiver)
+  proof count_is_unchanged(old @tree, @tree)
+  is_delivered
 }

@@ -10,6 +10,7 @@ pub unique type Kernel { core: Core, names: List<Text>, schedule: List<Scheduled
 pub fn Kernel.new(width: u32, height: u32) -> Kernel {
   var tree = Tree<Access>.new()
   caller = tree.add_table()
+  proof empty_tree_has_no_handles(tree)
   world = Area { x: 0, y: 0, width, height }
   cells = List.filled(Int(width) * height, u32(0))
   core = Core { tree, objects: Objects.new(), mail: Mail.new(), caller, world, cells }
@@ -20,6 +21,7 @@ pub fn Kernel.new(width: u32, height: u32) -> Kernel {
 pub fn Kernel.load(edit self, take name: Text) -> ModId {
   @names.push(name)
   mod = @core.tree.add_table()
+  proof count_is_unchanged(old @core.tree, @core.tree)
   @schedule.push(Scheduled { mod })
   mod
 }
@@ -29,7 +31,9 @@ pub fn Kernel.unload(edit self, mod: ModId) -> Revocation fails Refusal {
   if mod == host { fail :not_allowed }
   if not @is_loaded(mod) { fail :not_loaded }
   @schedule.retain(scheduled => scheduled.mod != mod)
-  @core.tree.revoke_table(mod)
+  revocation = @core.tree.revoke_table(mod)
+  proof count_is_unchanged(old @core.tree, @core.tree)
+  revocation
 }
 
 pub fn Kernel.is_loaded(self, mod: ModId) -> Bool { @core.tree.has_table(mod) }
@@ -64,7 +68,7 @@ pub fn Kernel.grant(edit self, handle: Handle, receiver: ModId) -> Handle fails 
   edit core = @task(host)
   id = core.find(handle)
   granted = core.derive(id, :granted, core.tree.access(id))
-  if not core.tree.deliver(granted.key, receiver) { panic("a working handle's new child works") }
+  if not core.deliver(granted, receiver) { panic("a working handle's new child works") }
   granted
 }
 
@@ -79,7 +83,17 @@ pub fn Kernel.history(self, mod: ModId, handle: Handle) -> List<Passing> fails R
 }
 
 // An object exists until its last handle has been closed, or removed by a cleanup step.
-pub fn Kernel.exists(self, object: ObjectId) -> Bool { @core.objects.exists(object) }
+pub fn Kernel.exists(self, object: ObjectId) -> Bool {
+  claim result == any id: Id<Node<Access>> {
+    @core.tree.access_at(id) is some(access) and @core.objects.id_at(access.object) == object
+  }
+
+  claim result == (@core.objects.stage(object) == :alive)
+
+  proof counted_if_there(@core.tree, slot_of(object))
+
+  @core.objects.exists(object)
+}
 
 // Whether all of a revocation's handles have been removed.
 pub fn Kernel.has_finished(self, revocation: Revocation) -> Bool {
@@ -87,25 +101,47 @@ pub fn Kernel.has_finished(self, revocation: Revocation) -> Bool {
 }
 
 // Whether there's no cleanup left to do.
-pub fn Kernel.is_idle(self) -> Bool { @core.tree.is_idle() and @core.objects.is_idle() }
+pub fn Kernel.is_idle(self) -> Bool {
+  claim if result {
+    every object: ObjectId { @core.objects.stage(object) != :destroyed }
+  }
+
+  @core.tree.is_idle() and @core.objects.is_idle()
+}
 
 // Takes one step of cleanup. Each destroyed object is returned by exactly one step. Anything may be
 // done between two steps.
 pub fn Kernel.step(edit self) -> Destroyed? {
   claim never allocates
   claim terminates
+  claim @core.objects.has_reported(old @core.objects, result)
 
   // Each kind of work gets a turn, so that no kind can hold up another. Each removes at most one
   // node, and the only loops below here are those of Spans.remove, which have constant limits.
-  if @core.tree.advance_revocation() is some(access) { @core.objects.drop_handle(access.object) }
-  @core.tree.forget_one()
+  @core.advance_revocation()
+  @core.forget_one()
   @core.advance_reclaiming()
 }
 
+fn Core.advance_revocation(edit self) {
+  claim @objects.follows(old @objects)
+
+  if @tree.advance_revocation() is some(access) { @objects.drop_handle(access.object) }
+  proof count_after_change(old @tree, @tree, (old @tree).next_to_revoke() else 0)
+}
+
+fn Core.forget_one(edit self) {
+  @tree.forget_one()
+  proof count_is_unchanged(old @tree, @tree)
+}
+
 fn Core.advance_reclaiming(edit self) -> Destroyed? {
+  claim @objects.has_reported(old @objects, result)
+
   channel = @objects.channel_to_empty() else return @objects.reclaim_one()
   handle = try @mail.discard_piece(edit @objects.channel(channel))
   if @tree.discard(handle.key) is some(access) { @objects.drop_handle(access.object) }
+  proof count_after_change(old @tree, @tree, handle.key.id)
   none
 }
 

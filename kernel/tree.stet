@@ -86,7 +86,11 @@ pub fn Tree.find(self, holder: ModId, handle: Key<Node<T>>) -> Id<Node<T>>? {
   }
 }
 
-pub fn Tree.access(self, id: Id<Node<T>>) -> T { @nodes.at(id).access }
+pub fn Tree.access(self, id: Id<Node<T>>) -> T {
+  claim if @access_at(id) is some(access) { identical(result, access) }
+
+  @nodes.at(id).access
+}
 
 pub fn Tree.add_root(edit self, holder: ModId, access: T) -> Key<Node<T>> {
   require @has_table(holder)

@@ -30,6 +30,8 @@ pub fn Mail.push(edit self, edit channel: Channel, take envelope: Envelope) {
 }
 
 pub fn Mail.pop(edit self, edit channel: Channel) -> Envelope? {
+  claim (result?.handles else []) == (old self).first_handles(old channel)
+
   Queued { envelope, next } = take @queued.remove(try channel.first)
   channel.first = next
   if next is none { channel.last = none }
@@ -39,7 +41,14 @@ pub fn Mail.pop(edit self, edit channel: Channel) -> Envelope? {
 // Takes one piece out of a destroyed channel: a handle from its first message, which is returned,
 // or else that message, once it has none left.
 pub fn Mail.discard_piece(edit self, edit channel: Channel) -> Handle? {
+  claim result == (old self).first_handles(old channel).last()
+
   handle = @queued.at(try channel.first).envelope.handles.pop()
   if handle is none { _ = @pop(edit channel) }
   handle
+}
+
+pub spec fn Mail.first_handles(self, channel: Channel) -> [Handle] {
+  first = channel.first else return []
+  @queued.get(first)?.envelope.handles else []
 }

@@ -1,5 +1,5 @@
 // The kernel's state, and the calls that mods make on it.
-part frames, host, proofs/counts
+part frames, host, rules, proofs/counts
 
 import ./access { Area, Permit, Refusal, Rights }
 import ./channels { Channel, Envelope, Mail, Message }
@@ -27,15 +27,34 @@ pub unique type Core {
 }
   claim @tree.is_valid() and @objects.is_valid()
   claim counts_are_right(@tree, @objects)
+  claim areas_are_inside(@tree, @world)
+  // A handle that has stopped working never works again, and only a step reports an object.
   claim every method { @tree.follows(old @tree) }
   claim every method except [advance_reclaiming] { @objects.follows(old @objects) }
+  // The rest are about a mod's calls. One that's refused changes nothing.
+  claim every pub method {
+    if fails { identical(self, old self) }
+  }
+  claim every pub method { @caller == old @caller and @adds_no_access(old self) }
+  // The calls that are left out say what they change.
+  claim every pub method except [close, revoke, receive] { @keeps_handles(old self) }
+  claim every pub method except [set_timer, take_ticks, send, receive] {
+    @keeps_objects(old self, none) and identical(@mail, old @mail)
+  }
+  claim every pub method except [write_cell] { @cells == old @cells }
 
 pub Core is Task {
   fn id(self) -> ModId { @caller }
 
-  fn holds(self, handle: Handle) -> Bool { @tree.find(@caller, handle.key) is not none }
+  fn holds(self, handle: Handle) -> Bool {
+    claim result == (@access(handle) is not none)
+
+    @tree.find(@caller, handle.key) is not none
+  }
 
   fn inspect(self, handle: Handle) -> HandleInfo fails Refusal {
+    claim succeeds == (@access(handle) is not none)
+
     Access { object, permit } = @tree.access(@find(handle))
     kind = @objects.kind(object)
     area = if kind == :region { some(permit.area) } else { none }
@@ -43,17 +62,44 @@ pub Core is Task {
   }
 
   fn duplicate(edit self, handle: Handle) -> Handle fails Refusal {
+    claim if (old self).access(handle) is some(access) {
+      succeeds
+        and @access(result) == access
+        and @has_derived(old self, result, handle, access.permit)
+    } else {
+      fails :not_held
+    }
+
     id = @find(handle)
     @derive(id, :copied, @tree.access(id))
   }
 
   fn wrap(edit self, handle: Handle, rights: Rights) -> Handle fails Refusal {
+    claim if (old self).access(handle) is some(access)
+        and is_within(Permit { ..access.permit, rights }, access.permit) {
+      succeeds
+        and @access(result) is not none
+        and @has_derived(old self, result, handle, Permit { ..access.permit, rights })
+    } else {
+      fails
+    }
+
     id = @find(handle)
     Access { object, permit } = @tree.access(id)
     @derive(id, :wrapped, Access { object, permit: permit.narrow(Permit { ..permit, rights }) })
   }
 
   fn wrap_region(edit self, region: Handle, rights: Rights, area: Area) -> Handle fails Refusal {
+    claim if (old self).access(region) is some(access)
+        and (old @objects).kind_of(access.object) == :region
+        and is_within(Permit { rights, area }, access.permit) {
+      succeeds
+        and @access(result) is not none
+        and @has_derived(old self, result, region, Permit { rights, area })
+    } else {
+      fails
+    }
+
     id = @find(region)
     Access { object, permit } = @tree.access(id)
     if @objects.kind(object) != :region { fail :wrong_kind }
@@ -61,6 +107,11 @@ pub Core is Task {
   }
 
   fn close(edit self, handle: Handle) fails Refusal {
+    claim succeeds == ((old self).access(handle) is not none)
+    claim if succeeds {
+      @tree.only_loses(old @tree, handle.key.id) and @tree.standing(handle.key) is none
+    }
+
     id = @find(handle)
     @objects.drop_handle(@tree.access(id).object)
     @tree.close(id)
@@ -68,74 +119,124 @@ pub Core is Task {
   }
 
   fn revoke(edit self, handle: Handle) -> Revocation fails Refusal {
+    claim succeeds == ((old self).access(handle) is not none)
+    claim if succeeds {
+      @tree.has_revoked(old @tree, :handle(handle.key))
+        and @tree.target_of(result) == :handle(handle.key)
+    }
+
     revocation = @tree.revoke(@find(handle))
     proof count_is_unchanged(old @tree, @tree)
     revocation
   }
 
-  fn has_finished(self, revocation: Revocation) -> Bool { @tree.has_finished(revocation) }
+  fn has_finished(self, revocation: Revocation) -> Bool {
+    claim if result { @tree.has_nothing_left_of(revocation) }
+
+    @tree.has_finished(revocation)
+  }
 
   fn create_timer(edit self, schedule: Schedule) -> Handle fails Refusal {
+    claim if schedule == :repeating(0) {
+      fails
+    } else {
+      succeeds and @has_created(old self, result, :timer)
+    }
+
     @create(:timer(Timer.new(schedule, @frame)), Permit { rights: :read_write })
   }
 
   fn set_timer(edit self, timer: Handle, schedule: Schedule) fails Refusal {
+    claim succeeds == ((old self).allows(timer, :timer, :writing) and schedule != :repeating(0))
+    claim @keeps_objects(old self, timer) and identical(@mail, old @mail)
+
     object = @authorize(timer, :timer, :writing).object
     @objects.timer(object) = Timer.new(schedule, @frame)
   }
 
   fn take_ticks(edit self, timer: Handle) -> Int fails Refusal {
+    claim succeeds == (old self).allows(timer, :timer, :reading)
+    claim @keeps_objects(old self, timer) and identical(@mail, old @mail)
+
     object = @authorize(timer, :timer, :reading).object
     @objects.timer(object).take_ticks(@frame)
   }
 
   fn create_channel(edit self) -> Handle {
+    claim @has_created(old self, result, :channel)
+
     @create(:channel(Channel.new()), Permit { rights: :read_write })
   }
 
   fn send(edit self, channel: Handle, body: [u8], handles: [Handle]) fails Refusal {
+    claim succeeds
+      == ((old self).allows(channel, :channel, :writing)
+        and every handle in handles { (old self).access(handle) is not none })
+    claim @keeps_objects(old self, channel)
+
     object = @authorize(channel, :channel, :writing).object
     sources = handles.map(handle => @find(handle))
-    sent = sources.map(source => {
-      invariant every id in sources { @tree.is_usable(id) }
-      invariant @tree.follows(old @tree) and @objects.follows(old @objects)
-
-      @derive(source, :sent, @tree.access(source))
-    })
-
+    sent = @derive_to_send(sources)
     @mail.push(edit @objects.channel(object), Envelope { sender: @caller, body, handles: sent })
   }
 
   fn receive(edit self, channel: Handle) -> Message? fails Refusal {
+    claim succeeds == (old self).allows(channel, :channel, :reading)
+    claim @keeps_objects(old self, channel)
+    claim if (old self).access(channel) is some(access) and succeeds {
+      @has_received(old self, (old self).first_handles(access.object), result?.handles else [])
+    }
+
     object = @authorize(channel, :channel, :reading).object
     Envelope { sender, body, handles } = take try @mail.pop(edit @objects.channel(object))
-    delivered = handles.map(sent => {
-      invariant @tree.follows(old @tree) and @objects.follows(old @objects)
-
-      if @deliver(sent, @caller) { some(sent) } else { none }
-    })
-
-    Message { sender, body, handles: delivered }
+    Message { sender, body, handles: @deliver_all(handles) }
   }
 
   fn read_cell(self, region: Handle, x: Int, y: Int) -> u32 fails Refusal {
+    claim if @allows_cell(region, :reading, x, y) {
+      succeeds and result == @cell(x, y)
+    } else {
+      fails
+    }
+
     @cells[@cell_index(region, :reading, x, y)]
   }
 
   fn write_cell(edit self, region: Handle, x: Int, y: Int, value: u32) fails Refusal {
+    claim if (old self).allows_cell(region, :writing, x, y) {
+      succeeds and @cell(x, y) == value
+    } else {
+      fails
+    }
+
+    claim every column: Int {
+      every row: Int {
+        (column == x and row == y) or @cell(column, row) == (old self).cell(column, row)
+      }
+    }
+
     index = @cell_index(region, :writing, x, y)
     @cells[index] = value
   }
 }
 
 fn Core.find(self, handle: Handle) -> Id<Node<Access>> fails Refusal {
-  claim if succeeds { @tree.is_usable(result) }
+  claim if @access(handle) is some(access) {
+    succeeds
+      and @tree.key_at(result) == handle.key
+      and @tree.is_usable(result)
+      and @tree.access_at(result) == access
+  } else {
+    fails :not_held
+  }
 
   @tree.find(@caller, handle.key) else fail :not_held
 }
 
 // Every use of an object comes through here.
 fn Core.authorize(self, handle: Handle, kind: Kind, use: Use) -> Access fails Refusal {
+  claim if @allows(handle, kind, use) { succeeds and result == @access(handle) } else { fails }
+
   access = @tree.access(@find(handle))
   if @objects.kind(access.object) != kind { fail :wrong_kind }
   is_allowed = match use {
@@ -148,22 +249,34 @@ fn Core.authorize(self, handle: Handle, kind: Kind, use: Use) -> Access fails Re
 }
 
 fn Core.cell_index(self, region: Handle, use: Use, x: Int, y: Int) -> Int fails Refusal {
+  claim succeeds == @allows_cell(region, use, x, y)
+  claim if succeeds { has_cell(@world, x, y) and result == y * @world.width + x }
+
   if not @authorize(region, :region, use).permit.area.has(x, y) { fail :out_of_bounds }
   y * @world.width + x
 }
 
 fn Core.create(edit self, take body: Body, permit: Permit) -> Handle {
+  proved require is_inside(permit.area, @world)
+  claim @tree.only_gains(old @tree, result.key) and @keeps_objects(old self, none)
+  claim @tree.standing(result.key)?.lineage.handles.size == 1
+  claim @access(result) is some(access)
+    and access.permit == permit
+    and (old @objects).body(access.object) is none
+    and @objects.body(access.object) == old body
+
   key = @tree.add_root(@caller, Access { object: @objects.create(body), permit })
   proof count_after_change(old @tree, @tree, key.id)
   Handle { key }
 }
 
 fn Core.derive(edit self, parent: Id<Node<Access>>, origin: Origin, access: Access) -> Handle {
-  claim every id: Id<Node<Access>> {
-    if (old @tree).is_usable(id) { @tree.is_usable(id) }
-  }
-
-  proved require @tree.is_usable(parent) and @tree.access_at(parent)?.object == access.object
+  proved require @access(Handle { key: @tree.key_at(parent) }) is some(source)
+    and access.object == source.object
+    and is_within(access.permit, source.permit)
+  claim @has_derived(old self, result, Handle { key: (old @tree).key_at(parent) }, access.permit)
+  claim @tree.standing(result.key)?.is_in_message == (origin is :sent | :granted)
+  claim @adds_no_access(old self) and @objects.same_bodies(old @objects, none)
 
   proof counted_if_there(@tree, access.object)
   @objects.add_handle(access.object)
@@ -172,7 +285,45 @@ fn Core.derive(edit self, parent: Id<Node<Access>>, origin: Origin, access: Acce
   Handle { key }
 }
 
+fn Core.derive_to_send(edit self, sources: [Id<Node<Access>>]) -> List<Handle> {
+  proved require every id in sources { @access(Handle { key: @tree.key_at(id) }) is not none }
+  claim @adds_no_access(old self)
+    and @keeps_handles(old self)
+    and @objects.same_bodies(old @objects, none)
+
+  sources.map(source => {
+    invariant @tree.follows(old @tree) and @objects.follows(old @objects)
+    invariant @adds_no_access(old self)
+      and @keeps_handles(old self)
+      and @objects.same_bodies(old @objects, none)
+
+    prove @tree.key_at(source) == (old @tree).key_at(source)
+    @derive(source, :sent, @tree.access(source))
+  })
+}
+
+fn Core.deliver_all(edit self, sent: [Handle]) -> List<Handle?> {
+  claim @has_received(old self, sent, result)
+
+  var received = List<Handle?>()
+  received.reserve(sent.size)
+  for position, handle in sent {
+    invariant @tree.follows(old @tree) and @has_received(old self, sent[..position], received)
+
+    received.push(if @deliver(handle, @caller) { some(handle) } else { none })
+  }
+
+  received
+}
+
 fn Core.deliver(edit self, handle: Handle, receiver: ModId) -> Bool {
+  claim result == ((old @tree).standing(handle.key) is not none)
+  claim if result {
+    @tree.has_delivered(old @tree, handle.key, receiver)
+  } else {
+    identical(@tree, old @tree)
+  }
+
   is_delivered = @tree.deliver(handle.key, receiver)
   proof count_is_unchanged(old @tree, @tree)
   is_delivered

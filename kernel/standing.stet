@@ -96,9 +96,11 @@ pub spec fn Tree.has_delivered(
     and now.holder == receiver
     and @same_standings(before, handle)
     and @same_accesses(before, none)
-    and every mod: ModId {
-      now.lineage.mods.has(mod) == (mod == receiver or was.lineage.mods.has(mod))
-    }
+    and now.lineage.has_reached(was.lineage, receiver)
+}
+
+pub spec fn Lineage.has_reached(self, before: Lineage<T>, receiver: ModId) -> Bool {
+  every mod: ModId { @mods.has(mod) == (mod == receiver or before.mods.has(mod)) }
 }
 
 // All the handles that the target covers have stopped working, and no other has changed.
@@ -110,4 +112,10 @@ pub spec fn Tree.has_revoked(self, before: Tree<T>, target: Target<T>) -> Bool {
       @standing(handle) is none
     }
   }
+}
+
+// No handle that the revocation covers is in the tree, whether in a table or in a message.
+pub spec fn Tree.has_nothing_left_of(self, revocation: Revocation) -> Bool {
+  target = @target_of(revocation) else return true
+  every handle: Key<Node<T>> { not @is_under(handle, target) }
 }

@@ -5,6 +5,14 @@ part of core
 pub const host: ModId = 0
 
 pub unique type Kernel { core: Core, names: List<Text>, schedule: List<Scheduled> = [] }
+  // `task` and `run_frame` lend the Core, whose own methods keep these rules.
+  claim every method except [task, run_frame] { @core.tree.follows(old @core.tree) }
+  claim every method except [task, run_frame, step, clean_up] {
+    @core.objects.follows(old @core.objects)
+  }
+  claim every method except [task, run_frame, unload, step, clean_up] {
+    @core.keeps_handles(old @core)
+  }
 
 // Makes a kernel with no mods, for a world of this many cells, which all start at 0.
 pub fn Kernel.new(width: u32, height: u32) -> Kernel {
@@ -28,6 +36,15 @@ pub fn Kernel.load(edit self, take name: Text) -> ModId {
 
 // Revokes every handle that the mod holds or has ever held, with all their descendants.
 pub fn Kernel.unload(edit self, mod: ModId) -> Revocation fails Refusal {
+  claim succeeds == (mod != host and (old self).is_loaded(mod))
+  claim if succeeds {
+    @core.tree.has_revoked(old @core.tree, :whole_table(mod))
+      and @core.tree.target_of(result) == :whole_table(mod)
+      and not @is_loaded(mod)
+  } else {
+    identical(self, old self)
+  }
+
   if mod == host { fail :not_allowed }
   if not @is_loaded(mod) { fail :not_loaded }
   @schedule.retain(scheduled => scheduled.mod != mod)
@@ -53,7 +70,11 @@ pub fn Kernel.task(edit self, mod: ModId) -> edit Core fails Refusal {
 }
 
 // Stet's prover stops with an internal error if `task`, which lends the Core, assigns this itself.
-fn Core.act_as(edit self, mod: ModId) { @caller = mod }
+fn Core.act_as(edit self, mod: ModId) {
+  claim @caller == mod
+
+  @caller = mod
+}
 
 // Returns the host's handle to a new region. Regions that overlap share those cells.
 pub fn Kernel.create_region(edit self, area: Area) -> Handle fails Refusal {
@@ -63,6 +84,25 @@ pub fn Kernel.create_region(edit self, area: Area) -> Handle fails Refusal {
 
 // Puts a descendant of one of the host's handles in a mod's table, and returns it.
 pub fn Kernel.grant(edit self, handle: Handle, receiver: ModId) -> Handle fails Refusal {
+  claim if succeeds {
+    (old @core.tree).access_for(host, handle.key) is some(access)
+      and @core.tree.access_for(receiver, result.key) == access
+      and @core.tree.only_gains(old @core.tree, result.key)
+  }
+
+  claim if succeeds
+      and (old @core.tree).standing(handle.key) is some(was)
+      and @core.tree.standing(result.key) is some(now) {
+    now.lineage.handles == was.lineage.handles + [result.key]
+      and now.lineage.has_reached(was.lineage, receiver)
+  }
+
+  claim if (old self).is_loaded(host)
+      and (old self).is_loaded(receiver)
+      and (old @core.tree).access_for(host, handle.key) is not none {
+    succeeds
+  }
+
   if not @is_loaded(receiver) { fail :not_loaded }
 
   edit core = @task(host)
@@ -97,6 +137,8 @@ pub fn Kernel.exists(self, object: ObjectId) -> Bool {
 
 // Whether all of a revocation's handles have been removed.
 pub fn Kernel.has_finished(self, revocation: Revocation) -> Bool {
+  claim if result { @core.tree.has_nothing_left_of(revocation) }
+
   @core.tree.has_finished(revocation)
 }
 
@@ -115,6 +157,7 @@ pub fn Kernel.step(edit self) -> Destroyed? {
   claim never allocates
   claim terminates
   claim @core.objects.has_reported(old @core.objects, result)
+  claim @core.only_discards_mail(old @core)
 
   // Each kind of work gets a turn, so that no kind can hold up another. Each removes at most one
   // node, and the only loops below here are those of Spans.remove, which have constant limits.
@@ -124,19 +167,21 @@ pub fn Kernel.step(edit self) -> Destroyed? {
 }
 
 fn Core.advance_revocation(edit self) {
-  claim @objects.follows(old @objects)
+  claim @tree.same_standings(old @tree, none) and @objects.same_bodies(old @objects, none)
 
   if @tree.advance_revocation() is some(access) { @objects.drop_handle(access.object) }
   proof count_after_change(old @tree, @tree, (old @tree).next_to_revoke() else 0)
 }
 
 fn Core.forget_one(edit self) {
+  claim @tree.same_standings(old @tree, none)
+
   @tree.forget_one()
   proof count_is_unchanged(old @tree, @tree)
 }
 
 fn Core.advance_reclaiming(edit self) -> Destroyed? {
-  claim @objects.has_reported(old @objects, result)
+  claim @objects.has_reported(old @objects, result) and @only_discards_mail(old self)
 
   channel = @objects.channel_to_empty() else return @objects.reclaim_one()
   handle = try @mail.discard_piece(edit @objects.channel(channel))
@@ -148,8 +193,11 @@ fn Core.advance_reclaiming(edit self) -> Destroyed? {
 // Takes steps until the budget is spent or there's nothing left to do, and returns how many.
 pub fn Kernel.clean_up(edit self, budget: Size, on_destroyed: fn(Destroyed)) -> Size {
   claim result == budget or (result < budget and @is_idle())
+  claim @core.keeps_tables(old @core)
 
   for taken in 0..budget {
+    invariant @core.tree.follows(old @core.tree) and @core.keeps_tables(old @core)
+
     if @is_idle() { return taken }
     if @step() is some(destroyed) { on_destroyed(destroyed) }
   }

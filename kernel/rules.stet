@@ -129,3 +129,24 @@ spec fn Core.has_received(self, before: Core, sent: [Handle], received: [Handle?
         or (before.tree.standing(key) is not none and sent.has(Handle { key }))
     }
 }
+
+// The only handle that may have stopped working was in a message in a destroyed channel.
+spec fn Core.only_discards_mail(self, before: Core) -> Bool {
+  every key: Key<Node<Access>> {
+    identical(@tree.standing(key), before.tree.standing(key))
+      or (@tree.standing(key) is none
+        and before.tree.standing(key)?.is_in_message == true
+        and any channel: Id<Object> {
+          @objects.count(channel) == 0 and before.first_handles(channel).has(Handle { key })
+        })
+  }
+}
+
+// Each mod can use just the handles that it could.
+spec fn Core.keeps_tables(self, before: Core) -> Bool {
+  every mod: ModId {
+    every key: Key<Node<Access>> {
+      @tree.access_for(mod, key) == before.tree.access_for(mod, key)
+    }
+  }
+}

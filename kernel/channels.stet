@@ -42,6 +42,13 @@ pub fn Mail.pop(edit self, edit channel: Channel) -> Envelope? {
 // or else that message, once it has none left.
 pub fn Mail.discard_piece(edit self, edit channel: Channel) -> Handle? {
   claim result == (old self).first_handles(old channel).last()
+  claim if result is not none {
+    @size() == (old self).size()
+      and channel == old channel
+      and @first_handles(channel).size == (old self).first_handles(channel).size - 1
+  } else {
+    @size() == (old self).size() - Int(not (old channel).is_empty())
+  }
 
   handle = @queued.at(try channel.first).envelope.handles.pop()
   if handle is none { _ = @pop(edit channel) }
@@ -52,3 +59,5 @@ pub spec fn Mail.first_handles(self, channel: Channel) -> [Handle] {
   first = channel.first else return []
   @queued.get(first)?.envelope.handles else []
 }
+
+pub spec fn Mail.size(self) -> Size { @queued.size }

@@ -159,14 +159,29 @@ pub fn Kernel.step(edit self) -> Destroyed? {
   claim @core.objects.has_reported(old @core.objects, result)
   claim @core.only_discards_mail(old @core)
 
+  // It always gets on with the cleanup, and never does more than a little of it.
+  claim (old self).is_idle() or @core.is_ahead_of(old @core)
+  claim Tree.remove_leaf.calls.size <= 3
+  claim Mail.discard_piece.calls.size <= 1
+    and Mail.pop.calls.size <= 1
+    and Objects.reclaim_one.calls.size <= 1
+
   // Each kind of work gets a turn, so that no kind can hold up another. Each removes at most one
   // node, and the only loops below here are those of Spans.remove, which have constant limits.
   @core.advance_revocation()
   @core.forget_one()
+  spec before = @core
+  prove every object: Id<Object> {
+    before.first_handles(object) == (old @core).first_handles(object)
+  }
+
+  prove before.tree.same_standings(old @core.tree, none)
   @core.advance_reclaiming()
 }
 
 fn Core.advance_revocation(edit self) {
+  claim Tree.remove_leaf.calls.size <= 1
+  claim @is_ahead_of(old self) or (not (old @tree).is_revoking() and identical(self, old self))
   claim @tree.same_standings(old @tree, none) and @objects.same_bodies(old @objects, none)
 
   if @tree.advance_revocation() is some(access) { @objects.drop_handle(access.object) }
@@ -174,6 +189,8 @@ fn Core.advance_revocation(edit self) {
 }
 
 fn Core.forget_one(edit self) {
+  claim Tree.remove_leaf.calls.size <= 1
+  claim if (old @tree).has_spent() { @is_ahead_of(old self) } else { identical(self, old self) }
   claim @tree.same_standings(old @tree, none)
 
   @tree.forget_one()
@@ -181,6 +198,10 @@ fn Core.forget_one(edit self) {
 }
 
 fn Core.advance_reclaiming(edit self) -> Destroyed? {
+  claim Tree.remove_leaf.calls.size <= 1
+  claim Mail.discard_piece.calls.size <= 1 and Mail.pop.calls.size <= 1
+  claim Objects.reclaim_one.calls.size <= 1
+  claim if (old @objects).is_idle() { identical(self, old self) } else { @is_ahead_of(old self) }
   claim @objects.has_reported(old @objects, result) and @only_discards_mail(old self)
 
   channel = @objects.channel_to_empty() else return @objects.reclaim_one()
@@ -194,13 +215,27 @@ fn Core.advance_reclaiming(edit self) -> Destroyed? {
 pub fn Kernel.clean_up(edit self, budget: Size, on_destroyed: fn(Destroyed)) -> Size {
   claim result == budget or (result < budget and @is_idle())
   claim @core.keeps_tables(old @core)
+  claim Kernel.step.calls.size == result
+  claim result == 0 or @core.is_ahead_of(old @core)
+  claim after Kernel.step returned some(destroyed) { report(destroyed) called }
+  claim before report(destroyed, _) {
+    last Kernel.step returned some(notice) and notice == destroyed
+  }
+
+  claim report.calls.size <= result
 
   for taken in 0..budget {
     invariant @core.tree.follows(old @core.tree) and @core.keeps_tables(old @core)
+    invariant if taken == 0 { identical(@core, old @core) } else { @core.is_ahead_of(old @core) }
 
     if @is_idle() { return taken }
-    if @step() is some(destroyed) { on_destroyed(destroyed) }
+    spec before = @core
+    if @step() is some(destroyed) { report(destroyed, on_destroyed) }
+    proof progress_adds_up(old @core, before, @core)
   }
 
   budget
 }
+
+// A claim can't name the calls of a callback, but it can name these.
+fn report(destroyed: Destroyed, on_destroyed: fn(Destroyed)) { on_destroyed(destroyed) }

@@ -94,6 +94,7 @@ pub fn Objects.drop_handle(edit self, id: Id<Object>) {
   proved require @is_valid()
   claim @is_valid()
     and @follows(old self)
+    and @size() == (old self).size()
     and @has_counted(old self, id, -1)
     and @same_bodies(old self, none)
 
@@ -113,7 +114,7 @@ pub fn Objects.drop_handle(edit self, id: Id<Object>) {
 // The next object to be reclaimed, if it's a channel whose messages have to be discarded first.
 pub fn Objects.channel_to_empty(self) -> Id<Object>? {
   proved require @is_valid()
-  claim if result is some(id) { @count(id) == 0 }
+  claim if result is some(id) { @count(id) == 0 and @next_to_reclaim() == id }
 
   id = try @first_destroyed
   if @pool.at(id).body is :channel(channel) and not channel.is_empty() { id } else { none }
@@ -124,7 +125,11 @@ pub fn Objects.reclaim_one(edit self) -> Destroyed? {
   proved require @is_valid()
   claim @is_valid() and @has_reported(old self, result)
   claim every id: Id<Object> { @count(id) == (old self).count(id) }
-  claim (result is none) == (old self).is_idle()
+  claim if (old self).is_idle() {
+    result is none and identical(self, old self)
+  } else {
+    result is not none and @size() == (old self).size() - 1
+  }
 
   id = try @first_destroyed
   destroyed = Destroyed { object: @public_id(id), kind: @kind(id) }
@@ -156,6 +161,10 @@ pub spec fn Objects.stage(self, object: ObjectId) -> Stage {
 
   if @count(object.key.id) > 0 { :alive } else { :destroyed }
 }
+
+pub spec fn Objects.size(self) -> Size { @pool.size }
+
+pub spec fn Objects.next_to_reclaim(self) -> Id<Object>? { @first_destroyed }
 
 pub spec fn Objects.id_at(self, id: Id<Object>) -> ObjectId { ObjectId { key: @pool.key_at(id) } }
 

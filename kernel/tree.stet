@@ -172,9 +172,12 @@ pub fn Tree.discard(edit self, handle: Key<Node<T>>) -> T? {
     (old self).key_at(handle.id) == handle
       and identical((old self).access_at(handle.id), access)
       and @only_loses(old self, handle.id)
+      and @has_shrunk(old self)
   } else {
     identical(self, old self)
   }
+
+  claim Tree.remove_leaf.calls.size <= 1
 
   id = try @nodes.find(handle)
   if @nodes.at(id).state != :in_message { panic("a delivered handle is in no message") }
@@ -203,6 +206,8 @@ pub fn Tree.close(edit self, id: Id<Node<T>>) {
 pub fn Tree.forget_one(edit self) {
   proved require @is_valid()
   claim @is_valid() and @follows(old self) and @same_handles(old self)
+  claim if (old self).has_spent() { @has_shrunk(old self) } else { identical(self, old self) }
+  claim Tree.remove_leaf.calls.size <= 1
 
   id = @first_spent else return
   prove @first_in(none) == id and @record(id)?.state == :spent
@@ -275,7 +280,7 @@ fn Tree.add_leaf(edit self, node: Node<T>) -> Id<Node<T>> {
 fn Tree.remove_leaf(edit self, id: Id<Node<T>>) -> T? {
   proved require @is_valid() and @is_leaf(id)
   claim @is_valid() and @follows(old self) and @only_loses(old self, id)
-  claim identical(result, (old self).access_at(id))
+  claim identical(result, (old self).access_at(id)) and @has_shrunk(old self)
 
   @move_walk_off(id)
   node = @take_leaf(id)
@@ -286,7 +291,7 @@ fn Tree.remove_leaf(edit self, id: Id<Node<T>>) -> T? {
 
 fn Tree.take_leaf(edit self, id: Id<Node<T>>) -> Node<T> {
   proved require @is_linked() and @is_leaf(id)
-  claim @is_linked() and @has_removed(old self, id)
+  claim @is_linked() and @has_removed(old self, id) and @nodes.size == old @nodes.size - 1
   claim identical((old self).record(id), record_of((old self).key_at(id), result))
 
   @leave_list(id)
@@ -331,8 +336,10 @@ fn Tree.leave_family(edit self, id: Id<Node<T>>) -> Node<T> {
   proved require @children_are_linked() and @is_leaf(id)
   claim @children_are_linked() and @has_lost(old self, id, result)
   claim @same_listings(old self, id) and @listing(id) is none
+  claim @nodes.size == old @nodes.size - 1
 
   proof childless_is_leaf(self, id)
+  prove every other: Id<Node<T>> { @family(other)?.parent == @record(other)?.parent }
   node = @nodes.remove(id)
   if node.next_sibling is some(next) { @nodes.at(next).previous_sibling = node.previous_sibling }
 

@@ -73,8 +73,11 @@ pub fn closing_hides_nothing(
 ) -> Bool {
   claim if succeeds { not result }
 
+  prove if kernel.core.tree.standing(root.key) is some(was) { was.lineage.handles.has(root.key) }
   child = kernel.grant(root, mod)
+  prove descends_or_is_dead(kernel.core.tree, child, root)
   grandchild = kernel.task(mod).duplicate(child)
+  prove descends_or_is_dead(kernel.core.tree, grandchild, root)
   kernel.task(mod).close(child)
   prove descends_or_is_dead(kernel.core.tree, grandchild, root)
   _ = play(edit kernel, before)

@@ -39,6 +39,11 @@ fn Core.is_ready(self, next: Next) -> Bool {
 }
 
 fn Core.would_wait(self, handle: Handle) -> Bool {
+  // Waiting shows a mod nothing about an object that it can't read.
+  claim if result {
+    @allows(handle, :timer, :reading) or @allows(handle, :channel, :reading)
+  }
+
   access = @tree.access(@tree.find(@caller, handle.key) else return false)
   access.permit.rights.can_read and @objects.has_nothing_to_read(access.object, @frame)
 }

@@ -137,7 +137,7 @@ fn Spans.link(self, entry: Entry) -> edit Link {
 }
 
 // The block that has this entry, and its position there.
-fn Spans.place(self, entry: Entry) -> (Id<Block>, Int) {
+inline fn Spans.place(self, entry: Entry) -> (Id<Block>, Int) {
   claim @parent(entry) == result.0 and @entries_of(result.0).get(result.1) == entry
 
   id = @link(entry).parent else panic("a root is in no block")

@@ -125,9 +125,7 @@ pub Core is Task {
         and @tree.target_of(result) == :handle(handle.key)
     }
 
-    revocation = @tree.revoke(@find(handle))
-    proof count_is_unchanged(old @tree, @tree)
-    revocation
+    @tree.revoke(@find(handle))
   }
 
   fn has_finished(self, revocation: Revocation) -> Bool {

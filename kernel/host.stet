@@ -29,7 +29,6 @@ pub fn Kernel.new(width: u32, height: u32) -> Kernel {
 pub fn Kernel.load(edit self, take name: Text) -> ModId {
   @names.push(name)
   mod = @core.tree.add_table()
-  proof count_is_unchanged(old @core.tree, @core.tree)
   @schedule.push(Scheduled { mod })
   mod
 }
@@ -48,9 +47,7 @@ pub fn Kernel.unload(edit self, mod: ModId) -> Revocation fails Refusal {
   if mod == host { fail :not_allowed }
   if not @is_loaded(mod) { fail :not_loaded }
   @schedule.retain(scheduled => scheduled.mod != mod)
-  revocation = @core.tree.revoke_table(mod)
-  proof count_is_unchanged(old @core.tree, @core.tree)
-  revocation
+  @core.tree.revoke_table(mod)
 }
 
 pub fn Kernel.is_loaded(self, mod: ModId) -> Bool { @core.tree.has_table(mod) }
@@ -170,12 +167,6 @@ pub fn Kernel.step(edit self) -> Destroyed? {
   // node, and the only loops below here are those of Spans.remove, which have constant limits.
   @core.advance_revocation()
   @core.forget_one()
-  spec before = @core
-  prove every object: Id<Object> {
-    before.first_handles(object) == (old @core).first_handles(object)
-  }
-
-  prove before.tree.same_standings(old @core.tree, none)
   @core.advance_reclaiming()
 }
 
@@ -225,13 +216,10 @@ pub fn Kernel.clean_up(edit self, budget: Size, on_destroyed: fn(Destroyed)) -> 
   claim report.calls.size <= result
 
   for taken in 0..budget {
-    invariant @core.tree.follows(old @core.tree) and @core.keeps_tables(old @core)
     invariant if taken == 0 { identical(@core, old @core) } else { @core.is_ahead_of(old @core) }
 
     if @is_idle() { return taken }
-    spec before = @core
     if @step() is some(destroyed) { report(destroyed, on_destroyed) }
-    proof progress_adds_up(old @core, before, @core)
   }
 
   budget

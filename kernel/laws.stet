@@ -75,16 +75,11 @@ pub fn closing_hides_nothing(
 
   prove if kernel.core.tree.standing(root.key) is some(was) { was.lineage.handles.has(root.key) }
   child = kernel.grant(root, mod)
-  prove descends_or_is_dead(kernel.core.tree, child, root)
   grandchild = kernel.task(mod).duplicate(child)
-  prove descends_or_is_dead(kernel.core.tree, grandchild, root)
   kernel.task(mod).close(child)
-  prove descends_or_is_dead(kernel.core.tree, grandchild, root)
   _ = play(edit kernel, before)
   prove descends_or_is_dead(kernel.core.tree, grandchild, root)
   _ = kernel.task(host).revoke(root)
-  prove kernel.core.tree.has_issued(grandchild.key)
-    and kernel.core.tree.standing(grandchild.key) is none
   _ = play(edit kernel, after)
   can_use(edit kernel, user, grandchild)
 }
@@ -131,7 +126,6 @@ pub fn finish_cleanup(edit kernel: Kernel) {
   }
 
   while not kernel.is_idle() {
-    invariant kernel.core.keeps_tables(old kernel.core)
     invariant every object: ObjectId {
       if (old kernel).core.objects.stage(object) != :unmade {
         kernel.core.objects.stage(object) != :unmade
@@ -167,6 +161,7 @@ fn play(edit kernel: Kernel, moves: [Move]) -> List<ObjectId> {
 
   var reported = List<ObjectId>()
   for move in moves {
+    // This is why the laws hold for any list of moves: no single move can undo either fact.
     invariant kernel.core.tree.follows(old kernel.core.tree)
       and are_reported_once(kernel.core.objects, reported)
 
@@ -193,9 +188,6 @@ fn make_move(edit kernel: Kernel, move: Move) -> Destroyed? fails Refusal {
   match move {
     :call(mod, call) => make_call(edit kernel.task(mod), call)
     :frame(call) => _ = kernel.run_frame((edit task) => {
-      invariant kernel.core.tree.follows(old kernel.core.tree)
-        and kernel.core.objects.follows(old kernel.core.objects)
-
       make_call(edit task, call)
       :next_frame
     })

@@ -55,11 +55,7 @@ pub fn Spans.add(edit self, outer: Id<Span>?) -> Id<Span> {
   }
 
   @add_bracket(:opening(span), :closing(span))
-  proof {
-    prove @has_added(old self, span, outer)
-    adding_keeps_nesting(old self, self, span, outer)
-  }
-
+  prove @has_added(old self, span, outer)
   span
 }
 
@@ -122,7 +118,6 @@ pub fn Spans.is_cut(self, span: Id<Span>) -> Bool {
     link = @blocks.at(parent).link
   }
 
-  prove @marked_extent(entry) is some(extent) and extent.has(point)
   true
 }
 
@@ -156,9 +151,6 @@ fn Spans.mark(edit self, block: Id<Block>, start: Int, end: Int) {
   claim @has_cut(old self, (old self).gap_start(block, start), (old self).gap_end(block, end))
 
   for position in start..end {
-    invariant @only_marks_differ(old self)
-      and @has_marked(old self, (old self).entries_of(block)[start..position])
-
     entry = @blocks.at(block).entries[position]
     prove entry == @entries_of(block)[position]
     @mark_entry(entry)
@@ -263,9 +255,7 @@ fn Spans.put_after(edit self, neighbor: Entry, entry: Entry) -> Id<Block> {
   @link(entry).parent = id
   @blocks.at(id).insert(position + 1, entry)
   proof {
-    prove @same_links(old self, entry) and @same_entries(old self, id)
     prove @link_of(entry) == Link { parent: id, is_marked: (old self).is_marked(entry) }
-    prove is_inserted(@entries_of(id), (old self).entries_of(id), position + 1, entry)
     inserting_keeps_layout(old self, self, id, position, entry)
   }
 
@@ -287,7 +277,6 @@ fn Spans.split(edit self, id: Id<Block>) -> Id<Block> {
   entries = block.entries
   prove @same_links(old self, none) and @same_entries(old self, id)
   prove @entries_of(id) == (old self).entries_of(id)[..block_capacity / 2]
-  prove entries[block_capacity / 2..] == (old self).entries_of(id)[block_capacity / 2..]
   second = @add_block(entries[block_capacity / 2..])
   @layout = proof_only((old self).split_layout(id, second))
   proof splitting_keeps_layout(old self, self, id, second)
@@ -331,7 +320,6 @@ fn Spans.remove_bracket(edit self, bracket: Entry) {
   var id = @take_out(bracket)
   for _ in 0..max_height {
     invariant @is_laid_out(none) and @extent(bracket) is none and @extent(:block(id)) is not none
-    invariant @same_points(old self, bracket) and @same_cuts(old self, bracket)
 
     if @blocks.at(id).size > 0 { return }
 
@@ -359,8 +347,6 @@ fn Spans.take_out(edit self, entry: Entry) -> Id<Block> {
   @blocks.at(id).remove(position)
   @layout = proof_only(@layout.with_extent(entry, none))
   proof {
-    prove @same_links(old self, none) and @same_entries(old self, id)
-    prove is_inserted((old self).entries_of(id), @entries_of(id), position, entry)
     removing_keeps_layout(old self, self, id, position, entry)
     forgetting_keeps_cuts(old self, self, entry)
   }
@@ -389,13 +375,7 @@ fn Block.insert(edit self, position: Int, entry: Entry) {
   claim is_inserted(@entries[..@size], (old @entries)[..old @size], position, entry)
   claim @link == old @link
 
-  for i in reverse position..Int(@size) {
-    invariant every j in 0..block_capacity {
-      @entries[j] == (old @entries)[if i < j <= @size { j - 1 } else { j }]
-    }
-
-    @entries[i + 1] = @entries[i]
-  }
+  for i in reverse position..Int(@size) { @entries[i + 1] = @entries[i] }
 
   @entries[position] = entry
   @size += 1
@@ -412,11 +392,5 @@ fn Block.remove(edit self, position: Int) {
   claim @link == old @link
 
   @size -= 1
-  for i in position..Int(@size) {
-    invariant every j in 0..block_capacity {
-      @entries[j] == (old @entries)[if position <= j < i { j + 1 } else { j }]
-    }
-
-    @entries[i] = @entries[i + 1]
-  }
+  for i in position..Int(@size) { @entries[i] = @entries[i + 1] }
 }

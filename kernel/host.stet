@@ -207,6 +207,8 @@ pub fn Kernel.clean_up(edit self, budget: Size, on_destroyed: fn(Destroyed)) -> 
   claim result == budget or (result < budget and @is_idle())
   claim @core.keeps_tables(old @core)
   claim Kernel.step.calls.size == result
+  claim never uses Tree.remove_leaf except [Kernel.step, on_destroyed]
+  claim never uses Objects.reclaim_one except [Kernel.step, on_destroyed]
   claim result == 0 or @core.is_ahead_of(old @core)
   claim after Kernel.step returned some(destroyed) { report(destroyed) called }
   claim before report(destroyed, _) {

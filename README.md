@@ -78,30 +78,61 @@ steps. While a revocation is under way, checking a handle takes time in proporti
 of its tree's size, plus the number of different mods in its history. Otherwise it takes constant
 time.
 
-test/scale.stet cleans up a million handles in six shapes, such as a chain a million deep. On the
+test/scale.stet cleans up a million handles in seven shapes, such as a chain a million deep. On the
 machine where this was written, cutting them off took under 0.02 ms. A thousand steps then took 0.02
-to 0.3 ms, and never as much as 1 ms. A handle takes about 70 bytes, and more once it has
+to 0.4 ms, and never as much as 1 ms. A handle takes about 70 bytes, and more once it has
 descendants. The kernel reuses its memory but never shrinks, and a call that makes it grow can take
 a few milliseconds at that size.
 
 ## What's proved, and what's tested
 
-Proved:
-- A cleanup step never allocates memory, and never loops forever.
-- Narrowing a handle's rights or area for a wrapper never adds a right or a cell. That the
-  kernel's calls use that rule, and then respect the result, is only tested.
-- Once a handle has been removed from the kernel's arena, looking it up there finds nothing, whatever
-  is inserted or removed later.
+kernel/laws.stet states the spec's promises as laws about any sequence of calls, frames and steps.
+They rest on claims at the top of each call, whose terms are defined in kernel/standing.stet and
+kernel/rules.stet. kernel/proofs/ has the reasons. A program that uses the package checks some of
+them again, which adds about half a minute to its first `stet prove`.
 
-Checked at run time: the kernel panics if it follows a link to an empty slot, or if a step's loop
-passes its constant limit.
+Proved, for every call that returns:
+- **Revocation.** As soon as a handle is revoked, it and its descendants stop working, even those in
+  undelivered messages and those below a closed handle. They never work again. The same goes for
+  every handle that came through a mod that's unloaded.
+- **Copying.** A handle that doesn't work for a mod can't be copied, wrapped, sent or used by it,
+  and the host can't grant one. If it was revoked in a message, it arrives as `none`.
+- **Finishing.** If `has_finished` says so, all of that revocation's handles have been removed,
+  however many others are under way.
+- **Other branches.** A revocation changes no other handle. Cleanup changes no handle that works in
+  a mod's table. It only takes a working handle from a message in a destroyed channel.
+- **Destruction.** An object exists just as long as it has a handle, counting those in messages and
+  those that a revocation has yet to remove. It never comes back, and no step reports it before
+  then, or twice. Once the kernel is idle, a step has reported each one that has gone.
+- **Rights and areas.** A call on a timer, a channel or a cell succeeds just when the caller's own
+  handle allows it, and its other arguments are valid. It changes no other timer or cell, and
+  nothing at all if it's refused. A handle that a mod makes is for a new timer or channel, or else
+  allows no more than the one that it came from.
+- **Cleanup.** Each step makes progress, so the cleanup always ends, with every revocation finished.
+  A step never allocates memory or loops forever. It removes at most three nodes, takes at most one
+  handle or message out of a channel, and frees at most one object. `clean_up` takes as many steps
+  as it says, which is its whole budget unless the kernel becomes idle.
+
+Where the proofs stop:
+- They don't show that a call never panics. These are checked at run time, and panic: a link to an
+  empty slot, a step's loop passing its constant limit, a handle in a message being delivered twice
+  or discarded after delivery, and a handle being put in an unloaded mod's table.
+- They take a channel's oldest message to be whichever its link leads to. That a message stays in
+  the channel that it was sent to, in order and with its contents, is only tested. So is that a
+  destroyed channel gives up all of its handles.
+- The limits on a step count its calls of the functions that remove things. Its time is only
+  measured.
+- The laws suppose that nobody swaps one kernel's `Core` for another's. test/confinement.sh tests
+  that the compiler stops a mod that takes `any Task` from doing that, or from copying the kernel,
+  posing as another mod or forging a handle.
 
 Only tested:
-- No descendant of a revoked handle or an unloaded mod works or can be copied, even from an
-  undelivered message, and other branches are untouched.
-- An object is destroyed exactly once, when its last handle goes.
-- A mod can use only its own handles, and their histories are right.
-- Timers, the order of messages, waiting, and the times above.
+- What `history`, `table` and `inspect` return, and that `clean_up` passes each notice to its
+  callback once.
+- That revocations finish in order, and as soon as their handles have gone.
+- Which mod gets a turn in a frame, when a waiting one wakes, and when a timer ticks.
+- That checking a handle doesn't read its whole history, and the number of steps that a cleanup
+  takes. test/scale.stet prints the times above, and sets no limit on them.
 
 tests/model.tests has several mods make random calls between cleanup steps, and compares the results
 with those of a slow and obvious kernel.

@@ -43,8 +43,8 @@ refused() {
 
 allowed 'any Task' '_ = task.duplicate(handle)'
 
-# This is why a mod mustn't take a Core.
-allowed Core 'swap(edit task, edit other)'
+# It can't move the game's state into a kernel of its own, where it would be the host.
+refused Core 'swap(edit task, edit other); _ = own.unload(own.load("rival"))' types-differ
 
 # It can't take the kernel away, or keep a copy in which its handles still work.
 refused 'any Task' 'swap(edit task, edit other)' types-differ

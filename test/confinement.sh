@@ -1,6 +1,6 @@
 #!/bin/sh
-# A mod that takes `any Task` can only make the Task's calls. This writes mods that try other
-# things, and expects the compiler to refuse each of them for the right reason.
+# A mod can only make a Task's calls in its turn, however it's declared. This writes mods that try
+# other things, and expects the compiler to refuse each of them for the right reason.
 set -eu
 mkdir -p tmp
 folder=$(mktemp -d tmp/confinement.XXXXXX)
@@ -10,6 +10,8 @@ trap 'rm -rf "$folder"' EXIT
 check() {
   cat > "$folder/main.stet" <<STET
 import revocable { Core, Handle, Kernel, Next, Task, host }
+
+type Context = Core
 
 fn run_mod(edit task: $1, handle: Handle) -> Next {
   var own = Kernel.new(1, 1)
@@ -42,6 +44,10 @@ refused() {
 }
 
 allowed 'any Task' '_ = task.duplicate(handle)'
+
+# A mod that asks for more than a Task gets no turn, whatever it would do with it.
+for type in Core Context; do refused "$type" '' types-differ; done
+for trait in Copy Equal Plain Shown; do refused "any Task + $trait" '' unmet-trait; done
 
 # It can't move the game's state into a kernel of its own, where it would be the host.
 refused Core 'swap(edit task, edit other); _ = own.unload(own.load("rival"))' types-differ

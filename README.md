@@ -9,24 +9,31 @@ choose.
 Add it to your program with `stet add DIR mods/revocable`, where DIR is this folder.
 
 ```stet
-import mods/revocable { Area, Handle, Kernel, Next, Task }
+import mods/revocable { Area, Handle, Kernel, Mods, Next, Refusal, Task }
 
-// A mod is a function that's given a Task. Declare it as `any Task`, which is what confines it.
+// A mod is a function that's given a Task, and can do nothing to the kernel but make its calls.
 fn dig(edit task: any Task, plot: Handle) -> Next {
   task.write_cell(plot, 1, 1, 7)
   :next_frame
+}
+
+// The game says which code runs in each mod's turn. With several mods, it goes by `task.id()`.
+type Pack { plot: Handle }
+
+Pack is Mods {
+  fn take_turn(edit self, edit task: any Task) -> Next fails Refusal { dig(edit task, @plot) }
 }
 
 fn main() {
   var kernel = Kernel.new(64, 64)
   digger = kernel.load("digger")
   region = kernel.create_region(Area { x: 0, y: 0, width: 8, height: 8 })
-  plot = kernel.grant(region, digger)
+  var pack = Pack { plot: kernel.grant(region, digger) }
 
   for frame in 1..=2 {
     if frame == 2 { _ = kernel.task(revocable.host).revoke(region) }
 
-    faults = kernel.run_frame((edit task) => dig(edit task, plot))
+    faults = kernel.run_frame(edit pack)
     for fault in faults { Console.print("{kernel.name(fault.mod)}: {fault.refusal}") }
 
     _ = kernel.clean_up(1000, destroyed => Console.print("a {destroyed.kind.name} is destroyed"))
@@ -50,11 +57,15 @@ The game keeps the `Kernel` (kernel/host.stet and kernel/frames.stet).
 |-|-|
 | `load(name)`, `unload(mod)` | Adds a mod, or revokes every handle that it has ever held |
 | `create_region(area)`, `grant(handle, mod)` | Makes a region, and passes one of the host's handles to a mod |
-| `run_frame(turn)` | Advances the timers, and gives a turn to each mod that isn't waiting |
+| `run_frame(edit mods)` | Advances the timers, and gives a turn to each mod that isn't waiting |
 | `clean_up(budget, on_destroyed)`, `step()` | Does some cleanup, and reports the objects that were destroyed. Call one in each frame |
 | `task(mod)` | Acts as a mod, or as `host`, outside a frame |
 | `table(mod)`, `history(mod, handle)` | Lists a mod's handles, and who passed one to whom |
 | `has_finished(revocation)`, `is_idle()`, `exists(object)` | Says how far the cleanup has got |
+
+What `task(mod)` returns is for the game alone. Don't pass it straight to a mod's code, which could
+take over the kernel with it. Pass it to `take_turn`, or another function of your own that takes
+`any Task`, and call the mod from there.
 
 A mod gets a `Task` (kernel/task.stet). A call that's refused fails with a `Refusal`, and changes
 nothing.
@@ -123,8 +134,8 @@ Where the proofs stop:
 - The limits on a step count its calls of the functions that remove things. Its time is only
   measured.
 - The laws suppose that nobody swaps one kernel's `Core` for another's. test/confinement.sh tests
-  that the compiler stops a mod that takes `any Task` from doing that, or from copying the kernel,
-  posing as another mod or forging a handle.
+  that the compiler stops a mod from doing that in its turn, or from copying the kernel or posing as
+  another mod.
 
 Only tested:
 - What `history`, `table` and `inspect` return, and that `clean_up` passes each notice to its

@@ -16,10 +16,12 @@ import ./kernel/timers
 import ./kernel/tree
 
 pub type Kernel = core.Kernel
+pub trait Mods = core.Mods
 pub trait Task = task.Task
 
-// The kernel's own Task. A mod that takes this in place of `any Task` isn't confined, since it
-// could swap it with that of a kernel of its own.
+// What `Kernel.task` lends. It's for the game alone, since code that knows that it has a Core can
+// swap it into a kernel of its own. To call a mod with it, go through a function of the game's that
+// takes `any Task`, as `Mods.take_turn` does.
 pub type Core = core.Core
 
 pub type Refusal = access.Refusal

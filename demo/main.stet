@@ -1,6 +1,6 @@
 // A farming mod hires a sprinkler mod, and lends it a part of its field. When the curator unloads
 // the farm, the sprinkler loses that part, but keeps the garden that the game gave it.
-import revocable { Area, Handle, Kernel, ModId, Next, Task, host }
+import revocable { Area, Handle, Kernel, ModId, Mods, Next, Refusal, Task, host }
 
 const world = Area { x: 0, y: 0, width: 12, height: 1 }
 
@@ -34,6 +34,14 @@ fn Sprinkler.run(edit self, edit task: any Task, water: u32) -> Next {
   :wait_for([@inbox, @timer])
 }
 
+type Pack { farm_id: ModId, farm: Farm, sprinkler: Sprinkler, frame: u32 = 0 }
+
+Pack is Mods {
+  fn take_turn(edit self, edit task: any Task) -> Next fails Refusal {
+    if task.id() == @farm_id { @farm.run(edit task) } else { @sprinkler.run(edit task, @frame) }
+  }
+}
+
 fn print_histories(kernel: Kernel, mod: ModId, handles: [Handle]) {
   for handle in handles {
     steps =
@@ -54,7 +62,7 @@ fn main() {
   garden = kernel.create_region(Area { ..world, x: 9, width: 3 })
   line = kernel.task(host).create_channel()
   farm = Farm { field: kernel.grant(field, farm_id), outbox: kernel.grant(line, farm_id) }
-  var sprinkler = Sprinkler {
+  sprinkler = Sprinkler {
     inbox: kernel.grant(line, sprinkler_id),
     timer: kernel.task(sprinkler_id).create_timer(:repeating(1)),
     plots: [kernel.grant(garden, sprinkler_id)],
@@ -62,18 +70,16 @@ fn main() {
 
   kernel.task(host).close(field)
 
+  var pack = Pack { farm_id, farm, sprinkler }
   for frame in u32(1)..=4 {
     if frame == 3 {
-      print_histories(kernel, sprinkler_id, sprinkler.plots)
+      print_histories(kernel, sprinkler_id, pack.sprinkler.plots)
       Console.print("  the curator unloads the farm")
       _ = kernel.unload(farm_id)
     }
 
-    faults = kernel.run_frame((edit task) => {
-      if task.id() == farm_id { farm.run(edit task) } else { sprinkler.run(edit task, frame) }
-    })
-
-    for fault in faults {
+    pack.frame = frame
+    for fault in kernel.run_frame(edit pack) {
       Console.print("  {kernel.name(fault.mod)} failed: {fault.refusal}")
     }
 

@@ -9,19 +9,26 @@ pub type Next = next_frame | wait_for(List<Handle>) | finished
 // A refusal that a mod didn't handle, which ended its turn.
 pub data Fault { mod: ModId, refusal: Refusal }
 
+// The game's mods. This isn't a closure, since that would be lent the Core by its own type. A mod
+// could then ask for that type, and swap the Core into a kernel of its own, where it's the host.
+pub trait Mods {
+  // Runs the code of the mod that `task.id()` names.
+  take_turn(edit self, edit task: any Task) -> Next fails Refusal
+}
+
 type Scheduled { mod: ModId, next: Next = :next_frame }
 
 // Advances the timers by a frame, and gives a turn to each mod that's ready, in the order that they
 // were loaded. A mod that faults keeps what it had done, and gets another turn in the next frame.
 // This does no cleanup.
-pub fn Kernel.run_frame(edit self, turn: fn(edit Core) -> Next fails Refusal) -> List<Fault> {
+pub fn Kernel.run_frame(edit self, edit mods: any Mods) -> List<Fault> {
   @core.frame += 1
   var faults = List<Fault>()
   for edit scheduled in @schedule {
     @core.caller = scheduled.mod
     if not @core.is_ready(scheduled.next) { continue }
 
-    scheduled.next = turn(edit @core) catch refusal {
+    scheduled.next = mods.take_turn(edit @core) catch refusal {
       faults.push(Fault { mod: scheduled.mod, refusal })
       :next_frame
     }

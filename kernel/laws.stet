@@ -187,10 +187,10 @@ fn make_move(edit kernel: Kernel, move: Move) -> Destroyed? fails Refusal {
 
   match move {
     :call(mod, call) => make_call(edit kernel.task(mod), call)
-    :frame(call) => _ = kernel.run_frame((edit task) => {
-      make_call(edit task, call)
-      :next_frame
-    })
+    :frame(call) => {
+      var mods = Callers { call }
+      _ = kernel.run_frame(edit mods)
+    }
     :load(name) => _ = kernel.load(name)
     :unload(mod) => _ = kernel.unload(mod)
     :create_region(area) => _ = kernel.create_region(area)
@@ -201,9 +201,17 @@ fn make_move(edit kernel: Kernel, move: Move) -> Destroyed? fails Refusal {
   none
 }
 
-fn make_call(edit task: Core, call: Call) fails Refusal {
-  claim task.tree.follows(old task.tree) and task.objects.follows(old task.objects)
+// Mods that each make the same call in their turn.
+type Callers { call: Call }
 
+Callers is Mods {
+  fn take_turn(edit self, edit task: any Task) -> Next fails Refusal {
+    make_call(edit task, @call)
+    :next_frame
+  }
+}
+
+fn make_call(edit task: any Task, call: Call) fails Refusal {
   match call {
     :duplicate(handle) => _ = task.duplicate(handle)
     :wrap(handle, rights) => _ = task.wrap(handle, rights)

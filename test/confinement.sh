@@ -7,9 +7,10 @@ folder=$(mktemp -d tmp/confinement.XXXXXX)
 trap 'rm -rf "$folder"' EXIT
 
 # Checks a game whose mod takes a task of type $1, and has the body $2.
+turn_type='any Task'
 check() {
   cat > "$folder/main.stet" <<STET
-import revocable { Core, Handle, Kernel, Next, Task, host }
+import revocable { Core, Handle, Kernel, Mods, Next, Refusal, Task, host }
 
 type Context = Core
 
@@ -21,10 +22,16 @@ fn run_mod(edit task: $1, handle: Handle) -> Next {
   :finished
 }
 
+type Pack { handle: Handle }
+
+Pack is Mods {
+  fn take_turn(edit self, edit task: $turn_type) -> Next fails Refusal { run_mod(edit task, @handle) }
+}
+
 fn main() {
   var kernel = Kernel.new(1, 1)
-  handle = kernel.task(host).create_channel()
-  _ = kernel.run_frame((edit task) => run_mod(edit task, handle))
+  var pack = Pack { handle: kernel.task(host).create_channel() }
+  _ = kernel.run_frame(edit pack)
 }
 STET
   stet check "$folder/main.stet" > "$folder/report" 2>&1
@@ -46,11 +53,11 @@ refused() {
 allowed 'any Task' '_ = task.duplicate(handle)'
 
 # A mod that asks for more than a Task gets no turn, whatever it would do with it.
-for type in Core Context; do refused "$type" '' types-differ; done
+for type in Core Context; do refused "$type" '' edit-exact; done
 for trait in Copy Equal Plain Shown; do refused "any Task + $trait" '' unmet-trait; done
 
 # It can't move the game's state into a kernel of its own, where it would be the host.
-refused Core 'swap(edit task, edit other); _ = own.unload(own.load("rival"))' types-differ
+refused Core 'swap(edit task, edit other); _ = own.unload(own.load("rival"))' edit-exact
 
 # It can't take the kernel away, or keep a copy in which its handles still work.
 refused 'any Task' 'swap(edit task, edit other)' types-differ
@@ -67,3 +74,7 @@ refused 'any Task' '_ = task.create(:region)' unknown-member
 refused 'any Task' 'Console.print("{task}")' not-printable
 refused 'any Task' '_ = handle.key' private-field
 refused 'any Task' '_ = Handle { ..handle }' private-field
+
+# Nor can a pack of mods that supplies its own `take_turn` ask for more there.
+turn_type=Core
+refused Core '' type-mismatch

@@ -1,18 +1,22 @@
-import revocable { Fault, Handle, Kernel, ModId, Task, host }
+import revocable { Fault, Handle, Kernel, ModId, Mods, Next, Refusal, Task, host }
 import ./helpers { Pair, farm, load_pair, small_kernel }
+
+type Listeners { pair: Pair, awaited: List<Handle>, ran: List<ModId> = [] }
+
+Listeners is Mods {
+  fn take_turn(edit self, edit task: any Task) -> Next fails Refusal {
+    @ran.push(task.id())
+    if task.id() == @pair.ann { return :finished }
+    _ = task.receive(@pair.bo_line)
+    :wait_for(@awaited)
+  }
+}
 
 // Runs a frame in which Ann finishes, and Bo reads one message and waits. Returns who had a turn.
 fn listen(edit kernel: Kernel, pair: Pair, awaited: [Handle]) -> List<ModId> {
-  var ran = List<ModId>()
-  faults = kernel.run_frame((edit task) => {
-    ran.push(task.id())
-    if task.id() == pair.ann { return :finished }
-    _ = task.receive(pair.bo_line)
-    :wait_for(awaited)
-  })
-
-  expect faults == []
-  ran
+  var mods = Listeners { pair, awaited }
+  expect kernel.run_frame(edit mods) == []
+  mods.ran
 }
 
 test "a waiting mod gets a turn for each message, and a finished one gets none" {
@@ -49,17 +53,24 @@ test "waiting can't show whether a channel has messages without the right to rea
   expect listen(edit kernel, pair, [write_end]) == [pair.bo]
 }
 
+// Mods that all write to one cell.
+type Writers { field: Handle, value: u32 }
+
+Writers is Mods {
+  fn take_turn(edit self, edit task: any Task) -> Next fails Refusal {
+    task.write_cell(@field, 2, 1, @value)
+    :next_frame
+  }
+}
+
 test "a refusal ends only that mod's turn, and an unloaded mod gets no more" {
   var kernel = small_kernel()
   Pair { ann, bo, .. } = load_pair(edit kernel)
   field = kernel.grant(kernel.create_region(farm), bo)
   for frame in 1..=3 {
     if frame == 3 { _ = kernel.unload(ann) }
-    faults = kernel.run_frame((edit task) => {
-      task.write_cell(field, 2, 1, u32(frame))
-      :next_frame
-    })
-
+    var mods = Writers { field, value: u32(frame) }
+    faults = kernel.run_frame(edit mods)
     expect faults == if frame < 3 { [Fault { mod: ann, refusal: :not_held }] } else { [] }
     expect kernel.task(bo).read_cell(field, 2, 1) == frame
   }

@@ -1,4 +1,4 @@
-import revocable { Area, Destroyed, Handle, Kernel, ModId, Task, host }
+import revocable { Area, Destroyed, Handle, Kernel, ModId, Mods, Next, Refusal, Task, host }
 
 pub const farm = Area { x: 2, y: 1, width: 4, height: 3 }
 
@@ -12,6 +12,18 @@ pub fn load_pair(edit kernel: Kernel) -> Pair {
   bo = kernel.load("bo")
   line = kernel.task(host).create_channel()
   Pair { ann, bo, ann_line: kernel.grant(line, ann), bo_line: kernel.grant(line, bo) }
+}
+
+type Idlers {}
+
+Idlers is Mods {
+  fn take_turn(edit self, edit _task: any Task) -> Next fails Refusal { :next_frame }
+}
+
+// Runs frames in which the mods do nothing.
+pub fn skip_frames(edit kernel: Kernel, count: Int) {
+  var mods = Idlers {}
+  for _ in 0..count { expect kernel.run_frame(edit mods) == [] }
 }
 
 pub fn finish_cleanup(edit kernel: Kernel) -> List<Destroyed> {

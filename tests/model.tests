@@ -4,7 +4,7 @@ import random { Rng }
 import revocable {
   Area, Handle, Kernel, Kind, ModId, ObjectId, Refusal, Rights, Schedule, Task, host,
 }
-import ./helpers { farm, small_kernel }
+import ./helpers { farm, skip_frames, small_kernel }
 import ./plain { Call, PlainKernel, Reply, Thing }
 
 unique type Game {
@@ -159,7 +159,7 @@ fn Game.replace_a_mod(edit self) {
 
 fn Game.next_frame(edit self) {
   @plain.next_frame()
-  expect @real.run_frame((edit _task) => :next_frame) == []
+  skip_frames(edit @real, 1)
 }
 
 fn Game.make_a_call(edit self) {

@@ -1,27 +1,29 @@
-import revocable { Kernel, Schedule, Task, host }
-import ./helpers { small_kernel }
+import revocable { Handle, Mods, Next, Refusal, Schedule, Task, host }
+import ./helpers { skip_frames, small_kernel }
 
-fn skip_frames(edit kernel: Kernel, count: Int) {
-  for _ in 0..count { _ = kernel.run_frame((edit _task) => :finished) }
+// A mod that waits for a timer, and notes the frames in which it sees a tick.
+type Sleeper { timer: Handle, frame: Int = 0, frames: List<Int> = [] }
+
+Sleeper is Mods {
+  fn take_turn(edit self, edit task: any Task) -> Next fails Refusal {
+    ticks = task.take_ticks(@timer)
+    expect ticks == 1 or @frame == 1
+    if ticks > 0 { @frames.push(@frame) }
+    :wait_for([@timer])
+  }
 }
 
 // The frames, out of the first ten, in which a mod that waits for this timer sees a tick.
 fn waking_frames(schedule: Schedule) -> List<Int> {
-  var kernel = small_kernel(), frames = List<Int>()
+  var kernel = small_kernel()
   ann = kernel.load("ann")
-  timer = kernel.task(ann).create_timer(schedule)
+  var sleeper = Sleeper { timer: kernel.task(ann).create_timer(schedule) }
   for frame in 1..=10 {
-    faults = kernel.run_frame((edit task) => {
-      ticks = task.take_ticks(timer)
-      expect ticks == 1 or frame == 1
-      if ticks > 0 { frames.push(frame) }
-      :wait_for([timer])
-    })
-
-    expect faults == []
+    sleeper.frame = frame
+    expect kernel.run_frame(edit sleeper) == []
   }
 
-  frames
+  sleeper.frames
 }
 
 test waking_frames {

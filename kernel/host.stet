@@ -152,6 +152,7 @@ pub fn Kernel.is_idle(self) -> Bool {
 // done between two steps.
 pub fn Kernel.step(edit self) -> Destroyed? {
   claim never allocates
+  claim never frees
   claim terminates
   claim @core.objects.has_reported(old @core.objects, result)
   claim @core.only_discards_mail(old @core)

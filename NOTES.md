@@ -20,7 +20,8 @@
 4. A handle that's being revoked can't be copied, wrapped or sent.
 5. An object is destroyed exactly once, when its last handle goes.
 6. A mod reaches only what the handles in its own table allow, and passing one on never adds to that.
-7. Cleanup never holds up a frame: each step does a bounded amount of work, and allocates nothing.
+7. Cleanup never holds up a frame: each step does a bounded amount of work, and neither allocates
+   nor frees memory.
 
 ## Other rules
 - A handle that's closed, revoked or another mod's is refused in the same way, with `:not_held`.

@@ -92,8 +92,9 @@ time.
 test/scale.stet cleans up a million handles in seven shapes, such as a chain a million deep. On the
 machine where this was written, cutting them off took under 0.02 ms. A thousand steps then took 0.02
 to 0.4 ms, and never as much as 1 ms. A handle takes about 70 bytes, and more once it has
-descendants. The kernel reuses its memory but never shrinks, and a call that makes it grow can take
-a few milliseconds at that size.
+descendants. A message is discarded in one step whatever the size of its body, plus one for each of
+its handles. The kernel reuses its memory but never shrinks, even after large messages, and a call
+that makes it grow can take a few milliseconds at that size.
 
 ## What's proved, and what's tested
 
@@ -120,9 +121,9 @@ Proved, for every call that returns:
   nothing at all if it's refused. A handle that a mod makes is for a new timer or channel, or else
   allows no more than the one that it came from.
 - **Cleanup.** Each step makes progress, so the cleanup always ends, with every revocation finished.
-  A step never allocates memory or loops forever. It removes at most three nodes, takes at most one
-  handle or message out of a channel, and frees at most one object. `clean_up` takes as many steps
-  as it says, which is its whole budget unless the kernel becomes idle.
+  A step never allocates or frees memory, or loops forever. It removes at most three nodes, takes at
+  most one handle or message out of a channel, and reports at most one object. `clean_up` takes as
+  many steps as it says, which is its whole budget unless the kernel becomes idle.
 
 Where the proofs stop:
 - They don't show that a call never panics. These are checked at run time, and panic: a link to an

@@ -1,5 +1,6 @@
-// The channels' undelivered messages. They share one pool, so that destroying a channel never has
-// to free a queue of unknown size in one go.
+// The channels' undelivered messages. They're kept in small pieces that share one pool, so that a
+// destroyed channel can be emptied a piece at a time, without freeing any memory.
+import ./bodies { Bodies, Chain }
 import ./core { Handle }
 import ./pool { Id, Pool }
 import ./tree { ModId }
@@ -7,57 +8,99 @@ import ./tree { ModId }
 // The handles are in the order that they were sent. One that was revoked on the way is none.
 pub data Message { sender: ModId, body: List<u8>, handles: List<Handle?> }
 
-// A message that's on its way. Its handles are in the derivation tree like any others, so a
-// revocation finds them without searching the channels.
+// A message whose handles have yet to be delivered. They're in the derivation tree like any others,
+// so a revocation finds them without searching the channels.
 pub data Envelope { sender: ModId, body: List<u8>, handles: List<Handle> }
 
-type Queued { envelope: Envelope, next: Id<Queued>? = none }
+// A message is queued as each of its handles, and then the letter that ends it.
+type Piece = handle(Handle) | letter(Letter)
+type Letter { sender: ModId, body: Chain }
+
+type Queued { piece: Piece, next: Id<Queued>? = none }
 
 pub type Channel { first: Id<Queued>? = none, last: Id<Queued>? = none }
 
-pub type Mail { queued: Pool<Queued> }
+pub type Mail { queued: Pool<Queued>, bodies: Bodies }
 
 pub fn Channel.new() -> Channel { Channel {} }
 
 pub fn Channel.is_empty(self) -> Bool { @first is none }
 
-pub fn Mail.new() -> Mail { Mail { queued: Pool.new() } }
+pub fn Mail.new() -> Mail { Mail { queued: Pool.new(), bodies: Bodies.new() } }
 
-pub fn Mail.push(edit self, edit channel: Channel, take envelope: Envelope) {
-  id = @queued.insert(Queued { envelope })
-  if channel.last is some(last) { @queued.at(last).next = id } else { channel.first = id }
-  channel.last = id
+pub fn Mail.push(edit self, edit channel: Channel, sender: ModId, body: [u8], handles: [Handle]) {
+  for handle in handles { @push_piece(edit channel, :handle(handle)) }
+  @push_piece(edit channel, :letter(Letter { sender, body: @bodies.store(body) }))
 }
 
 pub fn Mail.pop(edit self, edit channel: Channel) -> Envelope? {
   claim (result?.handles else []) == (old self).first_handles(old channel)
 
-  Queued { envelope, next } = take @queued.remove(try channel.first)
-  channel.first = next
-  if next is none { channel.last = none }
-  envelope
+  if channel.is_empty() { return none }
+
+  var handles = List<Handle>()
+  loop {
+    invariant handles + (old self).handles_from(channel.first, @size())
+      == (old self).first_handles(old channel)
+    invariant every id: Id<Queued> {
+      @queued.get(id) is none or @queued.get(id) == (old self).queued.get(id)
+    }
+
+    match @pop_piece(edit channel) else panic("a letter ends each message") {
+      :handle(handle) => handles.push(handle)
+      :letter(letter) => {
+        body = @bodies.read(letter.body)
+        @bodies.release(letter.body)
+        return Envelope { sender: letter.sender, body, handles }
+      }
+    }
+  }
 }
 
 // Takes one piece out of a destroyed channel: a handle from its first message, which is returned,
 // or else that message, once it has none left.
 pub fn Mail.discard_piece(edit self, edit channel: Channel) -> Handle? {
-  claim result == (old self).first_handles(old channel).last()
-  claim if result is not none {
-    @size() == (old self).size()
-      and channel == old channel
-      and @first_handles(channel).size == (old self).first_handles(channel).size - 1
-  } else {
-    @size() == (old self).size() - Int(not (old channel).is_empty())
-  }
+  claim result == (old self).first_handles(old channel).first()
+  claim @size() == (old self).size() - Int(not (old channel).is_empty())
 
-  handle = @queued.at(try channel.first).envelope.handles.pop()
-  if handle is none { _ = @pop(edit channel) }
-  handle
+  match try @pop_piece(edit channel) {
+    :handle(handle) => handle
+    :letter(letter) => {
+      @bodies.release(letter.body)
+      none
+    }
+  }
+}
+
+fn Mail.push_piece(edit self, edit channel: Channel, piece: Piece) {
+  id = @queued.insert(Queued { piece })
+  if channel.last is some(last) { @queued.at(last).next = id } else { channel.first = id }
+  channel.last = id
+}
+
+fn Mail.pop_piece(edit self, edit channel: Channel) -> Piece? {
+  Queued { piece, next } = @queued.remove(try channel.first)
+  channel.first = next
+  if next is none { channel.last = none }
+  piece
 }
 
 pub spec fn Mail.first_handles(self, channel: Channel) -> [Handle] {
-  first = channel.first else return []
-  @queued.get(first)?.envelope.handles else []
+  @handles_from(channel.first, @size())
+}
+
+// The handles from this piece up to the next letter. The limit is only there to end the recursion.
+spec fn Mail.handles_from(self, at: Id<Queued>?, limit: Int) -> [Handle] {
+  decreases limit
+
+  if limit > 0
+      and at is some(id)
+      and @queued.get(id) is some(queued)
+      and queued.piece is :handle(handle) {
+    [handle] + @handles_from(queued.next, limit - 1)
+  } else {
+    []
+  }
 }
 
 pub spec fn Mail.size(self) -> Size { @queued.size }

@@ -175,7 +175,7 @@ pub Core is Task {
     object = @authorize(channel, :channel, :writing).object
     sources = handles.map(handle => @find(handle))
     sent = @derive_to_send(sources)
-    @mail.push(edit @objects.channel(object), Envelope { sender: @caller, body, handles: sent })
+    @mail.push(edit @objects.channel(object), @caller, body, sent)
   }
 
   fn receive(edit self, channel: Handle) -> Message? fails Refusal {

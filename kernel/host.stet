@@ -161,7 +161,7 @@ pub fn Kernel.step(edit self) -> Destroyed? {
   claim (old self).is_idle() or @core.is_ahead_of(old @core)
   claim Tree.remove_leaf.calls.size <= 3
   claim Mail.discard_piece.calls.size <= 1
-    and Mail.pop.calls.size <= 1
+    and Mail.pop.calls.size == 0
     and Objects.reclaim_one.calls.size <= 1
 
   // Each kind of work gets a turn, so that no kind can hold up another. Each removes at most one
@@ -191,7 +191,7 @@ fn Core.forget_one(edit self) {
 
 fn Core.advance_reclaiming(edit self) -> Destroyed? {
   claim Tree.remove_leaf.calls.size <= 1
-  claim Mail.discard_piece.calls.size <= 1 and Mail.pop.calls.size <= 1
+  claim Mail.discard_piece.calls.size <= 1 and Mail.pop.calls.size == 0
   claim Objects.reclaim_one.calls.size <= 1
   claim if (old @objects).is_idle() { identical(self, old self) } else { @is_ahead_of(old self) }
   claim @objects.has_reported(old @objects, result) and @only_discards_mail(old self)

@@ -114,7 +114,7 @@ pub fn Objects.drop_handle(edit self, id: Id<Object>) {
 // The next object to be reclaimed, if it's a channel whose messages have to be discarded first.
 pub fn Objects.channel_to_empty(self) -> Id<Object>? {
   proved require @is_valid()
-  claim if result is some(id) { @count(id) == 0 and @next_to_reclaim() == id }
+  claim if result is some(id) { @count(id) == 0 }
 
   id = try @first_destroyed
   if @pool.at(id).body is :channel(channel) and not channel.is_empty() { id } else { none }
@@ -163,8 +163,6 @@ pub spec fn Objects.stage(self, object: ObjectId) -> Stage {
 }
 
 pub spec fn Objects.size(self) -> Size { @pool.size }
-
-pub spec fn Objects.next_to_reclaim(self) -> Id<Object>? { @first_destroyed }
 
 pub spec fn Objects.id_at(self, id: Id<Object>) -> ObjectId { ObjectId { key: @pool.key_at(id) } }
 

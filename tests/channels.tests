@@ -92,3 +92,32 @@ test "a channel that holds its own last handle goes when its mod is unloaded" {
   _ = kernel.unload(ann)
   expect finish_cleanup(edit kernel).size == 1
 }
+
+data Letter { line: Bool, size: u8, handles: u8, is_read_now: Bool }
+
+test "each channel delivers its own messages, whole and in order" (letters: List<Letter>) {
+  var kernel = small_kernel(), waiting = [List<Message>(), List<Message>()]
+  region = kernel.create_region(farm)
+  lines = [kernel.task(host).create_channel(), kernel.task(host).create_channel()]
+  for number, letter in letters {
+    line = Int(letter.line)
+    body = List.filled_by(letter.size, at => u8.wrap(number * 7 + at))
+    edit task = kernel.task(host)
+    sent = List.filled_by(letter.handles % 4, _ => task.duplicate(region))
+    task.send(lines[line], body, sent)
+    for handle in sent { _ = task.revoke(handle) }
+    waiting[line].push(Message { sender: host, body, handles: List.filled(sent.size, none) })
+    if letter.is_read_now { expect task.receive(lines[line]) == waiting[line].remove(0) }
+
+    // Later messages reuse the memory of this one, which is discarded.
+    doomed = task.create_channel()
+    task.send(doomed, body.reversed(), [region])
+    task.close(doomed)
+    _ = kernel.clean_up(3, _ => {})
+  }
+
+  for line, messages in waiting {
+    for message in messages { expect kernel.task(host).receive(lines[line]) == message }
+    expect kernel.task(host).receive(lines[line]) is none
+  }
+}

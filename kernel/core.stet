@@ -172,6 +172,14 @@ pub Core is Task {
         and every handle in handles { (old self).access(handle) is not none })
     claim @keeps_objects(old self, channel)
 
+    // Revoking a handle that was sent reaches the one that goes in the message.
+    claim if succeeds {
+      Mail.push.calls.size == 1
+        and every Mail.push(handles: sent) returned _ {
+          @has_copied_to_send(old self, handles, sent)
+        }
+    }
+
     object = @authorize(channel, :channel, :writing).object
     sources = handles.map(handle => @find(handle))
     sent = @derive_to_send(sources)
@@ -288,16 +296,27 @@ fn Core.derive_to_send(edit self, sources: [Id<Node<Access>>]) -> List<Handle> {
   claim @adds_no_access(old self)
     and @keeps_handles(old self)
     and @objects.same_bodies(old @objects, none)
+  claim result.size == sources.size and every position, source in sources {
+    @is_sent_copy(old self, result[position], (old @tree).key_at(source))
+  }
 
-  sources.map(source => {
+  var sent = List<Handle>()
+  sent.reserve(sources.size)
+  for position, source in sources {
+    invariant sent.size == position and every i in 0..position {
+      @is_sent_copy(old self, sent[i], (old @tree).key_at(sources[i]))
+    }
+
     invariant @tree.follows(old @tree) and @objects.follows(old @objects)
     invariant @adds_no_access(old self)
       and @keeps_handles(old self)
       and @objects.same_bodies(old @objects, none)
 
     prove @tree.key_at(source) == (old @tree).key_at(source)
-    @derive(source, :sent, @tree.access(source))
-  })
+    sent.push(@derive(source, :sent, @tree.access(source)))
+  }
+
+  sent
 }
 
 fn Core.deliver_all(edit self, sent: [Handle]) -> List<Handle?> {

@@ -60,6 +60,20 @@ spec fn Core.has_derived(
     and now.lineage == was.lineage.with_handle(child.key, was.holder)
 }
 
+// Each handle for a message is a child of the one that the caller gave, and allows the same.
+spec fn Core.has_copied_to_send(self, before: Core, sources: [Handle], sent: [Handle]) -> Bool {
+  sent.size == sources.size
+    and every position, source in sources { @is_sent_copy(before, sent[position], source.key) }
+}
+
+spec fn Core.is_sent_copy(self, before: Core, child: Handle, source: Key<Node<Access>>) -> Bool {
+  was = before.tree.standing(source) else return false
+  now = @tree.standing(child.key) else return false
+  now.is_in_message
+    and now.access == was.access
+    and now.lineage == was.lineage.with_handle(child.key, before.caller)
+}
+
 // The handle is the only one to a new object, and can read and write it.
 spec fn Core.has_created(self, before: Core, handle: Handle, kind: Kind) -> Bool {
   access = @access(handle) else return false

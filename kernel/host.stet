@@ -27,6 +27,9 @@ pub fn Kernel.new(width: u32, height: u32) -> Kernel {
 
 // Adds a mod with an empty table. Its id is never given to another, even after it's unloaded.
 pub fn Kernel.load(edit self, take name: Text) -> ModId {
+  claim @is_loaded(result) and not (old @core.tree).has_had_table(result)
+  claim every handle: Handle { @core.tree.access_for(result, handle.key) is none }
+
   @names.push(name)
   mod = @core.tree.add_table()
   @schedule.push(Scheduled { mod })
@@ -75,6 +78,12 @@ fn Core.act_as(edit self, mod: ModId) {
 
 // Returns the host's handle to a new region. Regions that overlap share those cells.
 pub fn Kernel.create_region(edit self, area: Area) -> Handle fails Refusal {
+  claim succeeds == (is_inside(area, @core.world) and (old self).is_loaded(host))
+  claim if succeeds {
+    @core.has_created(old @core, result, :region)
+      and @core.tree.access_for(host, result.key)?.permit.area == area
+  }
+
   if not @core.world.contains(area) { fail :out_of_bounds }
   @task(host).create(:region, Permit { rights: :read_write, area })
 }

@@ -29,6 +29,9 @@ pub spec fn Tree.access_at(self, id: Id<Node<T>>) -> T? {
   if record.state is :held | :in_message { record.access } else { none }
 }
 
+// Whether the mod has a table, or had one until it was unloaded.
+pub spec fn Tree.has_had_table(self, mod: ModId) -> Bool { Int(mod) < @tables.size }
+
 pub spec fn Tree.key_at(self, id: Id<Node<T>>) -> Key<Node<T>> { @nodes.key_at(id) }
 
 pub spec fn Tree.is_usable(self, id: Id<Node<T>>) -> Bool {

@@ -66,6 +66,8 @@ pub fn Tree.new() -> Tree<T> {
 pub fn Tree.add_table(edit self) -> ModId {
   proved require @is_valid()
   claim @is_valid() and @follows(old self) and @same_handles(old self)
+  claim @has_table(result) and not (old self).has_had_table(result)
+  claim every handle: Key<Node<T>> { @access_for(result, handle) is none }
 
   @tables.push(Table {})
   ModId(u32(@tables.size - 1))

@@ -9,7 +9,20 @@
   the same or a smaller area. It runs no code of the mod's.
 - **Should a handle's history be kept forever?** It's kept for as long as the handle exists. So two
   mods that pass a handle back and forth use more memory with each pass, until it's closed or
-  revoked. The spec gives no quotas, and there are none.
+  revoked. The same goes for one mod that keeps copying a handle and closing the original.
+- **Should mods have quotas?** The spec gives none, so one mod can fill memory with handles or
+  messages. The kernel keeps that memory for reuse after the mod is unloaded, since giving it back
+  would hold up a frame.
+- **Should channels that only hold each other be destroyed?** They aren't, since each still has a
+  handle. They and the objects in their messages last until one of those handles is revoked, or a
+  mod that it came through is unloaded. If only the host was involved, that may be never.
+- **Should a small revocation overtake a large one?** It doesn't. They finish in the order that they
+  started, so any mod can delay the end of another's unloading, though not the loss of its access.
+- **Should a kernel refuse another kernel's handles?** It can't tell them from its own. So a
+  `Handle`, `ObjectId` or `Revocation` that's kept from an earlier level may name something else,
+  though a handle only ever works if it names one in the caller's own table.
+- **Should the game be able to lend a mod `Kernel.task`?** It can, and then it's up to the game to
+  hide its type, as README.md says. Only `run_frame` does that for it.
 
 ## Rules that must always hold
 1. Once a revocation has finished, no handle that descends from the revoked one works, even if it
@@ -32,9 +45,7 @@
 - Unloading a mod doesn't undo what it did. Its messages are still delivered, without their handles.
 - A revoked handle keeps its object in existence until a cleanup step removes it. The notice that an
   object was destroyed always comes from a step, even if its last handle was closed.
-- A handle in a message keeps its object. Destroying a channel discards its messages. A channel whose
-  last handle is in its own queue lasts until that handle's ancestor is revoked or its sender is
-  unloaded, so one that the host leaves that way lasts as long as the kernel.
-- Revocations finish in the order that they started.
+- A handle in a message keeps its object. Destroying a channel discards its messages, with their
+  handles, whichever branch those came from.
 - A mod that doesn't handle a refusal loses the rest of its turn, and runs again in the next frame.
 - Having about four billion handles at once is treated like running out of memory, and panics.

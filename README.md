@@ -87,7 +87,7 @@ Tasks are cooperative: the kernel can't stop a mod whose turn loops forever or p
 A step removes at most three nodes of the derivation tree, and removing a handle takes one to three
 steps. While a revocation is under way, checking a handle takes time in proportion to the logarithm
 of its tree's size, plus the number of different mods in its history. Otherwise it takes constant
-time.
+time. `table` also visits each handle that the mod has closed and that still has descendants.
 
 test/scale.stet cleans up a million handles in seven shapes, such as a chain a million deep. On the
 machine where this was written, cutting them off took under 0.02 ms. A thousand steps then took 0.02
@@ -119,7 +119,8 @@ Proved, for every call that returns:
 - **Rights and areas.** A call on a timer, a channel or a cell succeeds just when the caller's own
   handle allows it, and its other arguments are valid. It changes no other timer or cell, and
   nothing at all if it's refused. A handle that a mod makes is for a new timer or channel, or else
-  allows no more than the one that it came from.
+  allows no more than the one that it came from. A new mod has no handles, and a new region has just
+  the area that was asked for.
 - **Cleanup.** Each step makes progress, so the cleanup always ends, with every revocation finished.
   A step never allocates or frees memory, and its work has a fixed limit, whatever the mods have
   done. It removes at most three nodes, takes at most one handle or message out of a channel, and
@@ -142,10 +143,13 @@ Where the proofs stop:
 Only tested:
 - What `history`, `table` and `inspect` return, and that `clean_up` passes each notice to its
   callback once.
-- That revocations finish in order, and as soon as their handles have gone.
+- That a revocation finishes in the next step once its handles have gone and all earlier ones have
+  finished.
 - Which mod gets a turn in a frame, when a waiting one wakes, and when a timer ticks.
+- That a call is refused with the right `Refusal`.
 - That checking a handle doesn't read its whole history, and the number of steps that a cleanup
-  takes. test/scale.stet prints the times above, and sets no limit on them.
+  takes. test/scale.stet prints the times above, and sets no limit on them. test/large_message.stet
+  limits the time of a step that discards a large message.
 
 tests/model.tests has several mods make random calls between cleanup steps, and compares the results
 with those of a slow and obvious kernel.

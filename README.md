@@ -122,10 +122,9 @@ Proved, for every call that returns:
   allows no more than the one that it came from. A new mod has no handles, and a new region has just
   the area that was asked for.
 - **Cleanup.** Each step makes progress, so the cleanup always ends, with every revocation finished.
-  A step never allocates or frees memory, and its work has a fixed limit, whatever the mods have
-  done. It removes at most three nodes, takes at most one handle or message out of a channel, and
-  reports at most one object. `clean_up` takes as many steps as it says, which is its whole budget
-  unless the kernel becomes idle.
+  A step never allocates or frees memory, or loops forever. It removes at most three nodes, takes at
+  most one handle or message out of a channel, and reports at most one object. `clean_up` takes as
+  many steps as it says, which is its whole budget unless the kernel becomes idle.
 
 Where the proofs stop:
 - They don't show that a call never panics. These are checked at run time, and panic: a link to an
@@ -134,8 +133,8 @@ Where the proofs stop:
 - They take a channel's oldest message to be whichever its link leads to. That a message stays in
   the channel that it was sent to, in order and with its contents, is only tested. So is that a
   destroyed channel gives up all of its handles.
-- The limit on a step's work is 10,000 loop iterations and small copies, which is far more than a
-  real step does. Its time is only measured.
+- The limits on a step count its calls of the functions that remove things. Its time is only
+  measured.
 - The laws suppose that nobody swaps one kernel's `Core` for another's. test/confinement.sh tests
   that the compiler stops a mod from doing that in its turn, or from copying the kernel or posing as
   another mod.

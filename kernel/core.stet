@@ -1,7 +1,6 @@
 // The kernel's state, and the calls that mods make on it.
 part frames, host, rules, laws, proofs/counts, proofs/progress
 
-import cost
 import ./access { Area, Permit, Refusal, Rights }
 import ./channels { Channel, Envelope, Mail, Message }
 import ./objects { Body, Destroyed, Kind, Object, ObjectId, Objects, slot_of }

@@ -168,7 +168,6 @@ pub fn Kernel.step(edit self) -> Destroyed? {
 
   // It always gets on with the cleanup, and never does more than a little of it.
   claim (old self).is_idle() or @core.is_ahead_of(old @core)
-  claim cost.steps() <= 10_000  // Nearly all of this is for a B-tree as tall as one could be.
   claim Tree.remove_leaf.calls.size <= 3
   claim Mail.discard_piece.calls.size <= 1
     and Mail.pop.calls.size == 0

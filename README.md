@@ -80,7 +80,12 @@ nothing.
 | `create_timer`, `set_timer`, `take_ticks` | Counts frames |
 | `read_cell`, `write_cell` | Uses a region's cells |
 
-Tasks are cooperative: the kernel can't stop a mod whose turn loops forever or panics.
+## Limits
+
+- Tasks are cooperative: the kernel can't stop a mod whose code loops forever or panics.
+- A `Handle`, `ObjectId` or `Revocation` means something only to the kernel that made it. Another
+  kernel doesn't detect it, and may take it for one of its own. **If your game starts a new kernel
+  for each level, drop the old handles, objects and revocations,** including those that mods keep.
 
 ## Speed
 

@@ -17,6 +17,7 @@ import ./kernel/tree
 
 pub type Kernel = core.Kernel
 pub trait Mods = core.Mods
+pub trait Job = core.Job
 pub trait Task = task.Task
 
 // What `Kernel.task` lends. It's for the game alone, since code that knows that it has a Core can

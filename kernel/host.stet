@@ -5,12 +5,12 @@ part of core
 pub const host: ModId = 0
 
 pub unique type Kernel { core: Core, names: List<Text>, schedule: List<Scheduled> = [] }
-  // `task` and `run_frame` lend the Core, whose own methods keep these rules.
-  claim every method except [task, run_frame] { @core.tree.follows(old @core.tree) }
-  claim every method except [task, run_frame, step, clean_up] {
+  // `task`, `run_as` and `run_frame` lend the Core, whose own methods keep these rules.
+  claim every method except [task, run_as, run_frame] { @core.tree.follows(old @core.tree) }
+  claim every method except [task, run_as, run_frame, step, clean_up] {
     @core.objects.follows(old @core.objects)
   }
-  claim every method except [task, run_frame, unload, step, clean_up] {
+  claim every method except [task, run_as, run_frame, unload, step, clean_up] {
     @core.keeps_handles(old @core)
   }
 

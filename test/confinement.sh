@@ -1,16 +1,21 @@
 #!/bin/sh
-# A mod can only make a Task's calls in its turn, however it's declared. This writes mods that try
-# other things, and expects the compiler to refuse each of them for the right reason.
+# A mod can only make a Task's calls, in its turn or in a job, however it's declared. This writes
+# mods that try other things, and expects the compiler to refuse each of them for the right reason.
 set -eu
 mkdir -p tmp
 folder=$(mktemp -d tmp/confinement.XXXXXX)
 trap 'rm -rf "$folder"' EXIT
 
-# Checks a game whose mod takes a task of type $1, and has the body $2.
-turn_type='any Task'
+# Checks a game whose mod takes a task of type $1, and has the body $2. It's run in a $3.
+pack_type='any Task'
 check() {
+  case $3 in
+    turn) trait=Mods member=take_turn call='run_frame(edit pack)' ;;
+    job) trait=Job member=run call='run_as(kernel.load("mod"), edit pack)' ;;
+  esac
+
   cat > "$folder/main.stet" <<STET
-import revocable { Core, Handle, Kernel, Mods, Next, Refusal, Task, host }
+import revocable { Core, Handle, Job, Kernel, Mods, Next, Refusal, Task, host }
 
 type Context = Core
 
@@ -24,14 +29,14 @@ fn run_mod(edit task: $1, handle: Handle) -> Next {
 
 type Pack { handle: Handle }
 
-Pack is Mods {
-  fn take_turn(edit self, edit task: $turn_type) -> Next fails Refusal { run_mod(edit task, @handle) }
+Pack is $trait {
+  fn $member(edit self, edit task: $pack_type) -> Next fails Refusal { run_mod(edit task, @handle) }
 }
 
 fn main() {
   var kernel = Kernel.new(1, 1)
   var pack = Pack { handle: kernel.task(host).create_channel() }
-  _ = kernel.run_frame(edit pack)
+  _ = kernel.$call
 }
 STET
   stet check "$folder/main.stet" > "$folder/report" 2>&1
@@ -43,11 +48,15 @@ stop() {
   exit 1
 }
 
-allowed() { check "$1" "$2" || stop "should compile with $1: $2"; }
+allowed() {
+  for way in turn job; do check "$1" "$2" $way || stop "a $way should compile with $1: $2"; done
+}
 
 refused() {
-  if check "$1" "$2"; then stop "a mod with $1 got away with: $2"; fi
-  grep -q "main.stet:[0-9:]* error: $3:" "$folder/report" || stop "should be refused as $3: $2"
+  for way in turn job; do
+    if check "$1" "$2" $way; then stop "in a $way, a mod with $1 got away with: $2"; fi
+    grep -q "main.stet:[0-9:]* error: $3:" "$folder/report" || stop "should be refused as $3: $2"
+  done
 }
 
 allowed 'any Task' '_ = task.duplicate(handle)'
@@ -75,6 +84,6 @@ refused 'any Task' 'Console.print("{task}")' not-printable
 refused 'any Task' '_ = handle.key' private-field
 refused 'any Task' '_ = Handle { ..handle }' private-field
 
-# Nor can a pack of mods that supplies its own `take_turn` ask for more there.
-turn_type=Core
+# Nor can a pack of mods that supplies its own `take_turn` or `run` ask for more there.
+pack_type=Core
 refused Core '' type-mismatch

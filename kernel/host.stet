@@ -10,9 +10,17 @@ pub unique type Kernel { core: Core, names: List<Text>, schedule: List<Scheduled
   claim every method except [task, run_as, run_frame, step, clean_up] {
     @core.objects.follows(old @core.objects)
   }
-  claim every method except [task, run_as, run_frame, unload, step, clean_up] {
-    @core.keeps_handles(old @core)
-  }
+  claim every method except [
+    task,
+    run_as,
+    run_frame,
+    close,
+    revoke,
+    receive,
+    unload,
+    step,
+    clean_up,
+  ] { @core.keeps_handles(old @core) }
 
 // Makes a kernel with no mods, for a world of this many cells, which all start at 0.
 pub fn Kernel.new(width: u32, height: u32) -> Kernel {

@@ -83,6 +83,8 @@ test "an unloaded mod can't act, be granted a handle or be unloaded again" {
   region = kernel.create_region(farm)
   _ = kernel.unload(ann)
   expect kernel.task(ann) fails :not_loaded
+  expect kernel.create_channel(ann) fails :not_loaded
+  expect kernel.holds(ann, region) fails :not_loaded
   expect kernel.grant(region, ann) fails :not_loaded
   expect kernel.unload(ann) fails :not_loaded
   expect kernel.unload(host) fails :not_allowed

@@ -2,7 +2,7 @@
 // frames and a few steps of cleanup in between.
 import random { Rng }
 import revocable {
-  Area, Handle, Kernel, Kind, ModId, ObjectId, Refusal, Rights, Schedule, Task, host,
+  Area, Handle, Job, Kernel, Kind, ModId, ObjectId, Refusal, Rights, Schedule, Task, host,
 }
 import ./helpers { farm, skip_frames, small_kernel }
 import ./plain { Call, PlainKernel, Reply, Thing }
@@ -50,7 +50,7 @@ fn Game.compare(edit self) {
     expect listed.size == expected.size and expected.all(at => listed.has(@handle(at)))
     for at in expected {
       expect @real.history(mod, @handle(at)) == @plain.history(at)
-      info = @real.task(mod).inspect(@handle(at))
+      info = @real.inspect(mod, @handle(at))
       entry = @plain.entries[at]
       expect info.rights == entry.rights and info.area == entry.area
       expect info.kind == @plain.things[entry.object].kind
@@ -77,7 +77,7 @@ fn Game.clean_up(edit self, budget: Size) {
 
 fn Game.call(edit self, mod: ModId, call: Call) {
   expected = @plain.call(mod, call) catch refusal {
-    _ = call_real(edit @real.task(mod), @handles, call) catch actual {
+    _ = @call_either_way(mod, call) catch actual {
       expect actual == refusal
       return
     }
@@ -85,11 +85,51 @@ fn Game.call(edit self, mod: ModId, call: Call) {
     panic("{call} should have been refused with {refusal.name}")
   }
 
-  reply = call_real(edit @real.task(mod), @handles, call)
+  reply = @call_either_way(mod, call)
   expect reply.numbers == expected.numbers
   expect reply.handles.map(made => made is none) == expected.handles.map(made => made is none)
   for position, made in reply.handles {
     @remember(mod, expected.handles[position] else continue, made else continue)
+  }
+}
+
+// The game has two ways to make a call as a mod, and both have to agree with the plain kernel.
+fn Game.call_either_way(edit self, mod: ModId, call: Call) -> Reply<Handle> fails Refusal {
+  if @rng.below(2) == 0 { return @call_directly(mod, call) }
+  var job = OneCall { known: @handles, call }
+  @real.run_as(mod, edit job)
+}
+
+fn Game.call_directly(edit self, mod: ModId, call: Call) -> Reply<Handle> fails Refusal {
+  var reply = Reply<Handle> {}
+  match call {
+    :create_timer(schedule) => reply.handles = [@real.create_timer(mod, schedule)]
+    :create_channel => reply.handles = [@real.create_channel(mod)]
+    :duplicate(at) => reply.handles = [@real.duplicate(mod, @handle(at))]
+    :wrap(at, rights) => reply.handles = [@real.wrap(mod, @handle(at), rights)]
+    :wrap_region(at, rights, area) =>
+      reply.handles = [@real.wrap_region(mod, @handle(at), rights, area)]
+    :close(at) => @real.close(mod, @handle(at))
+    :revoke(at) => _ = @real.revoke(mod, @handle(at))
+    :set_timer(at, schedule) => @real.set_timer(mod, @handle(at), schedule)
+    :take_ticks(at) => reply.numbers = [@real.take_ticks(mod, @handle(at))]
+    :send(at, body, sources) =>
+      @real.send(mod, @handle(at), [body], sources.map(source => @handle(source)))
+    :receive(at) => if @real.receive(mod, @handle(at)) is some(message) {
+      reply = Reply { numbers: [Int(message.sender), message.body[0]], handles: message.handles }
+    }
+    :read_cell(at, x, y) => reply.numbers = [@real.read_cell(mod, @handle(at), x, y)]
+    :write_cell(at, x, y, value) => @real.write_cell(mod, @handle(at), x, y, value)
+  }
+
+  reply
+}
+
+type OneCall { known: read Map<Int, Handle>, call: Call }
+
+OneCall is Job {
+  fn run(edit self, edit task: any Task) -> Reply<Handle> fails Refusal {
+    call_real(edit task, @known, @call)
   }
 }
 
@@ -128,7 +168,7 @@ fn Game.handle(self, at: Int) -> Handle { look_up(@handles, at) }
 fn Game.remember(edit self, mod: ModId, at: Int, handle: Handle) {
   expect not @handles.any((_, earlier) => earlier == handle)
   @handles[at] = handle
-  object = @real.task(mod).inspect(handle).object
+  object = @real.inspect(mod, handle).object
   expect @objects.get_or_insert(object, @plain.entries[at].object) == @plain.entries[at].object
 }
 

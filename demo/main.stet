@@ -1,6 +1,6 @@
 // A farming mod hires a sprinkler mod, and lends it a part of its field. When the curator unloads
 // the farm, the sprinkler loses that part, but keeps the garden that the game gave it.
-import revocable { Area, Handle, Kernel, ModId, Mods, Next, Refusal, Task, host }
+import revocable { Area, Handle, Job, Kernel, ModId, Mods, Next, Refusal, Task, host }
 
 const world = Area { x: 0, y: 0, width: 12, height: 1 }
 
@@ -16,6 +16,15 @@ fn Farm.run(self, edit task: any Task) -> Next {
 }
 
 type Sprinkler { inbox: Handle, timer: Handle, plots: List<Handle> }
+
+// The sprinkler's start-up code, which is given its first handles.
+type Installer { inbox: Handle, garden: Handle }
+
+Installer is Job {
+  fn run(edit self, edit task: any Task) -> Sprinkler fails Refusal {
+    Sprinkler { inbox: @inbox, timer: task.create_timer(:repeating(1)), plots: [@garden] }
+  }
+}
 
 // Takes on the plots that it's sent, and waters them all at each tick.
 fn Sprinkler.run(edit self, edit task: any Task, water: u32) -> Next {
@@ -60,15 +69,15 @@ fn main() {
   screen = kernel.create_region(world)
   field = kernel.create_region(Area { ..world, width: 8 })
   garden = kernel.create_region(Area { ..world, x: 9, width: 3 })
-  line = kernel.task(host).create_channel()
+  line = kernel.create_channel(host)
   farm = Farm { field: kernel.grant(field, farm_id), outbox: kernel.grant(line, farm_id) }
-  sprinkler = Sprinkler {
+  var installer = Installer {
     inbox: kernel.grant(line, sprinkler_id),
-    timer: kernel.task(sprinkler_id).create_timer(:repeating(1)),
-    plots: [kernel.grant(garden, sprinkler_id)],
+    garden: kernel.grant(garden, sprinkler_id),
   }
 
-  kernel.task(host).close(field)
+  sprinkler = kernel.run_as(sprinkler_id, edit installer)
+  kernel.close(host, field)
 
   var pack = Pack { farm_id, farm, sprinkler }
   for frame in u32(1)..=4 {
@@ -84,7 +93,7 @@ fn main() {
     }
 
     var row = ""
-    for x in 0..world.width { row.add("{kernel.task(host).read_cell(screen, x, 0)}") }
+    for x in 0..world.width { row.add("{kernel.read_cell(host, screen, x, 0)}") }
     Console.print("frame {frame}: {row}")
 
     // However much there is to clean up, a frame does only this much of it.

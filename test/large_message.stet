@@ -1,5 +1,5 @@
 // Unloads a mod that has left a very large message, and checks that no step takes long over it.
-import revocable { Kernel, Task }
+import revocable { Kernel }
 
 const body_size = 256 << 20
 
@@ -9,8 +9,8 @@ const step_limit = 100us
 fn slowest_step(body: [u8]) -> Duration {
   var kernel = Kernel.new(1, 1), slowest = 0s
   camera = kernel.load("camera")
-  line = kernel.task(camera).create_channel()
-  kernel.task(camera).send(line, body, [])
+  line = kernel.create_channel(camera)
+  kernel.send(camera, line, body, [])
   _ = kernel.unload(camera)
   while not kernel.is_idle() {
     start = Clock.monotonic()

@@ -1,7 +1,7 @@
 // Cleans up after a mod that has left a million handles, in each of the shapes that are hardest on
 // the kernel. It checks the results and the number of steps, and prints how long things took.
 import random
-import revocable { Area, Handle, Kernel, ModId, Task, host }
+import revocable { Area, Handle, Kernel, ModId, host }
 
 const handle_count = 1_000_000
 const steps_per_frame = 1000
@@ -15,8 +15,8 @@ fn Scene.line(self, mod: ModId) -> Handle { @lines.get(mod) else panic("each mod
 
 fn Scene.pass(edit self, handle: Handle, giver: ModId, receiver: ModId) -> Handle {
   (out, back) = (@line(giver), @line(receiver))
-  @kernel.task(giver).send(out, "", [handle])
-  message = @kernel.task(receiver).receive(back) else panic("a message was just sent")
+  @kernel.send(giver, out, "", [handle])
+  message = @kernel.receive(receiver, back) else panic("a message was just sent")
   message.handles[0] else panic("nothing has been revoked")
 }
 
@@ -24,23 +24,22 @@ fn Scene.pass(edit self, handle: Handle, giver: ModId, receiver: ModId) -> Handl
 fn Scene.grow(edit self, shape: Shape, root: Handle) -> Handle {
   var rng = random.new(1), made: List<Handle> = [root]
   (culprit, helper, line) = (@culprit, @helper, @line(@culprit))
-  if shape == :full_channel { made.push(@kernel.task(culprit).create_channel()) }
+  if shape == :full_channel { made.push(@kernel.create_channel(culprit)) }
   for _ in 0..if shape == :deep { handle_count / 2 } else { handle_count } {
     newest = made[made.size - 1]
-    edit task = @kernel.task(culprit)
     match shape {
-      :wide => made.push(task.duplicate(root))
+      :wide => made.push(@kernel.duplicate(culprit, root))
       :deep => made.push(@pass(@pass(newest, culprit, helper), helper, culprit))
-      :bushy => made.push(task.duplicate(made[rng.below(made.size)]))
-      :undelivered => task.send(line, "", [root])
-      :many_objects => made.push(task.create_timer(:repeating(1)))
+      :bushy => made.push(@kernel.duplicate(culprit, made[rng.below(made.size)]))
+      :undelivered => @kernel.send(culprit, line, "", [root])
+      :many_objects => made.push(@kernel.create_timer(culprit, :repeating(1)))
       :nested_channels => {
-        outer = task.create_channel()
-        task.send(outer, "", [newest])
-        task.close(newest)
+        outer = @kernel.create_channel(culprit)
+        @kernel.send(culprit, outer, "", [newest])
+        @kernel.close(culprit, newest)
         made.push(outer)
       }
-      :full_channel => task.send(newest, "", [root])
+      :full_channel => @kernel.send(culprit, newest, "", [root])
     }
   }
 
@@ -54,7 +53,7 @@ fn check(condition: Bool, rule: Str) {
 fn run(shape: Shape) {
   var kernel = Kernel.new(16, 16)
   (culprit, helper) = (kernel.load("culprit"), kernel.load("helper"))
-  line = kernel.task(host).create_channel()
+  line = kernel.create_channel(host)
   lines = Map.of([culprit, helper], mod => (mod, kernel.grant(line, mod)))
   region = kernel.create_region(Area { x: 0, y: 0, width: 16, height: 16 })
   (root, spared) = (kernel.grant(region, culprit), kernel.grant(region, helper))
@@ -64,9 +63,9 @@ fn run(shape: Shape) {
   newest = scene.grow(shape, root)
   starting = Clock.monotonic()
   match shape {
-    :wide | :deep | :bushy => _ = scene.kernel.task(culprit).revoke(root)
+    :wide | :deep | :bushy => _ = scene.kernel.revoke(culprit, root)
     :undelivered | :many_objects => _ = scene.kernel.unload(culprit)
-    :nested_channels | :full_channel => scene.kernel.task(culprit).close(newest)
+    :nested_channels | :full_channel => scene.kernel.close(culprit, newest)
   }
 
   started = Clock.monotonic()
@@ -75,10 +74,10 @@ fn run(shape: Shape) {
     frame_start = Clock.monotonic()
     steps += scene.kernel.clean_up(steps_per_frame, _ => { destroyed += 1 })
     if scene.kernel.is_loaded(culprit) {
-      check(not scene.kernel.task(culprit).holds(newest), "a revoked handle doesn't work")
+      check(not scene.kernel.holds(culprit, newest), "a revoked handle doesn't work")
     }
 
-    check(scene.kernel.task(helper).holds(spared), "another branch is untouched")
+    check(scene.kernel.holds(helper, spared), "another branch is untouched")
     frames.push(Clock.monotonic() - frame_start)
   }
 
@@ -92,7 +91,7 @@ fn run(shape: Shape) {
   check(steps >= handle_count, "no step does the work of many")
   check(steps <= 3 * handle_count + 10, "the steps are in proportion to the handles")
   check(scene.kernel.table(helper).size == 2, "the helper keeps just its own handles")
-  while scene.kernel.task(helper).receive(scene.line(helper)) is some(message) {
+  while scene.kernel.receive(helper, scene.line(helper)) is some(message) {
     check(message.handles == [none], "a handle in a message is revoked too")
   }
 

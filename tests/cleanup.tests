@@ -1,29 +1,28 @@
-import revocable { Handle, Kernel, ObjectId, Revocation, Task, host }
-import ./helpers { small_kernel }
+import revocable { Handle, Kernel, ModId, ObjectId, Revocation, host }
+import ./helpers { small_kernel, task_sees_finished }
 
-fn new_timers(edit task: any Task, count: Int) -> List<Handle> {
-  List.filled_by(count, _ => task.create_timer(:stopped))
+fn new_timers(edit kernel: Kernel, mod: ModId, count: Int) -> List<Handle> {
+  List.filled_by(count, _ => kernel.create_timer(mod, :stopped))
 }
 
-fn objects_of(task: any Task, handles: [Handle]) -> List<ObjectId> {
-  handles.map(handle => task.inspect(handle).object)
+fn objects_of(edit kernel: Kernel, mod: ModId, handles: [Handle]) -> List<ObjectId> {
+  handles.map(handle => kernel.inspect(mod, handle).object)
 }
 
 // Returns a channel that has the last handles of these timers, with this many in each message.
-fn fill_channel(edit task: any Task, timers: [Handle], per_message: Size) -> Handle {
-  line = task.create_channel()
-  for batch in timers.chunks(per_message) { task.send(line, "", batch) }
-  for timer in timers { task.close(timer) }
+fn fill_channel(edit kernel: Kernel, mod: ModId, timers: [Handle], per_message: Size) -> Handle {
+  line = kernel.create_channel(mod)
+  for batch in timers.chunks(per_message) { kernel.send(mod, line, "", batch) }
+  for timer in timers { kernel.close(mod, timer) }
   line
 }
 
 test "a destroyed channel gives up one handle in each step, however they were packed" {
   var kernel = small_kernel()
-  edit task = kernel.task(host)
-  timers = new_timers(edit task, 60)
-  objects = objects_of(task, timers)
-  line = fill_channel(edit task, timers, each(1, 7, 60))
-  task.close(line)
+  timers = new_timers(edit kernel, host, 60)
+  objects = objects_of(edit kernel, host, timers)
+  line = fill_channel(edit kernel, host, timers, each(1, 7, 60))
+  kernel.close(host, line)
 
   var left = objects.size
   while not kernel.is_idle() {
@@ -38,10 +37,9 @@ test "a destroyed channel gives up one handle in each step, however they were pa
 
 test "a destroyed channel gives up one message in each step, even if they have no handles" {
   var kernel = small_kernel()
-  edit task = kernel.task(host)
-  line = task.create_channel()
-  for _ in 0..60 { task.send(line, "hello", []) }
-  task.close(line)
+  line = kernel.create_channel(host)
+  for _ in 0..60 { kernel.send(host, line, "hello", []) }
+  kernel.close(host, line)
 
   for _ in 0..60 { expect kernel.step() is none }
   expect kernel.step()?.kind == :channel and kernel.is_idle()
@@ -50,8 +48,8 @@ test "a destroyed channel gives up one message in each step, even if they have n
 test "unloading a mod removes one of its handles in each step" {
   var kernel = small_kernel()
   ann = kernel.load("ann")
-  timers = new_timers(edit kernel.task(ann), 60)
-  objects = objects_of(kernel.task(ann), timers)
+  timers = new_timers(edit kernel, ann, 60)
+  objects = objects_of(edit kernel, ann, timers)
   _ = kernel.unload(ann)
   for left in reverse 0..60 {
     expect kernel.step() is not none
@@ -61,26 +59,24 @@ test "unloading a mod removes one of its handles in each step" {
 
 test "a line of closed handles takes a step for each" {
   var kernel = small_kernel()
-  edit task = kernel.task(host)
-  var handle = task.create_channel()
+  var handle = kernel.create_channel(host)
   for _ in 0..60 {
-    next = task.duplicate(handle)
-    task.close(handle)
+    next = kernel.duplicate(host, handle)
+    kernel.close(host, handle)
     handle = next
   }
 
-  task.close(handle)
+  kernel.close(host, handle)
   expect kernel.clean_up(1000, _ => {}) == 60
 }
 
 fn kernel_with_work() -> Kernel {
   var kernel = small_kernel()
   ann = kernel.load("ann")
-  edit task = kernel.task(ann)
-  timers = new_timers(edit task, 5)
-  line = fill_channel(edit task, timers, 2)
-  task.close(line)
-  _ = new_timers(edit task, 3)
+  timers = new_timers(edit kernel, ann, 5)
+  line = fill_channel(edit kernel, ann, timers, 2)
+  kernel.close(ann, line)
+  _ = new_timers(edit kernel, ann, 3)
   _ = kernel.unload(ann)
   kernel
 }
@@ -105,11 +101,10 @@ data Started { revocation: Revocation, object: ObjectId }
 
 fn start_revocation(edit kernel: Kernel, copies: Int, is_unload: Bool) -> Started {
   mod = kernel.load("mod")
-  edit task = kernel.task(mod)
-  root = task.create_timer(:stopped)
-  object = task.inspect(root).object
-  for _ in 0..copies { _ = task.duplicate(root) }
-  revocation = if is_unload { kernel.unload(mod) } else { task.revoke(root) }
+  root = kernel.create_timer(mod, :stopped)
+  object = kernel.inspect(mod, root).object
+  for _ in 0..copies { _ = kernel.duplicate(mod, root) }
+  revocation = if is_unload { kernel.unload(mod) } else { kernel.revoke(mod, root) }
   Started { revocation, object }
 }
 
@@ -129,7 +124,7 @@ test "of several revocations, each finishes once its own handles have gone" {
     for position, Started { revocation, object } in started {
       has_finished = position < oldest or (position == oldest and is_done)
       expect kernel.has_finished(revocation) == has_finished
-      expect kernel.task(host).has_finished(revocation) == has_finished
+      expect task_sees_finished(edit kernel, host, revocation) == has_finished
       if has_finished { expect not kernel.exists(object) }
     }
   }

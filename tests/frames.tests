@@ -25,7 +25,7 @@ test "a waiting mod gets a turn for each message, and a finished one gets none" 
   expect listen(edit kernel, pair, [pair.bo_line]) == [pair.ann, pair.bo]
   expect listen(edit kernel, pair, [pair.bo_line]) == []
 
-  for _ in 0..2 { kernel.task(pair.ann).send(pair.ann_line, "", []) }
+  for _ in 0..2 { kernel.send(pair.ann, pair.ann_line, "", []) }
   for _ in 0..2 {
     expect listen(edit kernel, pair, [pair.bo_line]) == [pair.bo]
   }
@@ -36,19 +36,19 @@ test "a waiting mod gets a turn for each message, and a finished one gets none" 
 test "a mod is woken when a handle that it's waiting for is revoked" {
   var kernel = small_kernel()
   pair = load_pair(edit kernel)
-  line = kernel.task(host).create_channel()
+  line = kernel.create_channel(host)
   awaited = [pair.bo_line, kernel.grant(line, pair.bo)]
   _ = listen(edit kernel, pair, awaited)
   expect listen(edit kernel, pair, awaited) == []
 
-  _ = kernel.task(host).revoke(line)
+  _ = kernel.revoke(host, line)
   expect listen(edit kernel, pair, awaited) == [pair.bo]
 }
 
 test "waiting can't show whether a channel has messages without the right to read" {
   var kernel = small_kernel()
   pair = load_pair(edit kernel)
-  write_end = kernel.task(pair.bo).wrap(pair.bo_line, :write_only)
+  write_end = kernel.wrap(pair.bo, pair.bo_line, :write_only)
   _ = listen(edit kernel, pair, [write_end])
   expect listen(edit kernel, pair, [write_end]) == [pair.bo]
 }
@@ -72,6 +72,6 @@ test "a refusal ends only that mod's turn, and an unloaded mod gets no more" {
     var mods = Writers { field, value: u32(frame) }
     faults = kernel.run_frame(edit mods)
     expect faults == if frame < 3 { [Fault { mod: ann, refusal: :not_held }] } else { [] }
-    expect kernel.task(bo).read_cell(field, 2, 1) == frame
+    expect kernel.read_cell(bo, field, 2, 1) == frame
   }
 }

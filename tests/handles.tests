@@ -1,28 +1,28 @@
-import revocable { Area, Destroyed, Passing, Task, host }
-import ./helpers { farm, finish_cleanup, small_kernel }
+import revocable { Area, Destroyed, Passing, host }
+import ./helpers { farm, finish_cleanup, small_kernel, task_sees_finished }
 
 test "a mod reaches only the cells and rights of its own handles" {
   var kernel = small_kernel()
   ann = kernel.load("ann")
   bo = kernel.load("bo")
   field = kernel.grant(kernel.create_region(farm), ann)
-  expect kernel.task(bo).read_cell(field, 5, 3) fails :not_held
+  expect kernel.read_cell(bo, field, 5, 3) fails :not_held
 
-  edit task = kernel.task(ann)
-  task.write_cell(field, 5, 3, 9)
-  expect task.write_cell(
+  kernel.write_cell(ann, field, 5, 3, 9)
+  expect kernel.write_cell(
+    ann,
     field,
     each(1, 6, Int.min_value(), Int.max_value()),
     3,
     9,
   ) fails :out_of_bounds
 
-  corner = task.wrap_region(field, :read_only, Area { x: 5, y: 3, width: 1, height: 1 })
-  expect task.read_cell(corner, 5, 3) == 9
-  expect task.read_cell(corner, 4, 3) fails :out_of_bounds
-  expect task.write_cell(corner, 5, 3, 1) fails :not_allowed
-  expect task.wrap(corner, :read_write) fails :not_allowed
-  expect task.wrap_region(corner, :read_only, farm) fails :out_of_bounds
+  corner = kernel.wrap_region(ann, field, :read_only, Area { x: 5, y: 3, width: 1, height: 1 })
+  expect kernel.read_cell(ann, corner, 5, 3) == 9
+  expect kernel.read_cell(ann, corner, 4, 3) fails :out_of_bounds
+  expect kernel.write_cell(ann, corner, 5, 3, 1) fails :not_allowed
+  expect kernel.wrap(ann, corner, :read_write) fails :not_allowed
+  expect kernel.wrap_region(ann, corner, :read_only, farm) fails :out_of_bounds
 }
 
 test "a region has to be inside the world" {
@@ -34,7 +34,7 @@ test "a history says who passed a handle to whom" {
   var kernel = small_kernel()
   ann = kernel.load("ann")
   field = kernel.grant(kernel.create_region(farm), ann)
-  view = kernel.task(ann).wrap(field, :read_only)
+  view = kernel.wrap(ann, field, :read_only)
   expect kernel.history(ann, view) == [
     Passing { origin: :created, giver: none, receiver: host },
     Passing { origin: :granted, giver: host, receiver: ann },
@@ -46,33 +46,33 @@ test "no descendant can be copied at any step of a revocation, and the others al
   var kernel = small_kernel()
   ann = kernel.load("ann")
   region = kernel.create_region(farm)
-  lent = kernel.task(host).duplicate(region)
+  lent = kernel.duplicate(host, region)
   var doomed = kernel.grant(lent, ann)
-  for _ in 0..5 { doomed = kernel.task(ann).duplicate(doomed) }
+  for _ in 0..5 { doomed = kernel.duplicate(ann, doomed) }
   var spared = kernel.grant(region, ann)
 
-  revocation = kernel.task(host).revoke(lent)
+  revocation = kernel.revoke(host, lent)
   while not kernel.has_finished(revocation) {
-    expect kernel.task(ann).duplicate(doomed) fails :not_held
-    expect kernel.task(ann).wrap(doomed, :read_only) fails :not_held
+    expect kernel.duplicate(ann, doomed) fails :not_held
+    expect kernel.wrap(ann, doomed, :read_only) fails :not_held
     expect kernel.grant(lent, ann) fails :not_held
-    spared = kernel.task(ann).duplicate(spared)
+    spared = kernel.duplicate(ann, spared)
     expect kernel.step() is none
   }
 
-  expect not kernel.task(ann).holds(doomed) and kernel.task(ann).holds(spared)
+  expect not kernel.holds(ann, doomed) and kernel.holds(ann, spared)
 }
 
 test "an object is destroyed once, when its last handle goes" {
   var kernel = small_kernel()
   ann = kernel.load("ann")
   region = kernel.create_region(farm)
-  object = kernel.task(host).inspect(region).object
+  object = kernel.inspect(host, region).object
   field = kernel.grant(region, ann)
-  kernel.task(host).close(region)
+  kernel.close(host, region)
   expect finish_cleanup(edit kernel) == [] and kernel.exists(object)
 
-  if each(true, false) { kernel.task(ann).close(field) } else { _ = kernel.unload(ann) }
+  if each(true, false) { kernel.close(ann, field) } else { _ = kernel.unload(ann) }
   expect finish_cleanup(edit kernel) == [Destroyed { object, kind: :region }]
   expect finish_cleanup(edit kernel) == [] and not kernel.exists(object)
 }
@@ -82,7 +82,6 @@ test "an unloaded mod can't act, be granted a handle or be unloaded again" {
   ann = kernel.load("ann")
   region = kernel.create_region(farm)
   _ = kernel.unload(ann)
-  expect kernel.task(ann) fails :not_loaded
   expect kernel.create_channel(ann) fails :not_loaded
   expect kernel.holds(ann, region) fails :not_loaded
   expect kernel.grant(region, ann) fails :not_loaded
@@ -95,12 +94,12 @@ test "a mod can tell when its revocation has finished, and a budget is never ove
   var kernel = small_kernel()
   ann = kernel.load("ann")
   field = kernel.grant(kernel.create_region(farm), ann)
-  for _ in 0..10 { _ = kernel.task(ann).duplicate(field) }
-  revocation = kernel.task(ann).revoke(field)
+  for _ in 0..10 { _ = kernel.duplicate(ann, field) }
+  revocation = kernel.revoke(ann, field)
   expect kernel.history(ann, field) fails :not_held
 
   expect kernel.clean_up(0, _ => {}) == 0 and kernel.clean_up(5, _ => {}) == 5
-  expect not kernel.task(ann).has_finished(revocation)
+  expect not task_sees_finished(edit kernel, ann, revocation)
   expect kernel.clean_up(100, _ => {}) < 100
-  expect kernel.task(ann).has_finished(revocation)
+  expect task_sees_finished(edit kernel, ann, revocation)
 }

@@ -1,4 +1,6 @@
-import revocable { Area, Destroyed, Handle, Kernel, ModId, Mods, Next, Refusal, Task, host }
+import revocable {
+  Area, Destroyed, Handle, Job, Kernel, ModId, Mods, Next, Refusal, Revocation, Task, host,
+}
 
 pub const farm = Area { x: 2, y: 1, width: 4, height: 3 }
 
@@ -10,7 +12,7 @@ pub data Pair { ann: ModId, bo: ModId, ann_line: Handle, bo_line: Handle }
 pub fn load_pair(edit kernel: Kernel) -> Pair {
   ann = kernel.load("ann")
   bo = kernel.load("bo")
-  line = kernel.task(host).create_channel()
+  line = kernel.create_channel(host)
   Pair { ann, bo, ann_line: kernel.grant(line, ann), bo_line: kernel.grant(line, bo) }
 }
 
@@ -31,4 +33,16 @@ pub fn finish_cleanup(edit kernel: Kernel) -> List<Destroyed> {
   _ = kernel.clean_up(100_000, destroyed => notices.push(destroyed))
   expect kernel.is_idle()
   notices
+}
+
+type Watcher { revocation: Revocation }
+
+Watcher is Job {
+  fn run(edit self, edit task: any Task) -> Bool { task.has_finished(@revocation) }
+}
+
+// What the mod's own Task says of a revocation.
+pub fn task_sees_finished(edit kernel: Kernel, mod: ModId, revocation: Revocation) -> Bool {
+  var watcher = Watcher { revocation }
+  kernel.run_as(mod, edit watcher)
 }

@@ -13,7 +13,7 @@ fn new_game() -> Game {
   Game { kernel, ann, bo, screen, plot }
 }
 
-fn Game.cell(edit self, x: Int, y: Int) -> u32 { @kernel.task(host).read_cell(@screen, x, y) }
+fn Game.cell(edit self, x: Int, y: Int) -> u32 { @kernel.read_cell(host, @screen, x, y) }
 
 type Turns { taken: List<ModId> = [] }
 
@@ -48,10 +48,10 @@ test "start-up code runs as its own mod, before any frame" {
   timer = game.kernel.run_as(game.ann, edit start_up)
   expect start_up.ran == [game.ann] and game.cell(1, 1) == 7
   expect game.kernel.table(game.ann) == [timer, game.plot]
-  expect game.kernel.task(game.ann).take_ticks(timer) == 0
+  expect game.kernel.take_ticks(game.ann, timer) == 0
 
   expect game.run_frame() == [game.ann, game.bo]
-  expect game.kernel.task(game.ann).take_ticks(timer) == 1
+  expect game.kernel.take_ticks(game.ann, timer) == 1
 }
 
 test "a refusal in start-up code goes to the game, and the mod still gets its turn" {

@@ -17,7 +17,7 @@ Sleeper is Mods {
 fn waking_frames(schedule: Schedule) -> List<Int> {
   var kernel = small_kernel()
   ann = kernel.load("ann")
-  var sleeper = Sleeper { timer: kernel.task(ann).create_timer(schedule) }
+  var sleeper = Sleeper { timer: kernel.create_timer(ann, schedule) }
   for frame in 1..=10 {
     sleeper.frame = frame
     expect kernel.run_frame(edit sleeper) == []
@@ -36,20 +36,19 @@ test waking_frames {
 
 test "ticks add up until they're taken, and keep their rhythm" {
   var kernel = small_kernel()
-  timer = kernel.task(host).create_timer(:repeating(3))
+  timer = kernel.create_timer(host, :repeating(3))
   skip_frames(edit kernel, 8)
-  expect kernel.task(host).take_ticks(timer) == 2
+  expect kernel.take_ticks(host, timer) == 2
   skip_frames(edit kernel, 1)
-  expect kernel.task(host).take_ticks(timer) == 1
+  expect kernel.take_ticks(host, timer) == 1
 }
 
 test "a refused call leaves a timer as it was" {
   var kernel = small_kernel()
-  edit task = kernel.task(host)
-  timer = task.create_timer(:once(0))
-  view = task.wrap(timer, :read_only)
-  expect task.set_timer(timer, :repeating(0)) fails :zero_period
-  expect task.set_timer(view, :stopped) fails :not_allowed
-  expect task.receive(timer) fails :wrong_kind
-  expect task.take_ticks(view) == 1
+  timer = kernel.create_timer(host, :once(0))
+  view = kernel.wrap(host, timer, :read_only)
+  expect kernel.set_timer(host, timer, :repeating(0)) fails :zero_period
+  expect kernel.set_timer(host, view, :stopped) fails :not_allowed
+  expect kernel.receive(host, timer) fails :wrong_kind
+  expect kernel.take_ticks(host, view) == 1
 }

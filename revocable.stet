@@ -20,10 +20,8 @@ pub trait Mods = core.Mods
 pub trait Job = core.Job
 pub trait Task = task.Task
 
-// What `Kernel.task` lends. It's for the game alone, since code that knows that it has a Core can
-// swap it into a kernel of its own. To call a mod with it, go through a function of the game's that
-// takes `any Task`, as `Mods.take_turn` does.
-pub type Core = core.Core
+// Don't add an alias for Core. Code that's lent one by its own type can swap it into a kernel of its
+// own, where it's the host. With no alias, the compiler refuses any public call that would lend one.
 
 pub type Refusal = access.Refusal
 

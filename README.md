@@ -9,12 +9,21 @@ choose.
 Add it to your program with `stet add DIR mods/revocable`, where DIR is this folder.
 
 ```stet
-import mods/revocable { Area, Handle, Kernel, Mods, Next, Refusal, Task }
+import mods/revocable { Area, Handle, Job, Kernel, Mods, Next, Refusal, Task }
 
-// A mod is a function that's given a Task, and can do nothing to the kernel but make its calls.
+// A mod's code is given a Task, and can do nothing to the kernel but make its calls.
+fn on_load(edit task: any Task, plot: Handle) { task.write_cell(plot, 0, 0, 1) }
+
 fn dig(edit task: any Task, plot: Handle) -> Next {
   task.write_cell(plot, 1, 1, 7)
   :next_frame
+}
+
+// A Job runs a mod's code outside a frame. It may return a value, and fail in its own way.
+type StartUp { plot: Handle }
+
+StartUp is Job {
+  fn run(edit self, edit task: any Task) fails Refusal { on_load(edit task, @plot) }
 }
 
 // The game says which code runs in each mod's turn. With several mods, it goes by `task.id()`.
@@ -28,10 +37,14 @@ fn main() {
   var kernel = Kernel.new(64, 64)
   digger = kernel.load("digger")
   region = kernel.create_region(Area { x: 0, y: 0, width: 8, height: 8 })
-  var pack = Pack { plot: kernel.grant(region, digger) }
+  plot = kernel.grant(region, digger)
 
+  var start_up = StartUp { plot }
+  kernel.run_as(digger, edit start_up)
+
+  var pack = Pack { plot }
   for frame in 1..=2 {
-    if frame == 2 { _ = kernel.task(revocable.host).revoke(region) }
+    if frame == 2 { _ = kernel.revoke(revocable.host, region) }
 
     faults = kernel.run_frame(edit pack)
     for fault in faults { Console.print("{kernel.name(fault.mod)}: {fault.refusal}") }
@@ -51,7 +64,8 @@ run it: `stet build demo/main.stet -o tmp/demo && tmp/demo`.
 
 ## Calls
 
-The game keeps the `Kernel` (kernel/host.stet and kernel/frames.stet).
+The game keeps the `Kernel` (kernel/host.stet, kernel/frames.stet and kernel/acting.stet). Whoever
+has it can act as the host, so never pass it to a mod's code.
 
 | Call | What it does |
 |-|-|
@@ -59,13 +73,12 @@ The game keeps the `Kernel` (kernel/host.stet and kernel/frames.stet).
 | `create_region(area)`, `grant(handle, mod)` | Makes a region, and passes one of the host's handles to a mod |
 | `run_frame(edit mods)` | Advances the timers, and gives a turn to each mod that isn't waiting |
 | `clean_up(budget, on_destroyed)`, `step()` | Does some cleanup, and reports the objects that were destroyed. Call one in each frame |
-| `task(mod)` | Acts as a mod, or as `host`, outside a frame |
+| `run_as(mod, edit job)` | Runs code as a mod, or as `host`, outside a frame, and returns its result or its failure. A job that fails keeps what it had done |
+| `send(mod, …)`, `read_cell(mod, …)` and so on | Makes one of the calls in the next table as a mod, or as `host` |
 | `table(mod)`, `history(mod, handle)` | Lists a mod's handles, and who passed one to whom |
 | `has_finished(revocation)`, `is_idle()`, `exists(object)` | Says how far the cleanup has got |
 
-What `task(mod)` returns is for the game alone. Don't pass it straight to a mod's code, which could
-take over the kernel with it. Pass it to `take_turn`, or another function of your own that takes
-`any Task`, and call the mod from there.
+Acting as a mod that isn't loaded fails with `:not_loaded`, and runs nothing.
 
 A mod gets a `Task` (kernel/task.stet). A call that's refused fails with a `Refusal`, and changes
 nothing.
@@ -140,15 +153,17 @@ Where the proofs stop:
   destroyed channel gives up all of its handles.
 - The limits on a step count its calls of the functions that remove things. Its time is only
   measured.
-- The laws suppose that nobody swaps one kernel's `Core` for another's. test/confinement.sh tests
-  that the compiler stops a mod from doing that in its turn, or from copying the kernel or posing as
-  another mod.
+- The laws suppose that a mod's code can only make a Task's calls. That's left to the compiler, since
+  the package lends a mod nothing but `any Task`, and doesn't export the type behind it.
+  test/confinement.sh tests that a mod can't swap or copy the kernel's state, or pose as another
+  mod, in its turn or in a job.
 
 Only tested:
 - What `history`, `table` and `inspect` return, and that `clean_up` passes each notice to its
   callback once.
 - That a revocation finishes in the next step once its handles have gone and all earlier ones have
   finished.
+- That a turn, a job and each of the game's calls as a mod use that mod's table, and no other.
 - Which mod gets a turn in a frame, when a waiting one wakes, and when a timer ticks.
 - That a call is refused with the right `Refusal`.
 - That checking a handle doesn't read its whole history, and the number of steps that a cleanup

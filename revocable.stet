@@ -20,8 +20,9 @@ pub trait Mods = core.Mods
 pub trait Job = core.Job
 pub trait Task = task.Task
 
-// Don't add an alias for Core. Code that's lent one by its own type can swap it into a kernel of its
-// own, where it's the host. With no alias, the compiler refuses any public call that would lend one.
+// Don't add an alias for Core. Code that's lent one by its own type can swap it into a kernel of
+// its own, where it's the host. With no alias, the compiler refuses any public call that would lend
+// one.
 
 pub type Refusal = access.Refusal
 

@@ -70,8 +70,8 @@ pub fn Kernel.name(self, mod: ModId) -> Str {
   @names[Int(mod)]
 }
 
-// Acts as a mod, or as the host. The result is a Task.
-pub fn Kernel.task(edit self, mod: ModId) -> edit Core fails Refusal {
+// Acts as a mod, or as the host. Code outside the package may only get the result as `any Task`.
+fn Kernel.task(edit self, mod: ModId) -> edit Core fails Refusal {
   if not @is_loaded(mod) { fail :not_loaded }
   @core.act_as(mod)
   @core

@@ -15,14 +15,13 @@ check() {
   esac
 
   cat > "$folder/main.stet" <<STET
-import revocable { Core, Handle, Job, Kernel, Mods, Next, Refusal, Task, host }
+import revocable { Handle, Job, Kernel, Mods, Next, Refusal, Task, host }
 
-type Context = Core
+type Context = Kernel
 
 fn run_mod(edit task: $1, handle: Handle) -> Next {
   var own = Kernel.new(1, 1)
-  edit other = own.task(host)
-  _ = (task.holds(handle), other.create_channel())
+  _ = (handle, own.create_channel(host))
   $2
   :finished
 }
@@ -35,7 +34,7 @@ Pack is $trait {
 
 fn main() {
   var kernel = Kernel.new(1, 1)
-  var pack = Pack { handle: kernel.task(host).create_channel() }
+  var pack = Pack { handle: kernel.create_channel(host) }
   _ = kernel.$call
 }
 STET
@@ -62,14 +61,19 @@ refused() {
 allowed 'any Task' '_ = task.duplicate(handle)'
 
 # A mod that asks for more than a Task gets no turn, whatever it would do with it.
-for type in Core Context; do refused "$type" '' edit-exact; done
+refused revocable.Core '' unknown-name
+for type in Kernel Context; do refused "$type" '' edit-exact; done
 for trait in Copy Equal Plain Shown; do refused "any Task + $trait" '' unmet-trait; done
 
 # It can't move the game's state into a kernel of its own, where it would be the host.
-refused Core 'swap(edit task, edit other); _ = own.unload(own.load("rival"))' edit-exact
+refused Kernel 'swap(edit task, edit own); _ = own.unload(own.load("rival"))' edit-exact
+
+# No kernel lends its state, not even the mod's own.
+refused 'any Task' '_ = own.task(host).create_channel()' not-public
+refused 'any Task' '_ = own.core.create_channel()' private-field
 
 # It can't take the kernel away, or keep a copy in which its handles still work.
-refused 'any Task' 'swap(edit task, edit other)' types-differ
+refused 'any Task' 'swap(edit task, edit own)' types-differ
 refused 'any Task' '_ = [take task]' move-borrowed
 refused 'any Task' 'var kept = copy task; _ = kept.create_channel()' unmet-trait
 refused 'any Task + Copy' 'var kept = copy task; _ = kept.create_channel()' unmet-trait
@@ -85,5 +89,5 @@ refused 'any Task' '_ = handle.key' private-field
 refused 'any Task' '_ = Handle { ..handle }' private-field
 
 # Nor can a pack of mods that supplies its own `take_turn` or `run` ask for more there.
-pack_type=Core
-refused Core '' type-mismatch
+pack_type=Kernel
+refused Kernel '' type-mismatch

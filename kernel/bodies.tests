@@ -18,3 +18,5 @@ test "each body reads back as it was stored, and released blocks are reused" (st
     expect bodies.blocks.size == most
   }
 }
+
+pub fn count_blocks(bodies: Bodies) -> Size { bodies.blocks.size }

@@ -18,6 +18,7 @@ pub type Call =
 
 pub type Move =
   | call(ModId, Call)
+  | job(ModId, Call)
   | frame(Call)
   | load(Text)
   | unload(ModId)
@@ -39,7 +40,7 @@ pub fn revoking_is_final(
     not result
   }
 
-  _ = kernel.task(mod).revoke(revoked)
+  _ = kernel.revoke(mod, revoked)
   _ = play(edit kernel, moves)
   can_use(edit kernel, user, handle)
 }
@@ -75,11 +76,11 @@ pub fn closing_hides_nothing(
 
   prove if kernel.core.tree.standing(root.key) is some(was) { was.lineage.handles.has(root.key) }
   child = kernel.grant(root, mod)
-  grandchild = kernel.task(mod).duplicate(child)
-  kernel.task(mod).close(child)
+  grandchild = kernel.duplicate(mod, child)
+  kernel.close(mod, child)
   _ = play(edit kernel, before)
   prove descends_or_is_dead(kernel.core.tree, grandchild, root)
-  _ = kernel.task(host).revoke(root)
+  _ = kernel.revoke(host, root)
   _ = play(edit kernel, after)
   can_use(edit kernel, user, grandchild)
 }
@@ -97,7 +98,7 @@ pub fn other_branches_are_untouched(
       == (old kernel).core.tree.access_for(user, handle.key)
   }
 
-  _ = kernel.task(mod).revoke(revoked)
+  _ = kernel.revoke(mod, revoked)
   finish_cleanup(edit kernel)
 }
 
@@ -187,6 +188,10 @@ fn make_move(edit kernel: Kernel, move: Move) -> Destroyed? fails Refusal {
 
   match move {
     :call(mod, call) => make_call(edit kernel.task(mod), call)
+    :job(mod, call) => {
+      var job = Callers { call }
+      kernel.run_as(mod, edit job)
+    }
     :frame(call) => {
       var mods = Callers { call }
       _ = kernel.run_frame(edit mods)
@@ -201,7 +206,7 @@ fn make_move(edit kernel: Kernel, move: Move) -> Destroyed? fails Refusal {
   none
 }
 
-// Mods that each make the same call in their turn.
+// Mods that each make the same call, in their turn or in a job.
 type Callers { call: Call }
 
 Callers is Mods {
@@ -209,6 +214,10 @@ Callers is Mods {
     make_call(edit task, @call)
     :next_frame
   }
+}
+
+Callers is Job {
+  fn run(edit self, edit task: any Task) fails Refusal { make_call(edit task, @call) }
 }
 
 fn make_call(edit task: any Task, call: Call) fails Refusal {

@@ -78,6 +78,7 @@ has it can act as the host, so never pass it to a mod's code.
 | `table(mod)`, `history(mod, handle)` | Lists a mod's handles, and who passed one to whom |
 | `has_finished(revocation)`, `is_idle()`, `exists(object)` | Says how far the cleanup has got |
 
+A job isn't a turn, so it advances no timer, and doesn't change when the mod's next turn comes.
 Acting as a mod that isn't loaded fails with `:not_loaded`, and runs nothing.
 
 A mod gets a `Task` (kernel/task.stet). A call that's refused fails with a `Refusal`, and changes
@@ -116,10 +117,10 @@ that makes it grow can take a few milliseconds at that size.
 
 ## What's proved, and what's tested
 
-kernel/laws.stet states the spec's promises as laws about any sequence of calls, frames and steps.
-They rest on claims at the top of each call, whose terms are defined in kernel/standing.stet and
-kernel/rules.stet. kernel/proofs/ has the reasons. A program that uses the package checks some of
-them again, which adds about half a minute to its first `stet prove`.
+kernel/laws.stet states the spec's promises as laws about any sequence of calls, jobs, frames and
+steps. They rest on claims at the top of each call, whose terms are defined in kernel/standing.stet
+and kernel/rules.stet. kernel/proofs/ has the reasons. A program that uses the package checks some
+of them again, which adds about half a minute to its first `stet prove`.
 
 Proved, for every call that returns:
 - **Revocation.** As soon as a handle is revoked, it and its descendants stop working, even those in
@@ -163,8 +164,10 @@ Only tested:
   callback once.
 - That a revocation finishes in the next step once its handles have gone and all earlier ones have
   finished.
-- That a turn, a job and each of the game's calls as a mod use that mod's table, and no other.
+- That a turn or a job uses its own mod's table, and that `kernel.send(mod, …)` and the like make
+  just that Task's call, as that mod.
 - Which mod gets a turn in a frame, when a waiting one wakes, and when a timer ticks.
+- That later messages reuse the memory of one that's received or discarded.
 - That a call is refused with the right `Refusal`.
 - That checking a handle doesn't read its whole history, and the number of steps that a cleanup
   takes. test/scale.stet prints the times above, and sets no limit on them. test/large_message.stet

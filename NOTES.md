@@ -17,6 +17,12 @@ None.
    nor frees memory.
 8. Once a message is received or discarded, later messages reuse its memory.
 9. A waiting mod gets no turn until one of its handles is ready, whatever other mods do.
+10. A mod's usage is always just what README.md says counts against it. It rises only by that mod's
+    own call or a grant to it, and never rises past its limit.
+11. With all three limits on every mod, nothing that mods do makes the kernel's memory for handles,
+    objects, messages and revocations grow without bound, even if cleanup never runs.
+12. With no limits set, nothing is refused or dropped for quota. Quotas never hinder closing,
+    revoking, unloading or cleanup, and receiving is never refused for quota.
 
 ## Other rules
 - Revoking a handle includes the handle itself, and all of them stop working as soon as it starts.
@@ -28,9 +34,12 @@ None.
   the objects in their messages. If only the host was involved, that may be never.
 - A handle, object or revocation means something only to the kernel that made it. Another kernel
   doesn't detect it.
-- For now there are no quotas, so one mod can fill memory with handles or messages.
+- A peak is the most that a count has been between any two calls since the mod was loaded. Reading it
+  or setting a quota doesn't reset it, and a grant never shows in the giver's.
+- An unloaded mod's quota reads back as it was last set, and the host's as no limits. Asking for the
+  usage, peak or quota of an id that was never loaded panics, as asking for its name does.
 - For now a history lasts as long as its handle. So a handle that's passed back and forth, or copied
-  and closed again and again, takes more memory each time.
+  and closed again and again, takes more memory and more of a quota each time.
 - A handle that's closed, revoked or another mod's is refused in the same way, with `:not_held`.
 - Any holder can copy, wrap or send a handle. Rights only cover reading and writing its object.
 - Sending a handle doesn't give it up. Closing a handle gives up the power to revoke its descendants.

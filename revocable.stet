@@ -11,6 +11,7 @@ import ./kernel/access
 import ./kernel/channels
 import ./kernel/core
 import ./kernel/objects
+import ./kernel/quotas
 import ./kernel/task
 import ./kernel/timers
 import ./kernel/tree
@@ -45,6 +46,8 @@ pub type Schedule = timers.Schedule
 pub type Passing = tree.Passing
 pub type Origin = tree.Origin
 pub type Revocation = tree.Revocation
+
+pub type Usage = quotas.Usage
 
 pub type ObjectId = objects.ObjectId
 pub type Kind = objects.Kind

@@ -5,9 +5,10 @@ import ./access { Area, Permit, Refusal, Rights }
 import ./channels { Channel, Envelope, Mail, Message }
 import ./objects { Body, Destroyed, Kind, Object, ObjectId, Objects, slot_of }
 import ./pool { Id, Key }
+import ./quotas { Ledger, Usage, one_handle }
 import ./task { HandleInfo, Task }
 import ./timers { Schedule, Timer }
-import ./tree { ModId, Node, Origin, Passing, Revocation, Tree }
+import ./tree { ModId, Node, Origin, Passing, Removed, Revocation, Tree }
 
 type Access { object: Id<Object>, permit: Permit }
 pub type Handle { key: Key<Node<Access>> }
@@ -20,6 +21,7 @@ pub unique type Core {
   tree: Tree<Access>,
   objects: Objects,
   mail: Mail,
+  ledger: Ledger,
   caller: ModId,
   world: Area,
   cells: List<u32>,
@@ -45,6 +47,8 @@ pub unique type Core {
 
 pub Core is Task {
   fn id(self) -> ModId { @caller }
+
+  fn usage(self) -> Usage { @ledger.usage(@caller) }
 
   fn holds(self, handle: Handle) -> Bool {
     claim result == (@access(handle) is not none)
@@ -114,7 +118,7 @@ pub Core is Task {
 
     id = @find(handle)
     @objects.drop_handle(@tree.access(id).object)
-    @tree.close(id)
+    if @tree.close(id) { @ledger.refund(@caller, one_handle) }
     proof count_after_change(old @tree, @tree, id)
   }
 
@@ -271,6 +275,7 @@ fn Core.create(edit self, take body: Body, permit: Permit) -> Handle {
     and (old @objects).body(access.object) is none
     and @objects.body(access.object) == old body
 
+  @ledger.charge(@caller, one_handle)
   key = @tree.add_root(@caller, Access { object: @objects.create(body), permit })
   proof count_after_change(old @tree, @tree, key.id)
   Handle { key }
@@ -284,6 +289,7 @@ fn Core.derive(edit self, parent: Id<Node<Access>>, origin: Origin, access: Acce
   claim @tree.standing(result.key)?.is_in_message == (origin is :sent | :granted)
   claim @adds_no_access(old self) and @objects.same_bodies(old @objects, none)
 
+  @ledger.charge(@caller, one_handle)
   proof counted_if_there(@tree, access.object)
   @objects.add_handle(access.object)
   key = @tree.derive(parent, origin, access)
@@ -327,21 +333,36 @@ fn Core.deliver_all(edit self, sent: [Handle]) -> List<Handle?> {
   for position, handle in sent {
     invariant @tree.follows(old @tree) and @has_received(old self, sent[..position], received)
 
-    received.push(if @deliver(handle, @caller) { some(handle) } else { none })
+    received.push(if @deliver(handle) { some(handle) } else { none })
   }
 
   received
 }
 
-fn Core.deliver(edit self, handle: Handle, receiver: ModId) -> Bool {
+fn Core.deliver(edit self, handle: Handle) -> Bool {
   claim result == ((old @tree).standing(handle.key) is not none)
   claim if result {
-    @tree.has_delivered(old @tree, handle.key, receiver)
+    @tree.has_delivered(old @tree, handle.key, @caller)
   } else {
     identical(@tree, old @tree)
   }
 
-  is_delivered = @tree.deliver(handle.key, receiver)
+  id = @tree.find_sent(handle.key) else return false
+  sender = @tree.holder(id)
+  if sender != @caller {
+    @ledger.refund(sender, one_handle)
+    @ledger.charge(@caller, one_handle)
+  }
+
+  @tree.deliver(id, @caller)
   proof count_is_unchanged(old @tree, @tree)
-  is_delivered
+  true
+}
+
+// Takes a node that has left the tree off its holder's count, and off its object's.
+fn release(edit objects: Objects, edit ledger: Ledger, removed: Removed<Access>) {
+  proved require objects.is_valid()
+
+  if removed.access is some(access) { objects.drop_handle(access.object) }
+  ledger.refund(removed.holder, one_handle)
 }

@@ -26,10 +26,12 @@ pub unique type Kernel { core: Core, names: List<Text>, schedule: List<Scheduled
 pub fn Kernel.new(width: u32, height: u32) -> Kernel {
   var tree = Tree<Access>.new()
   caller = tree.add_table()
+  var ledger = Ledger.new()
+  ledger.open_account(caller)
   proof empty_tree_has_no_handles(tree)
   world = Area { x: 0, y: 0, width, height }
   cells = List.filled(Int(width) * height, u32(0))
-  core = Core { tree, objects: Objects.new(), mail: Mail.new(), caller, world, cells }
+  core = Core { tree, objects: Objects.new(), mail: Mail.new(), ledger, caller, world, cells }
   Kernel { core, names: ["host"] }
 }
 
@@ -39,8 +41,14 @@ pub fn Kernel.load(edit self, take name: Text) -> ModId {
   claim every handle: Handle { @core.tree.access_for(result, handle.key) is none }
 
   @names.push(name)
-  mod = @core.tree.add_table()
+  mod = @core.add_mod()
   @schedule.push(Scheduled { mod })
+  mod
+}
+
+fn Core.add_mod(edit self) -> ModId {
+  mod = @tree.add_table()
+  @ledger.open_account(mod)
   mod
 }
 
@@ -68,6 +76,20 @@ pub fn Kernel.name(self, mod: ModId) -> Str {
   require Int(mod) < @names.size
 
   @names[Int(mod)]
+}
+
+// What counts against the host or a mod, even one that has been unloaded.
+pub fn Kernel.usage(self, mod: ModId) -> Usage {
+  require Int(mod) < @names.size
+
+  @core.ledger.usage(mod)
+}
+
+// The most that each count has been between calls. They may have peaked at different times.
+pub fn Kernel.peak_usage(self, mod: ModId) -> Usage {
+  require Int(mod) < @names.size
+
+  @core.ledger.peak(mod)
 }
 
 // Acts as a mod, or as the host. Code outside the package may only get the result as `any Task`.
@@ -120,10 +142,20 @@ pub fn Kernel.grant(edit self, handle: Handle, receiver: ModId) -> Handle fails 
   if not @is_loaded(receiver) { fail :not_loaded }
 
   edit core = @task(host)
-  id = core.find(handle)
-  granted = core.derive(id, :granted, core.tree.access(id))
-  if not core.deliver(granted, receiver) { panic("a working handle's new child works") }
-  granted
+  core.grant(core.find(handle), receiver)
+}
+
+// This doesn't use `derive`, since the handle would then count against the host for a moment, and
+// show in its peak.
+fn Core.grant(edit self, parent: Id<Node<Access>>, receiver: ModId) -> Handle {
+  proved require @tree.is_usable(parent)
+
+  @ledger.charge(receiver, one_handle)
+  access = @tree.access(parent)
+  @objects.add_handle(access.object)
+  key = @tree.derive(parent, :granted, access)
+  @tree.deliver(key.id, receiver)
+  Handle { key }
 }
 
 // The handles that work for a mod, newest first.
@@ -193,7 +225,7 @@ fn Core.advance_revocation(edit self) {
   claim @is_ahead_of(old self) or (not (old @tree).is_revoking() and identical(self, old self))
   claim @tree.same_standings(old @tree, none) and @objects.same_bodies(old @objects, none)
 
-  if @tree.advance_revocation() is some(access) { @objects.drop_handle(access.object) }
+  if @tree.advance_revocation() is some(removed) { release(edit @objects, edit @ledger, removed) }
   proof count_after_change(old @tree, @tree, (old @tree).next_to_revoke() else 0)
 }
 
@@ -202,7 +234,7 @@ fn Core.forget_one(edit self) {
   claim if (old @tree).has_spent() { @is_ahead_of(old self) } else { identical(self, old self) }
   claim @tree.same_standings(old @tree, none)
 
-  @tree.forget_one()
+  if @tree.forget_one() is some(holder) { @ledger.refund(holder, one_handle) }
   proof count_is_unchanged(old @tree, @tree)
 }
 
@@ -215,7 +247,7 @@ fn Core.advance_reclaiming(edit self) -> Destroyed? {
 
   channel = @objects.channel_to_empty() else return @objects.reclaim_one()
   handle = try @mail.discard_piece(edit @objects.channel(channel))
-  if @tree.discard(handle.key) is some(access) { @objects.drop_handle(access.object) }
+  if @tree.discard(handle.key) is some(removed) { release(edit @objects, edit @ledger, removed) }
   proof count_after_change(old @tree, @tree, handle.key.id)
   none
 }

@@ -3,6 +3,7 @@ import ./access { Area, Refusal, Rights }
 import ./channels { Message }
 import ./core { Handle }
 import ./objects { Kind, ObjectId }
+import ./quotas { Usage }
 import ./timers { Schedule }
 import ./tree { ModId, Revocation }
 
@@ -17,6 +18,9 @@ pub data HandleInfo { object: ObjectId, kind: Kind, rights: Rights, area: Area? 
 pub trait Task {
   // The mod whose table these calls use.
   id(self) -> ModId
+
+  // What counts against this mod.
+  usage(self) -> Usage
 
   // Whether the handle is in this mod's table, and still works.
   holds(self, handle: Handle) -> Bool

@@ -18,6 +18,9 @@ pub type Origin = created | copied | wrapped | sent | granted
 // One entry in a handle's history. The giver is none for the handle that came with the object.
 pub data Passing { origin: Origin, giver: ModId?, receiver: ModId }
 
+// A node that has left the tree. It has no access if it was just the record of a closed handle.
+pub data Removed<T: Plain> { holder: ModId, access: T? }
+
 // A spent node is a closed one whose last descendant has gone, and that's waiting to be removed.
 type State = held | in_message | closed | spent
 
@@ -94,6 +97,8 @@ pub fn Tree.access(self, id: Id<Node<T>>) -> T {
   @nodes.at(id).access
 }
 
+pub fn Tree.holder(self, id: Id<Node<T>>) -> ModId { @nodes.at(id).holder }
+
 pub fn Tree.add_root(edit self, holder: ModId, access: T) -> Key<Node<T>> {
   require @has_table(holder)
   proved require @is_valid()
@@ -131,22 +136,29 @@ pub fn Tree.derive(edit self, parent: Id<Node<T>>, origin: Origin, access: T) ->
   @nodes.key(id)
 }
 
-// Moves a handle from a message to the receiver's table. Returns false if it no longer works.
-pub fn Tree.deliver(edit self, handle: Key<Node<T>>, receiver: ModId) -> Bool {
-  require @has_table(receiver)
+// Finds a handle that's in a message, unless it no longer works.
+pub fn Tree.find_sent(self, handle: Key<Node<T>>) -> Id<Node<T>>? {
   proved require @is_valid()
-  claim @is_valid() and @follows(old self)
-  claim result == ((old self).standing(handle) is not none)
-  claim if result { @has_delivered(old self, handle, receiver) } else { identical(self, old self) }
+  claim (result is not none) == (@standing(handle) is not none)
+  claim if result is some(id) {
+    id == handle.id and @key_at(id) == handle and @standing(handle)?.is_in_message == true
+  }
 
-  id = @nodes.find(handle) else return false
+  id = try @nodes.find(handle)
   if @nodes.at(id).state != :in_message { panic("a handle is only delivered once") }
-  if @is_being_revoked(id) { return false }
+  if @is_being_revoked(id) { none } else { id }
+}
+
+// Moves a handle from a message to the receiver's table.
+pub fn Tree.deliver(edit self, id: Id<Node<T>>, receiver: ModId) {
+  require @has_table(receiver)
+  proved require @is_valid() and @standing(@key_at(id))?.is_in_message == true
+  claim @is_valid() and @follows(old self)
+  claim @has_delivered(old self, (old self).key_at(id), receiver)
 
   is_arrival = not @came_through(id, holder => holder == receiver)
   @move_to_table(id, receiver, is_arrival)
   proof delivering_keeps_tree(old self, self, id, receiver)
-  true
 }
 
 fn Tree.move_to_table(edit self, id: Id<Node<T>>, holder: ModId, is_arrival: Bool) {
@@ -164,15 +176,15 @@ fn Tree.move_to_table(edit self, id: Id<Node<T>>, holder: ModId, is_arrival: Boo
   @note_lineage(id)
 }
 
-// Removes a handle whose message will never be delivered. Returns its access, unless it had
-// already gone.
-pub fn Tree.discard(edit self, handle: Key<Node<T>>) -> T? {
+// Removes a handle in a message that will never be delivered, unless it has already gone.
+pub fn Tree.discard(edit self, handle: Key<Node<T>>) -> Removed<T>? {
   proved require @is_valid()
   claim @is_valid() and @follows(old self)
   claim if (old self).standing(handle) is some(was) { was.is_in_message and result is not none }
-  claim if result is some(access) {
+  claim if result is some(removed) {
     (old self).key_at(handle.id) == handle
-      and identical((old self).access_at(handle.id), access)
+      and removed.access is not none
+      and identical((old self).access_at(handle.id), removed.access)
       and @only_loses(old self, handle.id)
       and @has_shrunk(old self)
   } else {
@@ -186,13 +198,15 @@ pub fn Tree.discard(edit self, handle: Key<Node<T>>) -> T? {
   @remove_leaf(id)
 }
 
-pub fn Tree.close(edit self, id: Id<Node<T>>) {
+// Returns whether the handle's node was removed, which it is if it has no descendants.
+pub fn Tree.close(edit self, id: Id<Node<T>>) -> ignorable Bool {
   proved require @is_valid() and @is_usable(id)
   claim @is_valid() and @follows(old self) and @only_loses(old self, id)
 
   proof childless_is_leaf(self, id)
   if @nodes.at(id).first_child is none {
     _ = @remove_leaf(id)
+    true
   } else {
     @nodes.at(id).state = :closed
     prove @same_families(old self)
@@ -200,20 +214,21 @@ pub fn Tree.close(edit self, id: Id<Node<T>>) {
       and @only_record_differs(old self, id)
     prove (old self).record(id) is some(was)
       and identical(@record(id), Record { ..was, state: :closed })
+    false
   }
 }
 
-// Removes one spent node, if there is one. That may leave its parent spent, so a long line of
-// closed handles goes one call at a time.
-pub fn Tree.forget_one(edit self) {
+// Removes one spent node, if there is one, and returns its holder. That may leave its parent spent,
+// so a long line of closed handles goes one call at a time.
+pub fn Tree.forget_one(edit self) -> ignorable ModId? {
   proved require @is_valid()
   claim @is_valid() and @follows(old self) and @same_handles(old self)
   claim if (old self).has_spent() { @has_shrunk(old self) } else { identical(self, old self) }
   claim Tree.remove_leaf.calls.size <= 1
 
-  id = @first_spent else return
+  id = try @first_spent
   prove @first_in(none) == id and @record(id)?.state == :spent
-  _ = @remove_leaf(id)
+  @remove_leaf(id).holder
 }
 
 pub fn Tree.is_idle(self) -> Bool { @first_spent is none and @pending.is_empty() }
@@ -278,17 +293,17 @@ fn Tree.add_leaf(edit self, node: Node<T>) -> Id<Node<T>> {
   id
 }
 
-// Returns the node's access if it was still a handle, and not just the record of a closed one.
-fn Tree.remove_leaf(edit self, id: Id<Node<T>>) -> T? {
+fn Tree.remove_leaf(edit self, id: Id<Node<T>>) -> Removed<T> {
   proved require @is_valid() and @is_leaf(id)
   claim @is_valid() and @follows(old self) and @only_loses(old self, id)
-  claim identical(result, (old self).access_at(id)) and @has_shrunk(old self)
+  claim identical(result.access, (old self).access_at(id)) and @has_shrunk(old self)
 
   @move_walk_off(id)
   node = @take_leaf(id)
   if node.span is some(span) { @spans.remove(span) }
   proof removing_keeps_tree(old self, self, id)
-  if node.state is :held | :in_message { node.access } else { none }
+  access = if node.state is :held | :in_message { some(node.access) } else { none }
+  Removed { holder: node.holder, access }
 }
 
 fn Tree.take_leaf(edit self, id: Id<Node<T>>) -> Node<T> {

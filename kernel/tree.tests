@@ -18,7 +18,7 @@ fn Tree.id(self, handle: Key<Node<T>>) -> Id<Node<T>> {
 
 fn pass(edit tree: Tree<Int>, handle: Handle, receiver: ModId) -> Handle {
   sent = tree.derive(tree.id(handle), :sent, 7)
-  expect tree.deliver(sent, receiver)
+  tree.deliver(tree.find_sent(sent) else panic("a new handle works"), receiver)
   sent
 }
 
@@ -29,7 +29,7 @@ test "a handle works only for its holder, and for nobody while it's in a message
   expect tree.find(bo, root) is none
   expect tree.find(ann, sent) is none and tree.find(bo, sent) is none
 
-  expect tree.deliver(sent, bo)
+  tree.deliver(try tree.find_sent(sent), bo)
   expect tree.table(ann) == [root] and tree.table(bo) == [sent]
 }
 
@@ -70,15 +70,15 @@ test "a handle in a message is discarded once" {
   var tree = tree_of_three_mods()
   root = tree.add_root(ann, 7)
   sent = tree.derive(tree.id(root), :sent, 8)
-  expect tree.discard(sent) == 8
-  expect tree.discard(sent) is none and not tree.deliver(sent, bo)
+  expect tree.discard(sent) == Removed { holder: ann, access: 8 }
+  expect tree.discard(sent) is none and tree.find_sent(sent) is none
 }
 
 // Returns the number of handles that were removed.
 fn finish_cleanup(edit tree: Tree<Int>) -> Int {
   var removed = 0
   while not tree.is_idle() {
-    if tree.advance_revocation() is not none { removed += 1 }
+    if tree.advance_revocation()?.access is not none { removed += 1 }
     tree.forget_one()
   }
 
@@ -95,7 +95,7 @@ test "a revocation cuts off one branch at once, and then removes it" {
 
   revocation = tree.revoke(tree.id(lent))
   expect tree.table(ann) == [root] and tree.table(bo) == [] and tree.table(cy) == [other_branch]
-  expect not tree.deliver(in_message, ann)
+  expect tree.find_sent(in_message) is none
   expect not tree.has_finished(revocation)
 
   expect finish_cleanup(edit tree) == 3
@@ -112,7 +112,10 @@ test "a walk carries on when the leaf that it's on is discarded" (steps: u8) {
   _ = tree.revoke(tree.id(root))
 
   var removed = 0
-  for _ in 0..steps % 7 { removed += Int(tree.advance_revocation() is not none) }
+  for _ in 0..steps % 7 {
+    removed += Int(tree.advance_revocation()?.access is not none)
+  }
+
   removed += Int(tree.discard(in_message) is not none)
   tree.forget_one()
 

@@ -1,5 +1,5 @@
 import revocable {
-  Area, Destroyed, Handle, Job, Kernel, ModId, Mods, Next, Refusal, Revocation, Task, host,
+  Area, Destroyed, Handle, Job, Kernel, ModId, Mods, Next, Refusal, Revocation, Task, Usage, host,
 }
 
 pub const farm = Area { x: 2, y: 1, width: 4, height: 3 }
@@ -15,6 +15,8 @@ pub fn load_pair(edit kernel: Kernel) -> Pair {
   line = kernel.create_channel(host)
   Pair { ann, bo, ann_line: kernel.grant(line, ann), bo_line: kernel.grant(line, bo) }
 }
+
+pub fn usage(handles: Size, objects: Size, mail: Size) -> Usage { Usage { handles, objects, mail } }
 
 type Idlers {}
 

@@ -8,7 +8,7 @@ const block_size = 60
 type Block { bytes: [u8; block_size] = [0; block_size], next: Id<Block>? = none }
 
 // An empty body has no blocks.
-pub type Chain { size: Size, first: Id<Block>? = none, last: Id<Block>? = none }
+pub type Chain { pub readonly size: Size, first: Id<Block>? = none, last: Id<Block>? = none }
 
 pub type Bodies { blocks: List<Block> = [], first_vacant: Id<Block>? = none }
 

@@ -3,6 +3,7 @@
 import ./bodies { Bodies, Chain }
 import ./core { Handle }
 import ./pool { Id, Pool }
+import ./quotas { postage }
 import ./tree { ModId }
 
 // The handles are in the order that they were sent. One that was revoked on the way is none.
@@ -10,11 +11,11 @@ pub data Message { sender: ModId, body: List<u8>, handles: List<Handle?> }
 
 // A message whose handles have yet to be delivered. They're in the derivation tree like any others,
 // so a revocation finds them without searching the channels.
-pub data Envelope { sender: ModId, body: List<u8>, handles: List<Handle> }
+pub data Envelope { sender: ModId, body: List<u8>, handles: List<Handle>, postage: Size }
 
 // A message is queued as each of its handles, and then the letter that ends it.
-type Piece = handle(Handle) | letter(Letter)
-type Letter { sender: ModId, body: Chain }
+pub type Piece = handle(Handle) | letter(Letter)
+pub type Letter { pub readonly sender: ModId, handle_count: u32, body: Chain }
 
 type Queued { piece: Piece, next: Id<Queued>? = none }
 
@@ -26,11 +27,14 @@ pub fn Channel.new() -> Channel { Channel {} }
 
 pub fn Channel.is_empty(self) -> Bool { @first is none }
 
+pub fn Letter.postage(self) -> Size { postage(@body.size, @handle_count) }
+
 pub fn Mail.new() -> Mail { Mail { queued: Pool.new(), bodies: Bodies.new() } }
 
 pub fn Mail.push(edit self, edit channel: Channel, sender: ModId, body: [u8], handles: [Handle]) {
   for handle in handles { @push_piece(edit channel, :handle(handle)) }
-  @push_piece(edit channel, :letter(Letter { sender, body: @bodies.store(body) }))
+  letter = Letter { sender, handle_count: u32(handles.size), body: @bodies.store(body) }
+  @push_piece(edit channel, :letter(letter))
 }
 
 pub fn Mail.pop(edit self, edit channel: Channel) -> Envelope? {
@@ -51,25 +55,22 @@ pub fn Mail.pop(edit self, edit channel: Channel) -> Envelope? {
       :letter(letter) => {
         body = @bodies.read(letter.body)
         @bodies.release(letter.body)
-        return Envelope { sender: letter.sender, body, handles }
+        return Envelope { sender: letter.sender, body, handles, postage: letter.postage() }
       }
     }
   }
 }
 
-// Takes one piece out of a destroyed channel: a handle from its first message, which is returned,
-// or else that message, once it has none left.
-pub fn Mail.discard_piece(edit self, edit channel: Channel) -> Handle? {
-  claim result == (old self).first_handles(old channel).first()
+// Takes one piece out of a destroyed channel: a handle from its first message, or else that
+// message's letter, once it has none left.
+pub fn Mail.discard_piece(edit self, edit channel: Channel) -> Piece? {
+  claim (if result is some(:handle(handle)) { some(handle) } else { none })
+    == (old self).first_handles(old channel).first()
   claim @size() == (old self).size() - Int(not (old channel).is_empty())
 
-  match try @pop_piece(edit channel) {
-    :handle(handle) => handle
-    :letter(letter) => {
-      @bodies.release(letter.body)
-      none
-    }
-  }
+  piece = try @pop_piece(edit channel)
+  if piece is :letter(letter) { @bodies.release(letter.body) }
+  piece
 }
 
 fn Mail.push_piece(edit self, edit channel: Channel, piece: Piece) {

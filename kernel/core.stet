@@ -3,9 +3,9 @@ part acting, frames, host, rules, laws, proofs/counts, proofs/progress
 
 import ./access { Area, Permit, Refusal, Rights }
 import ./channels { Channel, Envelope, Mail, Message }
-import ./objects { Body, Destroyed, Kind, Object, ObjectId, Objects, slot_of }
+import ./objects { Body, Destroyed, Kind, Object, ObjectId, Objects, Reclaimed, slot_of }
 import ./pool { Id, Key }
-import ./quotas { Ledger, Usage, one_handle }
+import ./quotas { Ledger, Usage, one_handle, one_object, postage }
 import ./task { HandleInfo, Task }
 import ./timers { Schedule, Timer }
 import ./tree { ModId, Node, Origin, Passing, Removed, Revocation, Tree }
@@ -187,6 +187,7 @@ pub Core is Task {
     object = @authorize(channel, :channel, :writing).object
     sources = handles.map(handle => @find(handle))
     sent = @derive_to_send(sources)
+    @ledger.charge(@caller, Usage { mail: postage(body.size, handles.size) })
     @mail.push(edit @objects.channel(object), @caller, body, sent)
   }
 
@@ -198,7 +199,9 @@ pub Core is Task {
     }
 
     object = @authorize(channel, :channel, :reading).object
-    Envelope { sender, body, handles } = take try @mail.pop(edit @objects.channel(object))
+    Envelope { sender, body, handles, postage: mail } =
+      take try @mail.pop(edit @objects.channel(object))
+    @ledger.refund(sender, Usage { mail })
     Message { sender, body, handles: @deliver_all(handles) }
   }
 
@@ -275,8 +278,8 @@ fn Core.create(edit self, take body: Body, permit: Permit) -> Handle {
     and (old @objects).body(access.object) is none
     and @objects.body(access.object) == old body
 
-  @ledger.charge(@caller, one_handle)
-  key = @tree.add_root(@caller, Access { object: @objects.create(body), permit })
+  @ledger.charge(@caller, Usage { handles: 1, objects: 1 })
+  key = @tree.add_root(@caller, Access { object: @objects.create(@caller, body), permit })
   proof count_after_change(old @tree, @tree, key.id)
   Handle { key }
 }

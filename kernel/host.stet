@@ -245,10 +245,23 @@ fn Core.advance_reclaiming(edit self) -> Destroyed? {
   claim if (old @objects).is_idle() { identical(self, old self) } else { @is_ahead_of(old self) }
   claim @objects.has_reported(old @objects, result) and @only_discards_mail(old self)
 
-  channel = @objects.channel_to_empty() else return @objects.reclaim_one()
-  handle = try @mail.discard_piece(edit @objects.channel(channel))
-  if @tree.discard(handle.key) is some(removed) { release(edit @objects, edit @ledger, removed) }
-  proof count_after_change(old @tree, @tree, handle.key.id)
+  channel = @objects.channel_to_empty() else {
+    Reclaimed { notice, maker } = try @objects.reclaim_one()
+    @ledger.refund(maker, one_object)
+    return notice
+  }
+
+  match try @mail.discard_piece(edit @objects.channel(channel)) {
+    :handle(handle) => {
+      if @tree.discard(handle.key) is some(removed) {
+        release(edit @objects, edit @ledger, removed)
+      }
+
+      proof count_after_change(old @tree, @tree, handle.key.id)
+    }
+    :letter(letter) => @ledger.refund(letter.sender, Usage { mail: letter.postage() })
+  }
+
   none
 }
 

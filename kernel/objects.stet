@@ -2,6 +2,7 @@
 import ./channels { Channel }
 import ./pool { Id, Key, Pool }
 import ./timers { Timer }
+import ./tree { ModId }
 
 pub type Kind = timer | channel | region
 
@@ -13,11 +14,18 @@ ObjectId is Equal
 // The notice that an object has been destroyed.
 pub data Destroyed { object: ObjectId, kind: Kind }
 
+pub data Reclaimed { notice: Destroyed, maker: ModId }
+
 // A region's cells are the world's, so it has no state of its own.
 pub type Body = timer(Timer) | channel(Channel) | region
 
 // The count includes the handles in messages, and those that a revocation has yet to remove.
-pub type Object { body: Body, handle_count: Size = 1, next_destroyed: Id<Object>? = none }
+pub type Object {
+  body: Body,
+  maker: ModId,
+  handle_count: Size = 1,
+  next_destroyed: Id<Object>? = none,
+}
 
 pub type Objects {
   pool: Pool<Object> = Pool.new(),
@@ -33,14 +41,14 @@ pub fn Objects.new() -> Objects {
 }
 
 // The new object counts as having one handle.
-pub fn Objects.create(edit self, take body: Body) -> Id<Object> {
+pub fn Objects.create(edit self, maker: ModId, take body: Body) -> Id<Object> {
   proved require @is_valid()
   claim @is_valid() and @follows(old self) and @has_counted(old self, result, 1)
   claim (old self).body(result) is none
     and @body(result) == old body
     and @same_bodies(old self, result)
 
-  @pool.insert(Object { body })
+  @pool.insert(Object { body, maker })
 }
 
 pub fn Objects.public_id(self, id: Id<Object>) -> ObjectId { ObjectId { key: @pool.key(id) } }
@@ -121,9 +129,9 @@ pub fn Objects.channel_to_empty(self) -> Id<Object>? {
 }
 
 // Frees the object that was destroyed the longest ago, if any are waiting.
-pub fn Objects.reclaim_one(edit self) -> Destroyed? {
+pub fn Objects.reclaim_one(edit self) -> Reclaimed? {
   proved require @is_valid()
-  claim @is_valid() and @has_reported(old self, result)
+  claim @is_valid() and @has_reported(old self, result?.notice)
   claim every id: Id<Object> { @count(id) == (old self).count(id) }
   claim if (old self).is_idle() {
     result is none and identical(self, old self)
@@ -132,11 +140,12 @@ pub fn Objects.reclaim_one(edit self) -> Destroyed? {
   }
 
   id = try @first_destroyed
-  destroyed = Destroyed { object: @public_id(id), kind: @kind(id) }
-  @first_destroyed = @pool.remove(id).next_destroyed
+  notice = Destroyed { object: @public_id(id), kind: @kind(id) }
+  object = @pool.remove(id)
+  @first_destroyed = object.next_destroyed
   if @first_destroyed is none { @last_destroyed = none }
   @queue = proof_only(@queue[1..])
-  destroyed
+  Reclaimed { notice, maker: object.maker }
 }
 
 pub fn Objects.is_idle(self) -> Bool {

@@ -48,6 +48,8 @@ pub type Origin = tree.Origin
 pub type Revocation = tree.Revocation
 
 pub type Usage = quotas.Usage
+pub type Quota = quotas.Quota
+pub type Resource = access.Resource
 
 pub type ObjectId = objects.ObjectId
 pub type Kind = objects.Kind

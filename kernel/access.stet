@@ -1,6 +1,16 @@
 // What a handle allows, and why a call can be refused.
 
-pub type Refusal = not_held | wrong_kind | not_allowed | out_of_bounds | zero_period | not_loaded
+pub type Refusal =
+  | not_held
+  | wrong_kind
+  | not_allowed
+  | out_of_bounds
+  | zero_period
+  | not_loaded
+  | over_quota(Resource)
+
+// The three things that a quota limits.
+pub type Resource = handles | objects | mail
 
 Refusal is Shown {
   fn text(self) -> Text {
@@ -11,6 +21,7 @@ Refusal is Shown {
       :out_of_bounds => "that's outside the region"
       :zero_period => "a timer can't repeat every 0 frames"
       :not_loaded => "the mod isn't loaded"
+      :over_quota(resource) => "that would put the mod over its quota for {resource.name}"
     }
   }
 }

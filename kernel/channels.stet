@@ -6,8 +6,9 @@ import ./pool { Id, Pool }
 import ./quotas { postage }
 import ./tree { ModId }
 
-// The handles are in the order that they were sent. One that was revoked on the way is none.
-pub data Message { sender: ModId, body: List<u8>, handles: List<Handle?> }
+// The handles are in the order that they were sent. One that was revoked on the way is none, and so
+// is each of the `dropped` ones, which the receiver's quota had no room for.
+pub data Message { sender: ModId, body: List<u8>, handles: List<Handle?>, dropped: Size = 0 }
 
 // A message whose handles have yet to be delivered. They're in the derivation tree like any others,
 // so a revocation finds them without searching the channels.

@@ -5,7 +5,7 @@ import ./access { Area, Permit, Refusal, Rights }
 import ./channels { Channel, Envelope, Mail, Message }
 import ./objects { Body, Destroyed, Kind, Object, ObjectId, Objects, Reclaimed, slot_of }
 import ./pool { Id, Key }
-import ./quotas { Ledger, Usage, one_handle, one_object, postage }
+import ./quotas { Ledger, Quota, Usage, one_handle, one_object, postage }
 import ./task { HandleInfo, Task }
 import ./timers { Schedule, Timer }
 import ./tree { ModId, Node, Origin, Passing, Removed, Revocation, Tree }
@@ -16,6 +16,9 @@ pub type Handle { key: Key<Node<Access>> }
 Handle is Equal
 
 type Use = reading | writing
+
+// What becomes of a handle when its message is received.
+type Delivery = arrived | revoked | dropped
 
 pub unique type Core {
   tree: Tree<Access>,
@@ -50,6 +53,8 @@ pub Core is Task {
 
   fn usage(self) -> Usage { @ledger.usage(@caller) }
 
+  fn quota(self) -> Quota { @ledger.quota(@caller) }
+
   fn holds(self, handle: Handle) -> Bool {
     claim result == (@access(handle) is not none)
 
@@ -67,9 +72,13 @@ pub Core is Task {
 
   fn duplicate(edit self, handle: Handle) -> Handle fails Refusal {
     claim if (old self).access(handle) is some(access) {
-      succeeds
-        and @access(result) == access
-        and @has_derived(old self, result, handle, access.permit)
+      if (old self).has_room(1, 0, 0) {
+        succeeds
+          and @access(result) == access
+          and @has_derived(old self, result, handle, access.permit)
+      } else {
+        fails :over_quota(:handles)
+      }
     } else {
       fails :not_held
     }
@@ -80,7 +89,8 @@ pub Core is Task {
 
   fn wrap(edit self, handle: Handle, rights: Rights) -> Handle fails Refusal {
     claim if (old self).access(handle) is some(access)
-        and is_within(Permit { ..access.permit, rights }, access.permit) {
+        and is_within(Permit { ..access.permit, rights }, access.permit)
+        and (old self).has_room(1, 0, 0) {
       succeeds
         and @access(result) is not none
         and @has_derived(old self, result, handle, Permit { ..access.permit, rights })
@@ -96,7 +106,8 @@ pub Core is Task {
   fn wrap_region(edit self, region: Handle, rights: Rights, area: Area) -> Handle fails Refusal {
     claim if (old self).access(region) is some(access)
         and (old @objects).kind_of(access.object) == :region
-        and is_within(Permit { rights, area }, access.permit) {
+        and is_within(Permit { rights, area }, access.permit)
+        and (old self).has_room(1, 0, 0) {
       succeeds
         and @access(result) is not none
         and @has_derived(old self, result, region, Permit { rights, area })
@@ -139,7 +150,7 @@ pub Core is Task {
   }
 
   fn create_timer(edit self, schedule: Schedule) -> Handle fails Refusal {
-    claim if schedule == :repeating(0) {
+    claim if schedule == :repeating(0) or not (old self).has_room(1, 1, 0) {
       fails
     } else {
       succeeds and @has_created(old self, result, :timer)
@@ -164,8 +175,9 @@ pub Core is Task {
     @objects.timer(object).take_ticks(@frame)
   }
 
-  fn create_channel(edit self) -> Handle {
-    claim @has_created(old self, result, :channel)
+  fn create_channel(edit self) -> Handle fails Refusal {
+    claim succeeds == (old self).has_room(1, 1, 0)
+    claim if succeeds { @has_created(old self, result, :channel) }
 
     @create(:channel(Channel.new()), Permit { rights: :read_write })
   }
@@ -173,7 +185,8 @@ pub Core is Task {
   fn send(edit self, channel: Handle, body: [u8], handles: [Handle]) fails Refusal {
     claim succeeds
       == ((old self).allows(channel, :channel, :writing)
-        and every handle in handles { (old self).access(handle) is not none })
+        and every handle in handles { (old self).access(handle) is not none }
+        and (old self).has_room(handles.size, 0, body.size + 64 + 64 * handles.size))
     claim @keeps_objects(old self, channel)
 
     // Revoking a handle that was sent reaches the one that goes in the message.
@@ -186,8 +199,12 @@ pub Core is Task {
 
     object = @authorize(channel, :channel, :writing).object
     sources = handles.map(handle => @find(handle))
+
+    // The whole cost is checked first, so that a send is never refused halfway.
+    mail = postage(body.size, handles.size)
+    @ledger.check(@caller, Usage { handles: handles.size, mail })
     sent = @derive_to_send(sources)
-    @ledger.charge(@caller, Usage { mail: postage(body.size, handles.size) })
+    @ledger.charge(@caller, Usage { mail })
     @mail.push(edit @objects.channel(object), @caller, body, sent)
   }
 
@@ -202,7 +219,8 @@ pub Core is Task {
     Envelope { sender, body, handles, postage: mail } =
       take try @mail.pop(edit @objects.channel(object))
     @ledger.refund(sender, Usage { mail })
-    Message { sender, body, handles: @deliver_all(handles) }
+    (received, dropped) = @deliver_all(handles)
+    Message { sender, body, handles: received, dropped }
   }
 
   fn read_cell(self, region: Handle, x: Int, y: Int) -> u32 fails Refusal {
@@ -269,14 +287,18 @@ fn Core.cell_index(self, region: Handle, use: Use, x: Int, y: Int) -> Int fails 
   y * @world.width + x
 }
 
-fn Core.create(edit self, take body: Body, permit: Permit) -> Handle {
+fn Core.create(edit self, take body: Body, permit: Permit) -> Handle fails Refusal {
   proved require is_inside(permit.area, @world)
-  claim @tree.only_gains(old @tree, result.key) and @keeps_objects(old self, none)
-  claim @tree.standing(result.key)?.lineage.handles.size == 1
-  claim @access(result) is some(access)
-    and access.permit == permit
-    and (old @objects).body(access.object) is none
-    and @objects.body(access.object) == old body
+  claim if (old self).has_room(1, 1, 0) { succeeds } else { fails and identical(self, old self) }
+  claim @keeps_objects(old self, none)
+  claim if succeeds {
+    @tree.only_gains(old @tree, result.key)
+      and @tree.standing(result.key)?.lineage.handles.size == 1
+      and @access(result) is some(access)
+      and access.permit == permit
+      and (old @objects).body(access.object) is none
+      and @objects.body(access.object) == old body
+  }
 
   @ledger.charge(@caller, Usage { handles: 1, objects: 1 })
   key = @tree.add_root(@caller, Access { object: @objects.create(@caller, body), permit })
@@ -284,12 +306,19 @@ fn Core.create(edit self, take body: Body, permit: Permit) -> Handle {
   Handle { key }
 }
 
-fn Core.derive(edit self, parent: Id<Node<Access>>, origin: Origin, access: Access) -> Handle {
+fn Core.derive(edit self, parent: Id<Node<Access>>, origin: Origin, access: Access) -> Handle
+    fails Refusal {
   proved require @access(Handle { key: @tree.key_at(parent) }) is some(source)
     and access.object == source.object
     and is_within(access.permit, source.permit)
-  claim @has_derived(old self, result, Handle { key: (old @tree).key_at(parent) }, access.permit)
-  claim @tree.standing(result.key)?.is_in_message == (origin is :sent | :granted)
+  claim if (old self).has_room(1, 0, 0) {
+    succeeds
+      and @has_derived(old self, result, Handle { key: (old @tree).key_at(parent) }, access.permit)
+      and @tree.standing(result.key)?.is_in_message == (origin is :sent | :granted)
+  } else {
+    fails :over_quota(:handles) and identical(self, old self)
+  }
+
   claim @adds_no_access(old self) and @objects.same_bodies(old @objects, none)
 
   @ledger.charge(@caller, one_handle)
@@ -300,12 +329,13 @@ fn Core.derive(edit self, parent: Id<Node<Access>>, origin: Origin, access: Acce
   Handle { key }
 }
 
-fn Core.derive_to_send(edit self, sources: [Id<Node<Access>>]) -> List<Handle> {
+fn Core.derive_to_send(edit self, sources: [Id<Node<Access>>]) -> List<Handle> fails Refusal {
   proved require every id in sources { @access(Handle { key: @tree.key_at(id) }) is not none }
+  proved require @has_room(sources.size, 0, 0)
   claim @adds_no_access(old self)
     and @keeps_handles(old self)
     and @objects.same_bodies(old @objects, none)
-  claim result.size == sources.size and every position, source in sources {
+  claim succeeds and result.size == sources.size and every position, source in sources {
     @is_sent_copy(old self, result[position], (old @tree).key_at(source))
   }
 
@@ -328,38 +358,51 @@ fn Core.derive_to_send(edit self, sources: [Id<Node<Access>>]) -> List<Handle> {
   sent
 }
 
-fn Core.deliver_all(edit self, sent: [Handle]) -> List<Handle?> {
-  claim @has_received(old self, sent, result)
+// Returns the handles as they arrive, and how many were dropped.
+fn Core.deliver_all(edit self, sent: [Handle]) -> (List<Handle?>, Size) {
+  claim @has_received(old self, sent, result.0)
 
-  var received = List<Handle?>()
+  var received = List<Handle?>(), dropped = 0
   received.reserve(sent.size)
   for position, handle in sent {
     invariant @tree.follows(old @tree) and @has_received(old self, sent[..position], received)
 
-    received.push(if @deliver(handle) { some(handle) } else { none })
+    delivery = @deliver(handle)
+    received.push(if delivery == :arrived { some(handle) } else { none })
+    if delivery == :dropped { dropped += 1 }
   }
 
-  received
+  (received, dropped)
 }
 
-fn Core.deliver(edit self, handle: Handle) -> Bool {
-  claim result == ((old @tree).standing(handle.key) is not none)
-  claim if result {
-    @tree.has_delivered(old @tree, handle.key, @caller)
-  } else {
-    identical(@tree, old @tree)
+fn Core.deliver(edit self, handle: Handle) -> Delivery {
+  claim (result == :revoked) == ((old @tree).standing(handle.key) is none)
+  claim match result {
+    :arrived => @tree.has_delivered(old @tree, handle.key, @caller)
+    :revoked => identical(@tree, old @tree)
+    :dropped => @tree.only_loses(old @tree, handle.key.id)
   }
 
-  id = @tree.find_sent(handle.key) else return false
+  id = @tree.find_sent(handle.key) else return :revoked
   sender = @tree.holder(id)
   if sender != @caller {
+    @ledger.charge(@caller, one_handle) catch _ {
+      @discard(handle)
+      return :dropped
+    }
+
     @ledger.refund(sender, one_handle)
-    @ledger.charge(@caller, one_handle)
   }
 
   @tree.deliver(id, @caller)
   proof count_is_unchanged(old @tree, @tree)
-  true
+  :arrived
+}
+
+// Closes a handle that was in a message, unless a revocation has already removed it.
+fn Core.discard(edit self, handle: Handle) {
+  if @tree.discard(handle.key) is some(removed) { release(edit @objects, edit @ledger, removed) }
+  proof count_after_change(old @tree, @tree, handle.key.id)
 }
 
 // Takes a node that has left the tree off its holder's count, and off its object's.

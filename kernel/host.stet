@@ -92,6 +92,20 @@ pub fn Kernel.peak_usage(self, mod: ModId) -> Usage {
   @core.ledger.peak(mod)
 }
 
+// The limits that were last set, even if the mod has been unloaded since. The host has none.
+pub fn Kernel.quota(self, mod: ModId) -> Quota {
+  require Int(mod) < @names.size
+
+  @core.ledger.quota(mod)
+}
+
+// Replaces all three of a mod's limits. One that's below its usage takes nothing away.
+pub fn Kernel.set_quota(edit self, mod: ModId, quota: Quota) fails Refusal {
+  if mod == host { fail :not_allowed }
+  if not @is_loaded(mod) { fail :not_loaded }
+  @core.ledger.set_quota(mod, quota)
+}
+
 // Acts as a mod, or as the host. Code outside the package may only get the result as `any Task`.
 fn Kernel.task(edit self, mod: ModId) -> edit Core fails Refusal {
   if not @is_loaded(mod) { fail :not_loaded }
@@ -136,7 +150,7 @@ pub fn Kernel.grant(edit self, handle: Handle, receiver: ModId) -> Handle fails 
   claim if (old self).is_loaded(host)
       and (old self).is_loaded(receiver)
       and (old @core.tree).access_for(host, handle.key) is not none {
-    succeeds
+    succeeds == (old @core.ledger).has_room(receiver, 1, 0, 0)
   }
 
   if not @is_loaded(receiver) { fail :not_loaded }
@@ -147,7 +161,7 @@ pub fn Kernel.grant(edit self, handle: Handle, receiver: ModId) -> Handle fails 
 
 // This doesn't use `derive`, since the handle would then count against the host for a moment, and
 // show in its peak.
-fn Core.grant(edit self, parent: Id<Node<Access>>, receiver: ModId) -> Handle {
+fn Core.grant(edit self, parent: Id<Node<Access>>, receiver: ModId) -> Handle fails Refusal {
   proved require @tree.is_usable(parent)
 
   @ledger.charge(receiver, one_handle)
@@ -252,13 +266,7 @@ fn Core.advance_reclaiming(edit self) -> Destroyed? {
   }
 
   match try @mail.discard_piece(edit @objects.channel(channel)) {
-    :handle(handle) => {
-      if @tree.discard(handle.key) is some(removed) {
-        release(edit @objects, edit @ledger, removed)
-      }
-
-      proof count_after_change(old @tree, @tree, handle.key.id)
-    }
+    :handle(handle) => @discard(handle)
     :letter(letter) => @ledger.refund(letter.sender, Usage { mail: letter.postage() })
   }
 

@@ -12,6 +12,10 @@ spec fn Core.allows(self, handle: Handle, kind: Kind, use: Use) -> Bool {
   }
 }
 
+spec fn Core.has_room(self, handles: Int, objects: Int, mail: Int) -> Bool {
+  @ledger.has_room(@caller, handles, objects, mail)
+}
+
 spec fn Core.allows_cell(self, region: Handle, use: Use, x: Int, y: Int) -> Bool {
   @allows(region, :region, use)
     and @access(region) is some(access)
@@ -124,16 +128,20 @@ spec fn Core.first_handles(self, object: Id<Object>) -> [Handle] {
   if @objects.body(object) is some(:channel(channel)) { @mail.first_handles(channel) } else { [] }
 }
 
-// Those of the handles that worked are now in the caller's table, and no other has changed.
+// Those of the handles that worked are now in the caller's table, and no other has changed. The
+// exception is one from another mod that there was no room for, which has stopped working.
 spec fn Core.has_received(self, before: Core, sent: [Handle], received: [Handle?]) -> Bool {
   received.size == sent.size
     and (every position, handle in sent {
       if before.tree.standing(handle.key) is some(was) {
-        received[position] == handle
-          and was.is_in_message
-          and @access(handle) == was.access
-          and @tree.standing(handle.key) is some(now)
-          and now.lineage.has_reached(was.lineage, @caller)
+        was.is_in_message
+          and if @tree.standing(handle.key) is some(now) {
+            received[position] == handle
+              and @access(handle) == was.access
+              and now.lineage.has_reached(was.lineage, @caller)
+          } else {
+            received[position] is none and was.holder != @caller and not @has_room(1, 0, 0)
+          }
       } else {
         received[position] is none
       }

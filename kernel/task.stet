@@ -3,7 +3,7 @@ import ./access { Area, Refusal, Rights }
 import ./channels { Message }
 import ./core { Handle }
 import ./objects { Kind, ObjectId }
-import ./quotas { Usage }
+import ./quotas { Quota, Usage }
 import ./timers { Schedule }
 import ./tree { ModId, Revocation }
 
@@ -14,13 +14,17 @@ pub data HandleInfo { object: ObjectId, kind: Kind, rights: Rights, area: Area? 
 // look inside the kernel behind it.
 //
 // A call that's refused changes nothing. Each one refuses a handle with :not_held if it's another
-// mod's, has been closed, or is being or has been revoked.
+// mod's, has been closed, or is being or has been revoked. If there's no other reason to refuse it,
+// one that would raise the mod's usage above its quota is refused with :over_quota.
 pub trait Task {
   // The mod whose table these calls use.
   id(self) -> ModId
 
   // What counts against this mod.
   usage(self) -> Usage
+
+  // The limits that the game has set on this mod's usage.
+  quota(self) -> Quota
 
   // Whether the handle is in this mod's table, and still works.
   holds(self, handle: Handle) -> Bool
@@ -55,13 +59,15 @@ pub trait Task {
   take_ticks(edit self, timer: Handle) -> Int fails Refusal
 
   // Makes a queue of messages, and returns a handle that can both send and receive.
-  create_channel(edit self) -> Handle
+  create_channel(edit self) -> Handle fails Refusal
 
   // Needs the right to write. The message carries a new descendant of each of the handles, and the
   // sender keeps its own.
   send(edit self, channel: Handle, body: [u8], handles: [Handle]) fails Refusal
 
   // Needs the right to read. Takes the oldest message, and puts its handles in this mod's table.
+  // It's never refused for quota. Instead, another mod's handle is dropped if there's no room for
+  // it.
   receive(edit self, channel: Handle) -> Message? fails Refusal
 
   // Needs the right to read. The coordinates are the world's.

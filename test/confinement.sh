@@ -83,6 +83,11 @@ refused 'any Task' 'task.caller = host' unknown-member
 refused 'any Task' '_ = task.unload(host)' unknown-member
 refused 'any Task' '_ = task.create(:region)' unknown-member
 
+# It can't lift its quota, or see what another mod uses.
+allowed 'any Task' '_ = (task.usage(), task.quota())'
+refused 'any Task' 'task.set_quota(task.id(), revocable.Quota {})' unknown-member
+refused 'any Task' '_ = task.usage(host)' arg-count
+
 # It can't look inside the kernel or a handle, or forge a handle.
 refused 'any Task' 'Console.print("{task}")' not-printable
 refused 'any Task' '_ = handle.key' private-field

@@ -1,4 +1,4 @@
-import revocable { Job, Message, Task, Usage, host }
+import revocable { Job, Message, Quota, Task, Usage, host }
 import ./helpers { Pair, farm, finish_cleanup, load_pair, small_kernel, usage }
 
 test "a closed handle stops counting at once, unless it has descendants" {
@@ -80,6 +80,7 @@ test "an unloaded mod's message counts against it until it's received" {
   expect kernel.usage(ann) == usage(3, 1, 138)
 
   _ = kernel.unload(ann)
+  expect kernel.set_quota(ann, Quota {}) fails :not_loaded
   _ = finish_cleanup(edit kernel)
   expect kernel.usage(ann) == usage(0, 0, 138)
 
@@ -91,13 +92,14 @@ test "an unloaded mod's message counts against it until it's received" {
 type Meter {}
 
 Meter is Job {
-  fn run(edit self, edit task: any Task) -> Usage { task.usage() }
+  fn run(edit self, edit task: any Task) -> (Usage, Quota) { (task.usage(), task.quota()) }
 }
 
-test "a mod sees its own usage" {
+test "a mod sees its own usage and quota" {
   var kernel = small_kernel(), meter = Meter {}
   Pair { ann, bo, bo_line, .. } = load_pair(edit kernel)
   _ = kernel.duplicate(bo, bo_line)
-  expect kernel.run_as(ann, edit meter) == usage(1, 0, 0)
-  expect kernel.run_as(bo, edit meter) == usage(2, 0, 0)
+  kernel.set_quota(bo, Quota { mail: 5 })
+  expect kernel.run_as(ann, edit meter) == (usage(1, 0, 0), Quota {})
+  expect kernel.run_as(bo, edit meter) == (usage(2, 0, 0), Quota { mail: 5 })
 }

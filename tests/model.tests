@@ -2,7 +2,8 @@
 // frames and a few steps of cleanup in between.
 import random { Rng }
 import revocable {
-  Area, Handle, Job, Kernel, Kind, ModId, ObjectId, Refusal, Rights, Schedule, Task, host,
+  Area, Handle, Job, Kernel, Kind, Message, ModId, ObjectId, Quota, Refusal, Rights, Schedule, Task,
+  Usage, host,
 }
 import ./helpers { farm, skip_frames, small_kernel }
 import ./plain { Call, PlainKernel, Reply, Thing }
@@ -15,6 +16,8 @@ unique type Game {
   handles: Map<Int, Handle> = Map(),
   objects: Map<ObjectId, Int> = Map(),
   destroyed: Set<ObjectId> = Set(),
+  peaks: Map<ModId, Usage> = Map(),
+  checks_usage: Bool = false,
 }
 
 // A slow cleanup leaves many revocations under way at once, and a fast one reuses slots sooner.
@@ -41,6 +44,53 @@ test "the kernel agrees with a plain one" (seed: u32) {
   game.clean_up(100_000)
   expect game.real.is_idle()
   game.compare()
+}
+
+// The plain kernel can't say what a half-finished cleanup has removed, so here each one is whole.
+test "the kernel agrees with a plain one on usage and quotas" (seed: u32) {
+  var game = Game { rng: random.new(seed), real: small_kernel(), checks_usage: true }
+  for _ in 0..3 { game.mods.push(game.real.load("mod")) }
+  cleanup_odds = game.rng.between(2, 60)
+  for round in 0..200 {
+    if round % 40 == 0 { game.share_new_objects() }
+    if game.rng.below(80) == 0 { game.replace_a_mod() }
+    if game.rng.below(8) == 0 { game.set_a_quota() }
+    game.make_a_call()
+    if game.rng.below(cleanup_odds) == 0 { game.clean_up(100_000) }
+  }
+
+  game.compare()
+}
+
+// Each limit is none, or near the mod's usage, on either side.
+fn Game.set_a_quota(edit self) {
+  mod = @mods[@rng.between(1, @mods.size - 1)]
+  Usage { handles, objects, mail } = @plain.usage(mod)
+  quota = Quota {
+    handles: @limit_near(handles, 1),
+    objects: @limit_near(objects, 1),
+    mail: @limit_near(mail, 64 + @rng.below(2)),
+  }
+
+  @plain.quotas[mod] = quota
+  @real.set_quota(mod, quota)
+}
+
+fn Game.limit_near(edit self, count: Size, unit: Int) -> Size? {
+  if @rng.below(4) == 0 { none } else { max(0, count + unit * @rng.between(-1, 3)) }
+}
+
+// Covers the mods that have been unloaded too.
+fn Game.compare_usage(edit self) {
+  if not @checks_usage { return }
+  for mod in @mods { _ = @peaks.get_or_insert(mod, Usage {}) }
+  for mod, edit peak in @peaks {
+    usage = @plain.usage(mod)
+    peak.handles = max(peak.handles, usage.handles)
+    peak.objects = max(peak.objects, usage.objects)
+    peak.mail = max(peak.mail, usage.mail)
+    expect @real.usage(mod) == usage and @real.peak_usage(mod) == peak
+  }
 }
 
 fn Game.compare(edit self) {
@@ -73,13 +123,21 @@ fn Game.clean_up(edit self, budget: Size) {
     expect not @destroyed.has(destroyed.object)
     @destroyed.add(destroyed.object)
   })
+
+  // However the steps were spread among the calls, they leave the same usage in the end.
+  if @real.is_idle() {
+    @plain.clean_up()
+    for mod in @mods { expect @real.usage(mod) == @plain.usage(mod) }
+  }
+
+  @compare_usage()
 }
 
 fn Game.call(edit self, mod: ModId, call: Call) {
   expected = @plain.call(mod, call) catch refusal {
     _ = @call_either_way(mod, call) catch actual {
       expect actual == refusal
-      return
+      return @compare_usage()
     }
 
     panic("{call} should have been refused with {refusal.name}")
@@ -91,6 +149,8 @@ fn Game.call(edit self, mod: ModId, call: Call) {
   for position, made in reply.handles {
     @remember(mod, expected.handles[position] else continue, made else continue)
   }
+
+  @compare_usage()
 }
 
 // The game has two ways to make a call as a mod, and both have to agree with the plain kernel.
@@ -116,7 +176,7 @@ fn Game.call_directly(edit self, mod: ModId, call: Call) -> Reply<Handle> fails 
     :send(at, body, sources) =>
       @real.send(mod, @handle(at), [body], sources.map(source => @handle(source)))
     :receive(at) => if @real.receive(mod, @handle(at)) is some(message) {
-      reply = Reply { numbers: [Int(message.sender), message.body[0]], handles: message.handles }
+      reply = reply_to_receive(message)
     }
     :read_cell(at, x, y) => reply.numbers = [@real.read_cell(mod, @handle(at), x, y)]
     :write_cell(at, x, y, value) => @real.write_cell(mod, @handle(at), x, y, value)
@@ -150,13 +210,20 @@ fn call_real(edit task: any Task, known: Map<Int, Handle>, call: Call) -> Reply<
     :send(at, body, sources) =>
       task.send(look_up(known, at), [body], sources.map(source => look_up(known, source)))
     :receive(at) => if task.receive(look_up(known, at)) is some(message) {
-      reply = Reply { numbers: [Int(message.sender), message.body[0]], handles: message.handles }
+      reply = reply_to_receive(message)
     }
     :read_cell(at, x, y) => reply.numbers = [task.read_cell(look_up(known, at), x, y)]
     :write_cell(at, x, y, value) => task.write_cell(look_up(known, at), x, y, value)
   }
 
   reply
+}
+
+fn reply_to_receive(message: Message) -> Reply<Handle> {
+  Reply {
+    numbers: [Int(message.sender), message.body[0], message.dropped],
+    handles: message.handles,
+  }
 }
 
 fn look_up(known: Map<Int, Handle>, at: Int) -> Handle {
@@ -179,10 +246,19 @@ fn Game.share_new_objects(edit self) {
   region = @plain.create(host, Thing { kind: :region }, farm)
   @remember(host, region, @real.create_region(farm))
   for mod in copy @mods[1..] {
-    for at in [channel, region] {
-      @remember(mod, @plain.pass(at, :granted, mod), @real.grant(@handle(at), mod))
-    }
+    for at in [channel, region] { @grant(at, mod) }
   }
+
+  @compare_usage()
+}
+
+fn Game.grant(edit self, at: Int, mod: ModId) {
+  granted = @plain.grant(at, mod) catch _ {
+    expect @real.grant(@handle(at), mod) fails :over_quota(:handles)
+    return
+  }
+
+  @remember(mod, granted, @real.grant(@handle(at), mod))
 }
 
 fn Game.unload(edit self, mod: ModId) {

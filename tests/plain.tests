@@ -1,6 +1,7 @@
 // A slow and obvious kernel, written from the spec. It never forgets a handle, does all cleanup at
 // once, and shares only types with the real one. Handles and objects are positions in its lists.
-import revocable { Area, Kind, ModId, Origin, Passing, Refusal, Rights, Schedule }
+// Usage is counted afresh each time, and what has ended goes on counting until `clean_up`.
+import revocable { Area, Kind, ModId, Origin, Passing, Quota, Refusal, Rights, Schedule, Usage }
 
 pub type Call =
   | create_timer(Schedule)
@@ -29,6 +30,7 @@ pub data Entry {
   origin: Origin = :created,
   parent: Int? = none,
   is_alive: Bool = true,
+  is_on_record: Bool = true,
 }
 
 pub data Letter { sender: ModId, body: u8, entries: List<Int> }
@@ -46,9 +48,37 @@ pub data PlainKernel {
   entries: List<Entry> = [],
   things: List<Thing> = [],
   cells: Map<(Int, Int), u32> = Map(),
+  makers: Map<Int, ModId> = Map(),  // Of the objects that haven't been reported.
+  dead_letters: List<Letter> = [],
+  quotas: Map<ModId, Quota> = Map(),
 }
 
 pub fn PlainKernel.call(edit self, mod: ModId, call: Call) -> Reply<Int> fails Refusal {
+  if not @quotas.has(mod) { return @make_call(mod, call) }
+
+  var trial = copy self
+  reply = trial.make_call(mod, call)
+  @keep_if_allowed(trial, mod)
+  reply
+}
+
+pub fn PlainKernel.grant(edit self, at: Int, mod: ModId) -> Int fails Refusal {
+  var trial = copy self
+  granted = trial.pass(at, :granted, mod)
+  @keep_if_allowed(trial, mod)
+  granted
+}
+
+// A call is tried on a copy, which is thrown away if it has raised a count above its limit.
+fn PlainKernel.keep_if_allowed(edit self, take trial: PlainKernel, mod: ModId) fails Refusal {
+  (was, now, quota) = (@usage(mod), trial.usage(mod), @quotas.get(mod) else Quota {})
+  if now.handles > max(was.handles, quota.handles else now.handles) { fail :over_quota(:handles) }
+  if now.objects > max(was.objects, quota.objects else now.objects) { fail :over_quota(:objects) }
+  if now.mail > max(was.mail, quota.mail else now.mail) { fail :over_quota(:mail) }
+  self = trial
+}
+
+fn PlainKernel.make_call(edit self, mod: ModId, call: Call) -> Reply<Int> fails Refusal {
   var reply = Reply<Int> {}
   match call {
     :create_timer(schedule) => reply.handles = [@create(mod, new_timer(schedule), none)]
@@ -61,7 +91,7 @@ pub fn PlainKernel.call(edit self, mod: ModId, call: Call) -> Reply<Int> fails R
     }
     :close(at) => {
       _ = @held(mod, at)
-      @entries[at].is_alive = false
+      @close(at)
     }
     :revoke(at) => {
       _ = @held(mod, at)
@@ -85,11 +115,19 @@ pub fn PlainKernel.call(edit self, mod: ModId, call: Call) -> Reply<Int> fails R
       object = @usable(mod, at, :channel, :read_only)
       if @things[object].letters.is_empty() { return reply }
       letter = @things[object].letters.remove(0)
-      reply.numbers = [Int(letter.sender), letter.body]
+      var dropped = 0
       for sent in letter.entries {
+        is_full = @quotas.get(mod)?.handles is some(limit) and @usage(mod).handles >= limit
+        if @entries[sent].is_alive and letter.sender != mod and is_full {
+          @close(sent)
+          dropped += 1
+        }
+
         if @entries[sent].is_alive { @entries[sent].holder = mod }
         reply.handles.push(if @entries[sent].is_alive { sent } else { none })
       }
+
+      reply.numbers = [Int(letter.sender), letter.body, dropped]
     }
     :read_cell(at, x, y) => {
       @check_cell(mod, at, :read_only, x, y)
@@ -106,12 +144,13 @@ pub fn PlainKernel.call(edit self, mod: ModId, call: Call) -> Reply<Int> fails R
 }
 
 pub fn PlainKernel.create(edit self, mod: ModId, thing: Thing, area: Area?) -> Int {
+  @makers[@things.size] = mod
   @things.push(thing)
   @entries.push(Entry { object: @things.size - 1, rights: :read_write, area, holder: mod })
   @entries.size - 1
 }
 
-pub fn PlainKernel.pass(edit self, at: Int, origin: Origin, holder: ModId?) -> Int {
+fn PlainKernel.pass(edit self, at: Int, origin: Origin, holder: ModId?) -> Int {
   @add_child(at, origin, Entry { ..@entries[at], holder })
 }
 
@@ -121,6 +160,38 @@ pub fn PlainKernel.unload(edit self, mod: ModId) {
   }
 
   @empty_destroyed_channels()
+}
+
+// Forgets all but the handles that work, their ancestors and their objects.
+pub fn PlainKernel.clean_up(edit self) {
+  for edit entry in @entries { entry.is_on_record = entry.is_alive }
+  for at in reverse 0..@entries.size {
+    if @entries[at].is_on_record and @entries[at].parent is some(parent) {
+      @entries[parent].is_on_record = true
+    }
+  }
+
+  for object in @makers.keys() {
+    if not @exists(object) { _ = @makers.swap_remove(object) }
+  }
+
+  @dead_letters.clear()
+}
+
+pub fn PlainKernel.usage(self, mod: ModId) -> Usage {
+  letters = @things.flat_map(thing => thing.letters) + @dead_letters
+  Usage {
+    handles: @entries.count(entry => entry.is_on_record and @payer(entry) == mod),
+    objects: @makers.count((_, maker) => maker == mod),
+    mail: letters
+      .filter(letter => letter.sender == mod)
+      .sum(letter => 65 + 64 * letter.entries.size),
+  }
+}
+
+// The sender of a handle in a message is whoever has its parent.
+fn PlainKernel.payer(self, entry: Entry) -> ModId? {
+  entry.holder else @entries[try entry.parent].holder
 }
 
 pub fn PlainKernel.next_frame(edit self) {
@@ -182,6 +253,11 @@ fn PlainKernel.add_child(edit self, parent: Int, origin: Origin, entry: Entry) -
   @entries.size - 1
 }
 
+fn PlainKernel.close(edit self, at: Int) {
+  @entries[at].is_alive = false
+  @entries[at].is_on_record = @entries.any(entry => entry.is_on_record and entry.parent == at)
+}
+
 fn PlainKernel.kill(edit self, at: Int) {
   @entries[at].is_alive = false
   for child in at + 1..@entries.size {
@@ -197,6 +273,7 @@ fn PlainKernel.empty_destroyed_channels(edit self) {
       for sent in letter.entries { @entries[sent].is_alive = false }
     }
 
+    @dead_letters.append(letters)
     return @empty_destroyed_channels()
   }
 }

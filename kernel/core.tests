@@ -1,5 +1,8 @@
-// Tests that messages' memory is reused, which no public call shows.
+// Tests that messages' memory is reused and that quotas bound memory, which no public call shows.
+import random { Rng }
 import ./channels { Footprint, footprint_of }
+import ./objects { count_object_slots }
+import ./tree { TreeFootprint, tree_footprint }
 
 fn Kernel.footprint(self) -> Footprint { footprint_of(@core.mail) }
 
@@ -73,4 +76,74 @@ test "however messages end, the same traffic again takes no more memory" (traffi
   // One round's leak could hide in the room that its busiest moment left.
   for _ in 0..10 { kernel.carry(traffic) }
   expect kernel.footprint() == first
+}
+
+data Memory { tree: TreeFootprint, objects: Size, mail: Footprint }
+
+fn Kernel.memory(self) -> Memory {
+  Memory {
+    tree: tree_footprint(@core.tree),
+    objects: count_object_slots(@core.objects),
+    mail: @footprint(),
+  }
+}
+
+test "a mod that goes on past its refusals takes no more memory, and none of another's room" {
+  set_time_limit(120s)
+  var kernel = Kernel.new(1, 1), early: Memory? = none
+  (ann, bo) = (kernel.load("ann"), kernel.load("bo"))
+  for mod in [ann, bo] {
+    kernel.set_quota(mod, Quota { handles: 1000, objects: 100, mail: 65_536 })
+  }
+
+  line = kernel.grant(kernel.create_channel(host), ann)
+  for round in 1..=1_000_000 {
+    _ = kernel.revoke(ann, kernel.duplicate(ann, line)) catch :over_quota(_) {}
+    kernel.close(ann, kernel.create_timer(ann, :stopped)) catch :over_quota(_) {}
+    kernel.send(ann, line, "", []) catch :over_quota(_) {}
+    if round == 2000 { early = kernel.memory() }
+  }
+
+  expect kernel.usage(ann) == Usage { handles: 1000, objects: 100, mail: 65_536 }
+  expect kernel.memory() == early
+  _ = kernel.create_timer(bo, :stopped)
+}
+
+// Makes a random call, which mostly takes more room. The mod never gives up its shared line.
+fn Kernel.grab(edit self, edit rng: Rng, mod: ModId, line: Handle) {
+  own = @table(mod)
+  handle = own[rng.below(own.size)]
+  match rng.below(12) {
+    0..=1 => _ = @duplicate(mod, handle)
+    2 => _ = @create_timer(mod, :stopped)
+    3 => _ = @create_channel(mod)
+    4..=5 => @send(mod, line, List.filled(rng.below(200), u8(7)), List.filled(rng.below(3), handle))
+    6 => @send(mod, handle, "", [handle])
+    7..=8 => _ = @receive(mod, line)
+    9 => _ = @receive(mod, handle)
+    10 => if handle != line { @close(mod, handle) }
+    else => if handle != line { _ = @revoke(mod, handle) }
+  }
+}
+
+test "quotas bound the kernel's memory, however slow the cleanup is" (seed: u32) {
+  var rng = random.new(seed), kernel = Kernel.new(1, 1)
+  (handles, objects, mail) = (rng.between(1, 12), rng.below(5), rng.below(1000))
+  mods = List.filled_by(3, _ => kernel.load("mod"))
+  channel = kernel.create_channel(host)
+  lines = mods.map(mod => kernel.grant(channel, mod))
+  for mod in mods { kernel.set_quota(mod, Quota { handles, objects, mail }) }
+
+  step_odds = rng.below(4)
+  for _ in 0..2000 {
+    actor = rng.below(3)
+    kernel.grab(edit rng, mods[actor], lines[actor]) catch :over_quota(_) | :wrong_kind {}
+    if rng.below(10) < step_odds { _ = kernel.step() }
+
+    // The host has one handle and one object. A revocation lasts a step longer than its handle.
+    memory = kernel.memory()
+    expect memory.tree.nodes <= 3 * handles + 1 and memory.objects <= 3 * objects + 1
+    expect memory.tree.revocations <= 3 * handles + 1 and memory.tree.spans <= 2 * memory.tree.nodes
+    expect memory.mail.slots <= 3 * mail / 64 and memory.mail.blocks <= 3 * mail / 60
+  }
 }

@@ -1,4 +1,5 @@
 import random
+import ./pool { count_slots }
 
 // The plain version keeps each span's parent, and follows those to find a cut.
 type PlainSpan { span: Id<Span>?, outer: Int?, inner_count: Int = 0, was_cut: Bool = false }
@@ -60,4 +61,8 @@ test "cutting the middle of a long chain cuts just its inner half, in a short B-
   }
 
   expect height <= 5
+}
+
+pub fn count_span_slots(spans: Spans) -> Size {
+  count_slots(spans.spans) + count_slots(spans.blocks)
 }

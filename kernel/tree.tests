@@ -1,4 +1,6 @@
 import random
+import ./pool { count_slots }
+import ./spans { count_span_slots }
 
 type Handle = Key<Node<Int>>
 
@@ -213,4 +215,15 @@ test "nothing is left behind, whatever was closed or revoked along the way" (see
 
   _ = finish_cleanup(edit tree)
   expect tree.nodes.size == 0 and tree.spans.is_empty()
+}
+
+// All the memory that's kept for handles and revocations, whether it's in use or vacant.
+pub data TreeFootprint { nodes: Size, spans: Size, revocations: Size }
+
+pub fn tree_footprint<T: Plain>(tree: Tree<T>) -> TreeFootprint {
+  TreeFootprint {
+    nodes: count_slots(tree.nodes),
+    spans: count_span_slots(tree.spans),
+    revocations: tree.pending.size,
+  }
 }

@@ -1,4 +1,6 @@
-import revocable { Area, Fault, Handle, Message, ModId, Mods, Next, Quota, Refusal, Task, host }
+import revocable {
+  Area, Fault, Handle, Message, ModId, Mods, Next, Quota, Refusal, Task, Usage, host,
+}
 import ./helpers { Pair, farm, finish_cleanup, load_pair, skip_frames, small_kernel, usage }
 
 test "a mod has no limits until the game sets some, and the host never has any" {
@@ -149,4 +151,70 @@ test "going over quota ends a mod's turn, and it runs again in the next frame" {
   }
 
   expect "{Refusal.over_quota(:mail)}" == "that would put the mod over its quota for mail"
+}
+
+test "with no room at all, a mod can still receive, close, revoke and be cleaned up after" {
+  var kernel = small_kernel()
+  Pair { ann, bo, ann_line, bo_line } = load_pair(edit kernel)
+  timers = List.filled_by(3, _ => kernel.create_timer(ann, :stopped))
+  kernel.send(bo, bo_line, "", [bo_line, bo_line])
+  kernel.set_quota(ann, Quota { handles: 0, objects: 0, mail: 0 })
+
+  expect kernel.receive(ann, ann_line)
+    == Message { sender: bo, body: [], handles: [none, none], dropped: 2 }
+  expect kernel.usage(bo) == usage(1, 0, 0)
+
+  kernel.close(ann, timers[0])
+  _ = kernel.revoke(ann, timers[1])
+  _ = kernel.unload(ann)
+  expect finish_cleanup(edit kernel).size == 3 and kernel.usage(ann) == usage(0, 0, 0)
+}
+
+test "a mod gets room back from a helper that never reads, by revoking the channel that it made" {
+  var kernel = small_kernel()
+  Pair { ann, bo, ann_line, bo_line } = load_pair(edit kernel)
+  kernel.set_quota(ann, Quota { mail: 10_000 })
+  outbox = kernel.create_channel(ann)
+  kernel.send(ann, ann_line, "", [outbox])
+  _ = kernel.receive(bo, bo_line)
+
+  report = List.filled(4096, u8(7))
+  for _ in 0..2 { kernel.send(ann, outbox, report, []) }
+  expect kernel.send(ann, outbox, report, []) fails :over_quota(:mail)
+
+  _ = kernel.revoke(ann, outbox)
+  _ = finish_cleanup(edit kernel)
+  expect kernel.usage(ann) == usage(1, 0, 0)
+}
+
+type Chore = create | copy_newest | send_newest | receive | close_newest | revoke_newest | step
+
+// Has Ann and Bo do the chores, and returns their peaks. It fails if anything is refused or
+// dropped.
+fn run_trial(chores: [(Bool, Chore)], quotas: [Quota]) -> List<Usage> {
+  var kernel = small_kernel()
+  Pair { ann, bo, ann_line, bo_line } = load_pair(edit kernel)
+  for at, mod in [ann, bo] { kernel.set_quota(mod, quotas[at]) }
+  for (is_ann, chore) in chores {
+    (mod, line) = if is_ann { (ann, ann_line) } else { (bo, bo_line) }
+    newest = kernel.table(mod)[0]
+    match chore {
+      :create => _ = kernel.create_timer(mod, :stopped)
+      :copy_newest => _ = kernel.duplicate(mod, newest)
+      :send_newest => kernel.send(mod, line, "hello", [newest, newest])
+      :receive => expect (kernel.receive(mod, line)?.dropped else 0) == 0
+      :close_newest => if newest != line { kernel.close(mod, newest) }
+      :revoke_newest => if newest != line { _ = kernel.revoke(mod, newest) }
+      :step => _ = kernel.step()
+    }
+  }
+
+  [ann, bo].map(mod => kernel.peak_usage(mod))
+}
+
+test "the peaks of a trial run are enough for the same run again" (chores: List<(Bool, Chore)>) {
+  peaks = run_trial(chores, [Quota {}, Quota {}])
+  quotas =
+    peaks.map(peak => Quota { handles: peak.handles, objects: peak.objects, mail: peak.mail })
+  expect run_trial(chores, quotas) == peaks
 }

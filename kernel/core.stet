@@ -33,6 +33,7 @@ pub unique type Core {
   claim @tree.is_valid() and @objects.is_valid()
   claim counts_are_right(@tree, @objects)
   claim areas_are_inside(@tree, @world)
+  claim @ledger.limits(host) == Quota {}
   // A handle that has stopped working never works again, and only a step reports an object.
   claim every method { @tree.follows(old @tree) }
   claim every method except [advance_reclaiming] { @objects.follows(old @objects) }
@@ -315,6 +316,7 @@ fn Core.derive(edit self, parent: Id<Node<Access>>, origin: Origin, access: Acce
     succeeds
       and @has_derived(old self, result, Handle { key: (old @tree).key_at(parent) }, access.permit)
       and @tree.standing(result.key)?.is_in_message == (origin is :sent | :granted)
+      and @ledger.has_added(old @ledger, @caller, 1, 0, 0)
   } else {
     fails :over_quota(:handles) and identical(self, old self)
   }
@@ -335,6 +337,7 @@ fn Core.derive_to_send(edit self, sources: [Id<Node<Access>>]) -> List<Handle> f
   claim @adds_no_access(old self)
     and @keeps_handles(old self)
     and @objects.same_bodies(old @objects, none)
+  claim @ledger.has_added(old @ledger, @caller, sources.size, 0, 0)
   claim succeeds and result.size == sources.size and every position, source in sources {
     @is_sent_copy(old self, result[position], (old @tree).key_at(source))
   }
@@ -347,6 +350,7 @@ fn Core.derive_to_send(edit self, sources: [Id<Node<Access>>]) -> List<Handle> f
     }
 
     invariant @tree.follows(old @tree) and @objects.follows(old @objects)
+    invariant @ledger.has_added(old @ledger, @caller, position, 0, 0)
     invariant @adds_no_access(old self)
       and @keeps_handles(old self)
       and @objects.same_bodies(old @objects, none)
@@ -360,12 +364,13 @@ fn Core.derive_to_send(edit self, sources: [Id<Node<Access>>]) -> List<Handle> f
 
 // Returns the handles as they arrive, and how many were dropped.
 fn Core.deliver_all(edit self, sent: [Handle]) -> (List<Handle?>, Size) {
-  claim @has_received(old self, sent, result.0)
+  claim @has_received(old self, sent, result.0) and @objects.same_bodies(old @objects, none)
 
   var received = List<Handle?>(), dropped = 0
   received.reserve(sent.size)
   for position, handle in sent {
     invariant @tree.follows(old @tree) and @has_received(old self, sent[..position], received)
+    invariant @objects.follows(old @objects) and @objects.same_bodies(old @objects, none)
 
     delivery = @deliver(handle)
     received.push(if delivery == :arrived { some(handle) } else { none })
@@ -380,8 +385,17 @@ fn Core.deliver(edit self, handle: Handle) -> Delivery {
   claim match result {
     :arrived => @tree.has_delivered(old @tree, handle.key, @caller)
     :revoked => identical(@tree, old @tree)
-    :dropped => @tree.only_loses(old @tree, handle.key.id)
+    :dropped => @tree.same_standings(old @tree, handle.key) and @tree.standing(handle.key) is none
   }
+
+  // It's dropped just when it would take room that the caller doesn't have.
+  claim if (old @tree).standing(handle.key) is some(was) {
+    was.is_in_message
+      and (result == :dropped) == (was.holder != @caller and not (old self).has_room(1, 0, 0))
+  }
+
+  claim (old self).has_room(1, 0, 0) or not @has_room(1, 0, 0)
+  claim @objects.same_bodies(old @objects, none)
 
   id = @tree.find_sent(handle.key) else return :revoked
   sender = @tree.holder(id)

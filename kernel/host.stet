@@ -166,9 +166,11 @@ fn Core.grant(edit self, parent: Id<Node<Access>>, receiver: ModId) -> Handle fa
 
   @ledger.charge(receiver, one_handle)
   access = @tree.access(parent)
+  proof counted_if_there(@tree, access.object)
   @objects.add_handle(access.object)
   key = @tree.derive(parent, :granted, access)
   @tree.deliver(key.id, receiver)
+  proof count_after_change(old @tree, @tree, key.id)
   Handle { key }
 }
 

@@ -29,6 +29,9 @@ pub spec fn Tree.access_at(self, id: Id<Node<T>>) -> T? {
   if record.state is :held | :in_message { record.access } else { none }
 }
 
+// Whom the node in this slot counts against, whether it's held, in a message, closed or revoked.
+pub spec fn Tree.holder_at(self, id: Id<Node<T>>) -> ModId? { @record(id)?.holder }
+
 // Whether the mod has a table, or had one until it was unloaded.
 pub spec fn Tree.has_had_table(self, mod: ModId) -> Bool { Int(mod) < @tables.size }
 

@@ -97,7 +97,11 @@ pub fn Tree.access(self, id: Id<Node<T>>) -> T {
   @nodes.at(id).access
 }
 
-pub fn Tree.holder(self, id: Id<Node<T>>) -> ModId { @nodes.at(id).holder }
+pub fn Tree.holder(self, id: Id<Node<T>>) -> ModId {
+  claim result == @holder_at(id)
+
+  @nodes.at(id).holder
+}
 
 pub fn Tree.add_root(edit self, holder: ModId, access: T) -> Key<Node<T>> {
   require @has_table(holder)

@@ -42,6 +42,7 @@ pub unique type Core {
     if fails { identical(self, old self) }
   }
   claim every pub method { @caller == old @caller and @adds_no_access(old self) }
+  claim every pub method { @ledger.only_charges(old @ledger, @caller) }
   // The calls that are left out say what they change.
   claim every pub method except [close, revoke, receive] { @keeps_handles(old self) }
   claim every pub method except [set_timer, take_ticks, send, receive] {
@@ -365,12 +366,14 @@ fn Core.derive_to_send(edit self, sources: [Id<Node<Access>>]) -> List<Handle> f
 // Returns the handles as they arrive, and how many were dropped.
 fn Core.deliver_all(edit self, sent: [Handle]) -> (List<Handle?>, Size) {
   claim @has_received(old self, sent, result.0) and @objects.same_bodies(old @objects, none)
+  claim @ledger.only_charges(old @ledger, @caller)
 
   var received = List<Handle?>(), dropped = 0
   received.reserve(sent.size)
   for position, handle in sent {
     invariant @tree.follows(old @tree) and @has_received(old self, sent[..position], received)
     invariant @objects.follows(old @objects) and @objects.same_bodies(old @objects, none)
+    invariant @ledger.only_charges(old @ledger, @caller)
 
     delivery = @deliver(handle)
     received.push(if delivery == :arrived { some(handle) } else { none })
@@ -395,6 +398,7 @@ fn Core.deliver(edit self, handle: Handle) -> Delivery {
   }
 
   claim (old self).has_room(1, 0, 0) or not @has_room(1, 0, 0)
+  claim @ledger.only_charges(old @ledger, @caller)
   claim @objects.same_bodies(old @objects, none)
 
   id = @tree.find_sent(handle.key) else return :revoked

@@ -39,6 +39,8 @@ pub fn Kernel.new(width: u32, height: u32) -> Kernel {
 pub fn Kernel.load(edit self, take name: Text) -> ModId {
   claim @is_loaded(result) and not (old @core.tree).has_had_table(result)
   claim every handle: Handle { @core.tree.access_for(result, handle.key) is none }
+  claim @core.ledger.limits(result) == Quota {}
+    and @core.ledger.only_charges(old @core.ledger, none)
 
   @names.push(name)
   mod = @core.add_mod()
@@ -54,6 +56,7 @@ fn Core.add_mod(edit self) -> ModId {
 
 // Revokes every handle that the mod holds or has ever held, with all their descendants.
 pub fn Kernel.unload(edit self, mod: ModId) -> Revocation fails Refusal {
+  claim identical(@core.ledger, old @core.ledger)
   claim succeeds == (mod != host and (old self).is_loaded(mod))
   claim if succeeds {
     @core.tree.has_revoked(old @core.tree, :whole_table(mod))
@@ -101,6 +104,13 @@ pub fn Kernel.quota(self, mod: ModId) -> Quota {
 
 // Replaces all three of a mod's limits. One that's below its usage takes nothing away.
 pub fn Kernel.set_quota(edit self, mod: ModId, quota: Quota) fails Refusal {
+  claim succeeds == (mod != host and (old self).is_loaded(mod))
+  claim every other: ModId {
+    @core.ledger.used(other) == (old @core.ledger).used(other)
+      and @core.ledger.limits(other)
+        == if succeeds and other == mod { quota } else { (old @core.ledger).limits(other) }
+  }
+
   if mod == host { fail :not_allowed }
   if not @is_loaded(mod) { fail :not_loaded }
   @core.ledger.set_quota(mod, quota)
@@ -122,6 +132,7 @@ fn Core.act_as(edit self, mod: ModId) {
 
 // Returns the host's handle to a new region. Regions that overlap share those cells.
 pub fn Kernel.create_region(edit self, area: Area) -> Handle fails Refusal {
+  claim @core.ledger.only_charges(old @core.ledger, host)
   claim succeeds == (is_inside(area, @core.world) and (old self).is_loaded(host))
   claim if succeeds {
     @core.has_created(old @core, result, :region)
@@ -134,6 +145,8 @@ pub fn Kernel.create_region(edit self, area: Area) -> Handle fails Refusal {
 
 // Puts a descendant of one of the host's handles in a mod's table, and returns it.
 pub fn Kernel.grant(edit self, handle: Handle, receiver: ModId) -> Handle fails Refusal {
+  claim @core.ledger.only_charges(old @core.ledger, receiver)
+  claim if fails { identical(@core, Core { ..old @core, caller: @core.caller }) }
   claim if succeeds {
     (old @core.tree).access_for(host, handle.key) is some(access)
       and @core.tree.access_for(receiver, result.key) == access
@@ -221,6 +234,7 @@ pub fn Kernel.step(edit self) -> Destroyed? {
   claim terminates
   claim @core.objects.has_reported(old @core.objects, result)
   claim @core.only_discards_mail(old @core)
+  claim @core.ledger.only_charges(old @core.ledger, none)
 
   // It always gets on with the cleanup, and never does more than a little of it.
   claim (old self).is_idle() or @core.is_ahead_of(old @core)
@@ -237,6 +251,7 @@ pub fn Kernel.step(edit self) -> Destroyed? {
 }
 
 fn Core.advance_revocation(edit self) {
+  claim @ledger.only_charges(old @ledger, none)
   claim Tree.remove_leaf.calls.size <= 1
   claim @is_ahead_of(old self) or (not (old @tree).is_revoking() and identical(self, old self))
   claim @tree.same_standings(old @tree, none) and @objects.same_bodies(old @objects, none)
@@ -246,6 +261,7 @@ fn Core.advance_revocation(edit self) {
 }
 
 fn Core.forget_one(edit self) {
+  claim @ledger.only_charges(old @ledger, none)
   claim Tree.remove_leaf.calls.size <= 1
   claim if (old @tree).has_spent() { @is_ahead_of(old self) } else { identical(self, old self) }
   claim @tree.same_standings(old @tree, none)
@@ -255,6 +271,7 @@ fn Core.forget_one(edit self) {
 }
 
 fn Core.advance_reclaiming(edit self) -> Destroyed? {
+  claim @ledger.only_charges(old @ledger, none)
   claim Tree.remove_leaf.calls.size <= 1
   claim Mail.discard_piece.calls.size <= 1 and Mail.pop.calls.size == 0
   claim Objects.reclaim_one.calls.size <= 1
@@ -278,7 +295,7 @@ fn Core.advance_reclaiming(edit self) -> Destroyed? {
 // Takes steps until the budget is spent or there's nothing left to do, and returns how many.
 pub fn Kernel.clean_up(edit self, budget: Size, on_destroyed: fn(Destroyed)) -> Size {
   claim result == budget or (result < budget and @is_idle())
-  claim @core.keeps_tables(old @core)
+  claim @core.keeps_tables(old @core) and @core.ledger.only_charges(old @core.ledger, none)
   claim Kernel.step.calls.size == result
   claim never uses Tree.remove_leaf except [Kernel.step, on_destroyed]
   claim never uses Objects.reclaim_one except [Kernel.step, on_destroyed]

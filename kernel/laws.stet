@@ -24,6 +24,7 @@ pub type Move =
   | unload(ModId)
   | create_region(Area)
   | grant(Handle, ModId)
+  | set_quota(ModId, Quota)
   | step
 
 // Once a handle is revoked, no mod can ever use or copy it or a descendant, even one that was in a
@@ -139,6 +140,24 @@ pub fn finish_cleanup(edit kernel: Kernel) {
   }
 }
 
+// Until the game changes a mod's quota, none of its counts rises past its limit, whatever is done.
+pub fn quotas_are_kept(edit kernel: Kernel, mod: ModId, moves: [Move]) {
+  claim if not any move in moves { sets_quota(move, mod) } {
+    kernel.core.ledger.keeps_to_quota(old kernel.core.ledger, mod)
+  }
+
+  for position, move in moves {
+    invariant if not any earlier in moves[..position] { sets_quota(earlier, mod) } {
+      kernel.core.ledger.keeps_to_quota(old kernel.core.ledger, mod)
+        and kernel.core.ledger.limits(mod) == (old kernel).core.ledger.limits(mod)
+    }
+
+    _ = make_move(edit kernel, move) catch _ { continue }
+  }
+}
+
+spec fn sets_quota(move: Move, mod: ModId) -> Bool { move is :set_quota(other, _) and other == mod }
+
 spec fn descends_or_is_dead(tree: Tree<Access>, handle: Handle, ancestor: Handle) -> Bool {
   tree.has_issued(handle.key)
     and if tree.standing(handle.key) is some(now) { now.lineage.handles.has(ancestor.key) }
@@ -186,6 +205,12 @@ fn make_move(edit kernel: Kernel, move: Move) -> Destroyed? fails Refusal {
     if succeeds { result } else { none },
   )
 
+  claim every mod: ModId {
+    kernel.core.ledger.keeps_to_quota(old kernel.core.ledger, mod)
+      and (sets_quota(move, mod)
+        or kernel.core.ledger.limits(mod) == (old kernel).core.ledger.limits(mod))
+  }
+
   match move {
     :call(mod, call) => make_call(edit kernel.task(mod), call)
     :job(mod, call) => {
@@ -200,6 +225,7 @@ fn make_move(edit kernel: Kernel, move: Move) -> Destroyed? fails Refusal {
     :unload(mod) => _ = kernel.unload(mod)
     :create_region(area) => _ = kernel.create_region(area)
     :grant(handle, mod) => _ = kernel.grant(handle, mod)
+    :set_quota(mod, quota) => kernel.set_quota(mod, quota)
     :step => return kernel.step()
   }
 

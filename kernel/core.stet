@@ -4,7 +4,7 @@ part acting, frames, host, rules, laws, proofs/counts, proofs/progress
 import ./access { Area, Permit, Refusal, Rights }
 import ./channels { Channel, Envelope, Mail, Message }
 import ./objects { Body, Destroyed, Kind, Object, ObjectId, Objects, Reclaimed, slot_of }
-import ./pool { Id, Key }
+import ./pool { Id, Key, slot_count }
 import ./quotas { Ledger, Quota, Usage, one_handle, one_object, postage }
 import ./task { HandleInfo, Task }
 import ./timers { Schedule, Timer }
@@ -33,6 +33,8 @@ pub unique type Core {
   claim @tree.is_valid() and @objects.is_valid()
   claim counts_are_right(@tree, @objects)
   claim areas_are_inside(@tree, @world)
+  // The ledger agrees with what the kernel really keeps.
+  claim every mod: ModId { @ledger.used(mod).handles == @tree.nodes_of(mod) }
   claim @ledger.limits(host) == Quota {}
   // A handle that has stopped working never works again, and only a step reports an object.
   claim every method { @tree.follows(old @tree) }

@@ -5,6 +5,9 @@
 // is left out so that an optional Id also takes four bytes.
 pub type Id<T> = distinct u32 where it < 0xffff_ffff
 
+// A number for each slot that a pool could have.
+pub const slot_count = 0xffff_ffff
+
 // A name for a value that's safe to give out: it finds nothing once the value has been removed.
 pub type Key<T> { pub readonly id: Id<T>, pub readonly generation: u32 }
 

@@ -5,9 +5,9 @@
 //
 // A closed handle stays in the tree while it has descendants. Otherwise a mod could hide what it
 // had passed on by closing its own handle. So only leaves are ever removed.
-part revocation, standing, proofs/links, proofs/lineage, proofs/cutoff
+part revocation, standing, proofs/links, proofs/lineage, proofs/cutoff, proofs/holders
 
-import ./pool { Id, Key, Pool }
+import ./pool { Id, Key, Pool, slot_count }
 import ./proofs/notes { Ages, Notes }
 import ./spans { Span, Spans }
 
@@ -62,6 +62,7 @@ pub type Tree<T: Plain> {
 pub fn Tree.new() -> Tree<T> {
   claim result.is_valid()
   claim every id: Id<Node<T>> { result.access_at(id) is none }
+  claim every mod: ModId { result.nodes_of(mod) == 0 }
 
   Tree { nodes: Pool.new(), pending: Deque() }
 }
@@ -71,6 +72,7 @@ pub fn Tree.add_table(edit self) -> ModId {
   claim @is_valid() and @follows(old self) and @same_handles(old self)
   claim @has_table(result) and not (old self).has_had_table(result)
   claim every handle: Key<Node<T>> { @access_for(result, handle) is none }
+  claim @same_node_counts(old self)
 
   @tables.push(Table {})
   ModId(u32(@tables.size - 1))
@@ -114,6 +116,8 @@ pub fn Tree.add_root(edit self, holder: ModId, access: T) -> Key<Node<T>> {
     lineage: Lineage { handles: [result], mods: [holder] },
   })
 
+  claim @has_moved_node(old self, none, holder)
+
   @nodes.key(@add_leaf(Node { access, holder, origin: :created, state: :held, is_arrival: true }))
 }
 
@@ -129,6 +133,8 @@ pub fn Tree.derive(edit self, parent: Id<Node<T>>, origin: Origin, access: T) ->
       is_in_message: origin is :sent | :granted,
       lineage: giver.lineage.with_handle(result, giver.holder),
     })
+
+  claim @has_moved_node(old self, none, (old self).holder_at(parent))
 
   @ensure_span(parent)
   source = @nodes.at(parent)
@@ -159,10 +165,12 @@ pub fn Tree.deliver(edit self, id: Id<Node<T>>, receiver: ModId) {
   proved require @is_valid() and @standing(@key_at(id))?.is_in_message == true
   claim @is_valid() and @follows(old self)
   claim @has_delivered(old self, (old self).key_at(id), receiver)
+  claim @has_moved_node(old self, (old self).holder_at(id), receiver)
 
   is_arrival = not @came_through(id, holder => holder == receiver)
   @move_to_table(id, receiver, is_arrival)
   proof delivering_keeps_tree(old self, self, id, receiver)
+  proof nodes_after_change(old self, self, id)
 }
 
 fn Tree.move_to_table(edit self, id: Id<Node<T>>, holder: ModId, is_arrival: Bool) {
@@ -195,6 +203,7 @@ pub fn Tree.discard(edit self, handle: Key<Node<T>>) -> Removed<T>? {
     identical(self, old self)
   }
 
+  claim @has_moved_node(old self, result?.holder, none)
   claim Tree.remove_leaf.calls.size <= 1
 
   id = try @nodes.find(handle)
@@ -206,6 +215,8 @@ pub fn Tree.discard(edit self, handle: Key<Node<T>>) -> Removed<T>? {
 pub fn Tree.close(edit self, id: Id<Node<T>>) -> ignorable Bool {
   proved require @is_valid() and @is_usable(id)
   claim @is_valid() and @follows(old self) and @only_loses(old self, id)
+  claim result == (old self).is_leaf(id)
+  claim @has_moved_node(old self, if result { (old self).holder_at(id) } else { none }, none)
 
   proof childless_is_leaf(self, id)
   if @nodes.at(id).first_child is none {
@@ -218,6 +229,7 @@ pub fn Tree.close(edit self, id: Id<Node<T>>) -> ignorable Bool {
       and @only_record_differs(old self, id)
     prove (old self).record(id) is some(was)
       and identical(@record(id), Record { ..was, state: :closed })
+    proof nodes_after_change(old self, self, id)
     false
   }
 }
@@ -228,6 +240,7 @@ pub fn Tree.forget_one(edit self) -> ignorable ModId? {
   proved require @is_valid()
   claim @is_valid() and @follows(old self) and @same_handles(old self)
   claim if (old self).has_spent() { @has_shrunk(old self) } else { identical(self, old self) }
+  claim @has_moved_node(old self, result, none)
   claim Tree.remove_leaf.calls.size <= 1
 
   id = try @first_spent
@@ -289,11 +302,13 @@ fn Tree.add_leaf(edit self, node: Node<T>) -> Id<Node<T>> {
   claim @has_gained(old self, result, node)
     and @has_new_lineage(old self, result)
     and not @is_cut_off(result)
+  claim @has_moved_node(old self, none, node.holder)
 
   id = @join_family(node)
   @join_list(id)
   @note_lineage(id)
   proof adding_keeps_tree(old self, self, id, node)
+  proof nodes_after_change(old self, self, id)
   id
 }
 
@@ -301,11 +316,13 @@ fn Tree.remove_leaf(edit self, id: Id<Node<T>>) -> Removed<T> {
   proved require @is_valid() and @is_leaf(id)
   claim @is_valid() and @follows(old self) and @only_loses(old self, id)
   claim identical(result.access, (old self).access_at(id)) and @has_shrunk(old self)
+  claim result.holder == (old self).holder_at(id) and @has_moved_node(old self, result.holder, none)
 
   @move_walk_off(id)
   node = @take_leaf(id)
   if node.span is some(span) { @spans.remove(span) }
   proof removing_keeps_tree(old self, self, id)
+  proof nodes_after_change(old self, self, id)
   access = if node.state is :held | :in_message { some(node.access) } else { none }
   Removed { holder: node.holder, access }
 }

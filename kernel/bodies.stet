@@ -15,6 +15,8 @@ pub type Bodies { blocks: List<Block> = [], first_vacant: Id<Block>? = none }
 pub fn Bodies.new() -> Bodies { Bodies {} }
 
 pub fn Bodies.store(edit self, body: [u8]) -> Chain {
+  claim result.size == body.size
+
   var chain = Chain { size: body.size }
   for piece in body.chunks(block_size) {
     id = @take_block()

@@ -1,8 +1,10 @@
 // The channels' undelivered messages. They're kept in small pieces that share one pool, so that a
 // destroyed channel can be emptied a piece at a time, without freeing any memory.
+part proofs/senders
+
 import ./bodies { Bodies, Chain }
 import ./core { Handle }
-import ./pool { Id, Pool }
+import ./pool { Id, Pool, slot_count }
 import ./quotas { postage }
 import ./tree { ModId }
 
@@ -30,9 +32,15 @@ pub fn Channel.is_empty(self) -> Bool { @first is none }
 
 pub fn Letter.postage(self) -> Size { postage(@body.size, @handle_count) }
 
-pub fn Mail.new() -> Mail { Mail { queued: Pool.new(), bodies: Bodies.new() } }
+pub fn Mail.new() -> Mail {
+  claim every mod: ModId { result.cost_to(mod) == 0 }
+
+  Mail { queued: Pool.new(), bodies: Bodies.new() }
+}
 
 pub fn Mail.push(edit self, edit channel: Channel, sender: ModId, body: [u8], handles: [Handle]) {
+  claim @has_added_cost(old self, sender, body.size + 64 + 64 * handles.size)
+
   for handle in handles { @push_piece(edit channel, :handle(handle)) }
   letter = Letter { sender, handle_count: u32(handles.size), body: @bodies.store(body) }
   @push_piece(edit channel, :letter(letter))
@@ -40,6 +48,7 @@ pub fn Mail.push(edit self, edit channel: Channel, sender: ModId, body: [u8], ha
 
 pub fn Mail.pop(edit self, edit channel: Channel) -> Envelope? {
   claim (result?.handles else []) == (old self).first_handles(old channel)
+  claim @has_added_cost(old self, result?.sender, -(result?.postage else 0))
 
   if channel.is_empty() { return none }
 
@@ -47,6 +56,7 @@ pub fn Mail.pop(edit self, edit channel: Channel) -> Envelope? {
   loop {
     invariant handles + (old self).handles_from(channel.first, @size())
       == (old self).first_handles(old channel)
+    invariant @has_added_cost(old self, none, 0)
     invariant every id: Id<Queued> {
       @queued.get(id) is none or @queued.get(id) == (old self).queued.get(id)
     }
@@ -68,6 +78,9 @@ pub fn Mail.discard_piece(edit self, edit channel: Channel) -> Piece? {
   claim (if result is some(:handle(handle)) { some(handle) } else { none })
     == (old self).first_handles(old channel).first()
   claim @size() == (old self).size() - Int(not (old channel).is_empty())
+  claim every mod: ModId {
+    @cost_to(mod) == (old self).cost_to(mod) - (result?.cost_to(mod) else 0)
+  }
 
   piece = try @pop_piece(edit channel)
   if piece is :letter(letter) { @bodies.release(letter.body) }
@@ -75,13 +88,24 @@ pub fn Mail.discard_piece(edit self, edit channel: Channel) -> Piece? {
 }
 
 fn Mail.push_piece(edit self, edit channel: Channel, piece: Piece) {
+  claim every mod: ModId {
+    @cost_to(mod) == (old self).cost_to(mod) + piece.cost_to(mod)
+  }
+
   id = @queued.insert(Queued { piece })
   if channel.last is some(last) { @queued.at(last).next = id } else { channel.first = id }
   channel.last = id
+  proof costs_after_change(old self, self, id)
 }
 
 fn Mail.pop_piece(edit self, edit channel: Channel) -> Piece? {
-  Queued { piece, next } = @queued.remove(try channel.first)
+  claim every mod: ModId {
+    @cost_to(mod) == (old self).cost_to(mod) - (result?.cost_to(mod) else 0)
+  }
+
+  id = try channel.first
+  Queued { piece, next } = @queued.remove(id)
+  proof costs_after_change(old self, self, id)
   channel.first = next
   if next is none { channel.last = none }
   piece

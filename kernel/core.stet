@@ -35,6 +35,8 @@ pub unique type Core {
   claim areas_are_inside(@tree, @world)
   // The ledger agrees with what the kernel really keeps.
   claim every mod: ModId { @ledger.used(mod).handles == @tree.nodes_of(mod) }
+  claim every mod: ModId { @ledger.used(mod).objects == @objects.made_by(mod) }
+  claim every mod: ModId { @ledger.used(mod).mail == @mail.cost_to(mod) }
   claim @ledger.limits(host) == Quota {}
   // A handle that has stopped working never works again, and only a step reports an object.
   claim every method { @tree.follows(old @tree) }

@@ -84,6 +84,9 @@ pub fn Kernel.name(self, mod: ModId) -> Str {
 // What counts against the host or a mod, even one that has been unloaded.
 pub fn Kernel.usage(self, mod: ModId) -> Usage {
   require Int(mod) < @names.size
+  claim result.handles == @core.tree.nodes_of(mod)
+    and result.objects == @core.objects.made_by(mod)
+    and result.mail == @core.mail.cost_to(mod)
 
   @core.ledger.usage(mod)
 }

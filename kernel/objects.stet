@@ -1,6 +1,8 @@
 // The objects that handles refer to, and the queue of those whose last handle has gone.
+part proofs/makers
+
 import ./channels { Channel }
-import ./pool { Id, Key, Pool }
+import ./pool { Id, Key, Pool, slot_count }
 import ./timers { Timer }
 import ./tree { ModId }
 
@@ -36,6 +38,7 @@ pub type Objects {
 
 pub fn Objects.new() -> Objects {
   claim result.is_valid() and every id: Id<Object> { result.count(id) == 0 }
+  claim every mod: ModId { result.made_by(mod) == 0 }
 
   Objects {}
 }
@@ -47,8 +50,11 @@ pub fn Objects.create(edit self, maker: ModId, take body: Body) -> Id<Object> {
   claim (old self).body(result) is none
     and @body(result) == old body
     and @same_bodies(old self, result)
+  claim @has_made(old self, maker, 1)
 
-  @pool.insert(Object { body, maker })
+  id = @pool.insert(Object { body, maker })
+  proof makers_after_change(old self, self, id)
+  id
 }
 
 pub fn Objects.public_id(self, id: Id<Object>) -> ObjectId { ObjectId { key: @pool.key(id) } }
@@ -93,6 +99,7 @@ pub fn Objects.add_handle(edit self, id: Id<Object>) {
     and @follows(old self)
     and @has_counted(old self, id, 1)
     and @same_bodies(old self, none)
+    and @has_made(old self, none, 0)
 
   @pool.at(id).handle_count += 1
 }
@@ -105,6 +112,7 @@ pub fn Objects.drop_handle(edit self, id: Id<Object>) {
     and @size() == (old self).size()
     and @has_counted(old self, id, -1)
     and @same_bodies(old self, none)
+    and @has_made(old self, none, 0)
 
   @pool.at(id).handle_count -= 1
   if @pool.at(id).handle_count > 0 { return }
@@ -132,6 +140,7 @@ pub fn Objects.channel_to_empty(self) -> Id<Object>? {
 pub fn Objects.reclaim_one(edit self) -> Reclaimed? {
   proved require @is_valid()
   claim @is_valid() and @has_reported(old self, result?.notice)
+  claim @has_made(old self, result?.maker, -1)
   claim every id: Id<Object> { @count(id) == (old self).count(id) }
   claim if (old self).is_idle() {
     result is none and identical(self, old self)
@@ -145,6 +154,7 @@ pub fn Objects.reclaim_one(edit self) -> Reclaimed? {
   @first_destroyed = object.next_destroyed
   if @first_destroyed is none { @last_destroyed = none }
   @queue = proof_only(@queue[1..])
+  proof makers_after_change(old self, self, id)
   Reclaimed { notice, maker: object.maker }
 }
 

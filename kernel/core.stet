@@ -354,8 +354,9 @@ fn Core.derive_to_send(edit self, sources: [Id<Node<Access>>]) -> List<Handle> f
       @is_sent_copy(old self, sent[i], (old @tree).key_at(sources[i]))
     }
 
-    invariant @tree.follows(old @tree) and @objects.follows(old @objects)
+    // The caller had room for all of them, so no charge is refused.
     invariant @ledger.has_added(old @ledger, @caller, position, 0, 0)
+    invariant @tree.follows(old @tree) and @objects.follows(old @objects)
     invariant @adds_no_access(old self)
       and @keeps_handles(old self)
       and @objects.same_bodies(old @objects, none)
@@ -376,7 +377,6 @@ fn Core.deliver_all(edit self, sent: [Handle]) -> (List<Handle?>, Size) {
   received.reserve(sent.size)
   for position, handle in sent {
     invariant @tree.follows(old @tree) and @has_received(old self, sent[..position], received)
-    invariant @objects.follows(old @objects) and @objects.same_bodies(old @objects, none)
     invariant @ledger.only_charges(old @ledger, @caller)
 
     delivery = @deliver(handle)

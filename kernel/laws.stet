@@ -207,8 +207,10 @@ fn make_move(edit kernel: Kernel, move: Move) -> Destroyed? fails Refusal {
 
   claim every mod: ModId {
     kernel.core.ledger.keeps_to_quota(old kernel.core.ledger, mod)
-      and (sets_quota(move, mod)
-        or kernel.core.ledger.limits(mod) == (old kernel).core.ledger.limits(mod))
+  }
+
+  claim every mod: ModId {
+    sets_quota(move, mod) or kernel.core.ledger.limits(mod) == (old kernel).core.ledger.limits(mod)
   }
 
   match move {

@@ -1,7 +1,8 @@
 // Cleans up after a mod that has left a million handles, in each of the shapes that are hardest on
-// the kernel. It checks the results and the number of steps, and prints how long things took.
+// the kernel. It checks the results and the number of steps, and prints how long things took. It
+// then sends a million handles in one message, to a mod that has room for half of them.
 import random
-import revocable { Area, Handle, Kernel, ModId, host }
+import revocable { Area, Handle, Kernel, ModId, Quota, Usage, host }
 
 const handle_count = 1_000_000
 const steps_per_frame = 1000
@@ -95,6 +96,10 @@ fn run(shape: Shape) {
     check(message.handles == [none], "a handle in a message is revoked too")
   }
 
+  // If it's still loaded, the culprit has its line, and whatever it didn't give up.
+  left = Usage { handles: scene.kernel.table(culprit).size }
+  check(scene.kernel.usage(culprit) == left, "all that has gone has stopped counting")
+
   frames.sort()
   Console.print(
     "{shape.name}: made in {starting - growing}, cut off in {started - starting}, {steps} steps; "
@@ -102,6 +107,28 @@ fn run(shape: Shape) {
   )
 }
 
+fn overfill() {
+  var kernel = Kernel.new(1, 1)
+  (sender, receiver) = (kernel.load("sender"), kernel.load("receiver"))
+  line = kernel.create_channel(host)
+  (out, back) = (kernel.grant(line, sender), kernel.grant(line, receiver))
+  kernel.set_quota(sender, Quota { handles: 1 + handle_count, mail: 64 + 64 * handle_count })
+  kernel.set_quota(receiver, Quota { handles: 1 + handle_count / 2 })
+
+  sending = Clock.monotonic()
+  kernel.send(sender, out, "", List.filled(handle_count, out))
+  receiving = Clock.monotonic()
+  message = kernel.receive(receiver, back) else panic("a message was just sent")
+  Console.print(
+    "overfull: sent in {receiving - sending}, received in {Clock.monotonic() - receiving}"
+  )
+
+  check(message.dropped == handle_count / 2, "what doesn't fit is dropped")
+  check(message.handles.find(none) == handle_count / 2, "handles are taken in order")
+  check(kernel.usage(sender) == Usage { handles: 1 }, "the sender gets its room back")
+}
+
 fn main() {
   for shape in Shape.all { run(shape) }
+  overfill()
 }

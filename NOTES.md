@@ -52,3 +52,5 @@ None.
   handles, whichever branch those came from.
 - A mod that doesn't handle a refusal loses the rest of its turn, and runs again in the next frame.
 - Having about four billion handles at once is treated like running out of memory, and panics.
+- A slot that has been reused about four billion times is retired, so that no old handle can work
+  again. That loses one slot each time, and is the one exception to rule 11.

@@ -62,6 +62,57 @@ a region is destroyed
 demo/main.stet is a longer example, in which a curator unloads a mod that has a helper. To build and
 run it: `stet build demo/main.stet -o tmp/demo && tmp/demo`.
 
+## Quotas
+
+The kernel keeps three counts for each mod, and for the host.
+
+| Count | What counts, and for how long |
+|-|-|
+| `handles` | A handle counts against its holder, or its sender while it's in a message. One that's closed with no descendants stops counting at once. Any other that's closed or revoked counts until cleanup removes it, and a closed one stays for as long as it has descendants |
+| `objects` | An object counts against its maker until cleanup reports it destroyed, whoever holds it |
+| `mail` | A message counts against its sender until it's received or wholly discarded. It costs its body's length, plus 64, plus 64 for each handle that was sent in it |
+
+A new mod has no limits. A curator can read its peaks after a trial run, and set a quota from them:
+
+```stet
+fn cap(edit kernel: Kernel, mod: ModId) {
+  Usage { handles, objects, mail } = kernel.peak_usage(mod)
+  Console.print("{kernel.name(mod)} peaked at {handles} handles, {objects} objects, {mail} of mail")
+
+  // A limit that's left out is no limit.
+  kernel.set_quota(mod, Quota { handles: 2 * handles, objects: 2 * objects, mail: 2 * mail })
+}
+```
+
+A call that would raise a count above its limit is refused with `:over_quota`, which names the first
+of `:handles`, `:objects` and `:mail` that wouldn't fit. Any other refusal comes first. This covers
+copying, wrapping, sending, making a timer or a channel, and a grant to the mod. Lowering a limit
+below the usage takes nothing away, and a call that doesn't raise that count still succeeds.
+
+Receiving is never refused for quota. A message's handles are taken in order, and one from another
+mod that there's no room for is dropped, as if its sender had closed it. It arrives as `none`, and
+the message's `dropped` says how many there were. A mod's own handles already count, so they fit.
+
+### Getting room back from a helper that never reads
+
+A mod should make the channel itself, lend it to the helper, and keep its own first handle. Revoking
+that handle destroys the channel, and cleanup then discards the messages.
+
+```stet
+// Returns false if the helper has been cut off. The room comes back as the game cleans up.
+fn report(edit task: any Task, outbox: Handle, news: [u8]) -> Bool {
+  task.send(outbox, news, []) catch :over_quota(:mail) {
+    _ = task.revoke(outbox)
+    return false
+  }
+
+  true
+}
+```
+
+Closing the handle wouldn't do, since the helper's keeps the channel. Nor would revoking a handle to
+someone else's channel. There a mod can only receive the messages itself, if it has the right to read.
+
 ## Calls
 
 The game keeps the `Kernel` (kernel/host.stet, kernel/frames.stet and kernel/acting.stet). Whoever
@@ -76,6 +127,8 @@ has it can act as the host, so never pass it to a mod's code.
 | `run_as(mod, edit job)` | Runs code as a mod, or as `host`, outside a frame, and returns its result or its failure. A job that fails keeps what it had done |
 | `send(mod, …)`, `read_cell(mod, …)` and so on | Makes one of the calls in the next table as a mod, or as `host` |
 | `table(mod)`, `history(mod, handle)` | Lists a mod's handles, and who passed one to whom |
+| `usage(mod)`, `peak_usage(mod)` | Gives the three counts of the host or any mod, even an unloaded one, or the most that each has been between calls. Both take constant time |
+| `set_quota(mod, quota)`, `quota(mod)` | Sets a mod's limits, or reads them. Setting the host's fails with `:not_allowed`, and an unloaded mod's with `:not_loaded` |
 | `has_finished(revocation)`, `is_idle()`, `exists(object)` | Says how far the cleanup has got |
 
 A job isn't a turn, so it advances no timer, and doesn't change when the mod's next turn comes.
@@ -93,10 +146,14 @@ nothing.
 | `create_channel`, `send`, `receive` | Passes bytes and handles. A handle that's revoked on the way arrives as `none` |
 | `create_timer`, `set_timer`, `take_ticks` | Counts frames |
 | `read_cell`, `write_cell` | Uses a region's cells |
+| `usage`, `quota` | Gives the mod's own counts, and its limits |
 
 ## Limits
 
 - Tasks are cooperative: the kernel can't stop a mod whose code loops forever or panics.
+- Quotas don't cover a mod's own memory or time, only what the kernel keeps for it.
+- Room that waits for cleanup comes back only as the game takes steps. Revocations finish in order,
+  so another mod's large revocation can delay it.
 - A `Handle`, `ObjectId` or `Revocation` means something only to the kernel that made it. Another
   kernel doesn't detect it, and may take it for one of its own. **If your game starts a new kernel
   for each level, drop the old handles, objects and revocations,** including those that mods keep.
@@ -136,10 +193,17 @@ Proved, for every call that returns:
   those that a revocation has yet to remove. It never comes back, and no step reports it before
   then, or twice. Once the kernel is idle, a step has reported each one that has gone.
 - **Rights and areas.** A call on a timer, a channel or a cell succeeds just when the caller's own
-  handle allows it, and its other arguments are valid. It changes no other timer or cell, and
-  nothing at all if it's refused. A handle that a mod makes is for a new timer or channel, or else
-  allows no more than the one that it came from. A new mod has no handles, and a new region has just
-  the area that was asked for.
+  handle allows it, its other arguments are valid, and for a send, its quota has room. It changes no
+  other timer or cell, and nothing at all if it's refused. A handle that a mod makes is for a new
+  timer or channel, or else allows no more than the one that it came from. A new mod has no handles,
+  and a new region has just the area that was asked for.
+- **Usage.** A mod's counts always equal what the kernel keeps for it: its handles, including the
+  closed and revoked ones that haven't been removed, the objects that it made and that haven't been
+  reported, and the cost of its messages that are still queued.
+- **Quotas.** A mod's counts rise only by its own call or a grant to it, and never past its limits.
+  A new mod and the host have no limits. A call or a grant that's otherwise valid succeeds just when
+  there's room, and closing, revoking, unloading and receiving need none. A working handle in a
+  message is dropped only if it's another mod's and the receiver has no room for it.
 - **Cleanup.** Each step makes progress, so the cleanup always ends, with every revocation finished.
   A step never allocates or frees memory, or loops forever. It removes at most three nodes, takes at
   most one handle or message out of a channel, and reports at most one object. `clean_up` takes as
@@ -168,10 +232,13 @@ Only tested:
   just that Task's call, as that mod.
 - Which mod gets a turn in a frame, when a waiting one wakes, and when a timer ticks.
 - That later messages reuse the memory of one that's received or discarded.
-- That a call is refused with the right `Refusal`.
+- That a call is refused with the right `Refusal`, which names the right count.
+- The peaks, the number in `dropped`, and when a closed handle that had descendants stops counting.
+- That the counts bound the kernel's memory, including what it keeps for revocations.
 - That checking a handle doesn't read its whole history, and the number of steps that a cleanup
   takes. test/scale.stet prints the times above, and sets no limit on them. test/large_message.stet
   limits the time of a step that discards a large message.
 
 tests/model.tests has several mods make random calls between cleanup steps, and compares the results
-with those of a slow and obvious kernel.
+with those of a slow and obvious kernel. It does so with quotas too, and then also compares each
+mod's usage and peaks after every call.

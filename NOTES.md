@@ -34,8 +34,8 @@ None.
   the objects in their messages. If only the host was involved, that may be never.
 - A handle, object or revocation means something only to the kernel that made it. Another kernel
   doesn't detect it.
-- A peak is the most that a count has been between any two calls since the mod was loaded. Reading it
-  or setting a quota doesn't reset it, and a grant never shows in the giver's.
+- A peak is the most that a count has been between any two calls since the mod was loaded. Reading
+  it or setting a quota doesn't reset it, and a grant never shows in the giver's.
 - An unloaded mod's quota reads back as it was last set, and the host's as no limits. Asking for the
   usage, peak or quota of an id that was never loaded panics, as asking for its name does.
 - For now a history lasts as long as its handle. So a handle that's passed back and forth, or copied

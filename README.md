@@ -111,7 +111,7 @@ fn report(edit task: any Task, outbox: Handle, news: [u8]) -> Bool {
 ```
 
 Closing the handle wouldn't do, since the helper's keeps the channel. Nor would revoking a handle to
-someone else's channel. There a mod can only receive the messages itself, if it has the right to read.
+someone else's channel. There a mod can only receive the messages itself, if it may read them.
 
 ## Calls
 

@@ -8,7 +8,7 @@ test "the sprinkler stops watering the farm's beds, and goes on watering the gar
     frame 1: 111100000111
     frame 2: 222200000222
       sprinkler has a plot: created (host), granted (sprinkler)
-      sprinkler has a plot: created (host), granted (farm), wrapped (farm), sent (sprinkler)
+      sprinkler has a plot: created (host), granted (farm), sent (sprinkler)
       the curator unloads the farm
     frame 3: 222200000333
       a region is destroyed

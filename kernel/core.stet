@@ -135,7 +135,7 @@ pub Core is Task {
 
     id = @find(handle)
     @objects.drop_handle(@tree.access(id).object)
-    if @tree.close(id) { @ledger.refund(@caller, one_handle) }
+    if @tree.close(id, may_forget: @caller != host) { @ledger.refund(@caller, one_handle) }
     proof count_after_change(old @tree, @tree, id)
   }
 

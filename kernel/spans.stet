@@ -59,7 +59,7 @@ pub fn Spans.add(edit self, outer: Id<Span>?) -> Id<Span> {
   span
 }
 
-// The span must have none left inside it.
+// Any spans inside it stay where they are.
 pub fn Spans.remove(edit self, span: Id<Span>) {
   proved require @is_valid() and @has(span)
   claim @is_valid() and @keeps_other_spans(old self, span)

@@ -4,7 +4,9 @@
 // holder's table, which is a list threaded through the nodes. T is what a handle gives access to.
 //
 // A closed handle stays in the tree while it has descendants. Otherwise a mod could hide what it
-// had passed on by closing its own handle. So only leaves are ever removed.
+// had passed on by closing its own handle. The exception is one that was only sent on, by a mod
+// that also has a node above it. That one is spliced out, and otherwise only leaves are ever
+// removed.
 part revocation, standing, proofs/links, proofs/lineage, proofs/cutoff, proofs/holders
 
 import ./pool { Id, Key, Pool, slot_count }
@@ -211,8 +213,9 @@ pub fn Tree.discard(edit self, handle: Key<Node<T>>) -> Removed<T>? {
   @remove_leaf(id)
 }
 
-// Returns whether the handle's node was removed, which it is if it has no descendants.
-pub fn Tree.close(edit self, id: Id<Node<T>>) -> ignorable Bool {
+// Returns whether the handle's node was removed, which it is if it has no descendants, or if it may
+// be forgotten and was only sent on.
+pub fn Tree.close(edit self, id: Id<Node<T>>, may_forget: Bool = true) -> ignorable Bool {
   proved require @is_valid() and @is_usable(id)
   claim @is_valid() and @follows(old self) and @only_loses(old self, id)
   claim result == (old self).is_leaf(id)
@@ -221,6 +224,9 @@ pub fn Tree.close(edit self, id: Id<Node<T>>) -> ignorable Bool {
   proof childless_is_leaf(self, id)
   if @nodes.at(id).first_child is none {
     _ = @remove_leaf(id)
+    true
+  } else if may_forget and @can_splice_out(id) {
+    @splice_out(id)
     true
   } else {
     @nodes.at(id).state = :closed
@@ -345,6 +351,25 @@ fn Tree.take_leaf(edit self, id: Id<Node<T>>) -> Node<T> {
   node
 }
 
+// Whether the handle was only sent on, and isn't an arrival. Unloading its holder needs an arrival
+// to find what came through that mod. A root is one too, so a history keeps its creation.
+fn Tree.can_splice_out(self, id: Id<Node<T>>) -> Bool {
+  node = @nodes.at(id)
+  child = @nodes.at(node.first_child else return false)
+
+  // A copy or a wrapper always has its parent's holder, and is never in a message.
+  is_sent_on = child.state == :in_message or child.holder != node.holder
+  is_sent_on and child.next_sibling is none and not node.is_arrival
+}
+
+// Removes a node that has one child, and visits no other descendant. They link only to arrivals and
+// their own parents, and no walk is on or above a handle that works.
+fn Tree.splice_out(edit self, id: Id<Node<T>>) {
+  @leave_list(id)
+  node = @leave_place_to_child(id)
+  if node.span is some(span) { @spans.remove(span) }
+}
+
 fn Tree.mark_spent(edit self, id: Id<Node<T>>) {
   proved require @is_linked()
   claim @is_linked() and @only_record_differs(old self, id)
@@ -385,6 +410,25 @@ fn Tree.leave_family(edit self, id: Id<Node<T>>) -> Node<T> {
     @nodes.at(previous).next_sibling = node.next_sibling
   } else if node.parent is some(parent) {
     @nodes.at(parent).first_child = node.next_sibling
+  }
+
+  node
+}
+
+// Takes a node out of the pool, and puts its only child where it was among its siblings.
+fn Tree.leave_place_to_child(edit self, id: Id<Node<T>>) -> Node<T> {
+  node = @nodes.remove(id)
+  child = node.first_child else panic("only a node with a child is spliced out")
+  edit heir = @nodes.at(child)
+  heir.parent = node.parent
+  heir.next_sibling = node.next_sibling
+  heir.previous_sibling = node.previous_sibling
+  if node.next_sibling is some(next) { @nodes.at(next).previous_sibling = child }
+
+  if node.previous_sibling is some(previous) {
+    @nodes.at(previous).next_sibling = child
+  } else if node.parent is some(parent) {
+    @nodes.at(parent).first_child = child
   }
 
   node

@@ -18,6 +18,7 @@ unique type Game {
   destroyed: Set<ObjectId> = Set(),
   peaks: Map<ModId, Usage> = Map(),
   checks_usage: Bool = false,
+  is_half_cleaned: Bool = false,
 }
 
 // A slow cleanup leaves many revocations under way at once, and a fast one reuses slots sooner.
@@ -124,6 +125,8 @@ fn Game.clean_up(edit self, budget: Size) {
     @destroyed.add(destroyed.object)
   })
 
+  @is_half_cleaned = not @real.is_idle()
+
   // However the steps were spread among the calls, they leave the same usage in the end.
   if @real.is_idle() {
     @plain.clean_up()
@@ -134,16 +137,23 @@ fn Game.clean_up(edit self, budget: Size) {
 }
 
 fn Game.call(edit self, mod: ModId, call: Call) {
-  expected = @plain.call(mod, call) catch refusal {
-    _ = @call_either_way(mod, call) catch actual {
+  had = @real.usage(mod).handles
+  reply = @call_either_way(mod, call) catch actual {
+    _ = @plain.call(mod, call) catch refusal {
       expect actual == refusal
       return @compare_usage()
     }
 
-    panic("{call} should have been refused with {refusal.name}")
+    panic("{call} shouldn't have been refused with {actual.name}")
   }
 
-  reply = @call_either_way(mod, call)
+  // Whether a handle was only sent on can depend on how far a half-finished cleanup has got, which
+  // the plain kernel can't say. If the real one let it go, its dead branches must have gone.
+  if call is :close(at) and @is_half_cleaned and @real.usage(mod).handles < had {
+    @plain.clean_up_below(at)
+  }
+
+  expected = @plain.call(mod, call)
   expect reply.numbers == expected.numbers
   expect reply.handles.map(made => made is none) == expected.handles.map(made => made is none)
   for position, made in reply.handles {
@@ -305,6 +315,11 @@ fn Game.make_a_call(edit self) {
 
   @call(mod, call)
   if call is :revoke(_) { @compare() }
+
+  // Random closes would seldom find a handle that was only sent on.
+  if call is :send(_, _, sources) and sources.first() is some(sent) and @rng.below(3) == 0 {
+    @call(mod, :close(sent))
+  }
 }
 
 fn Game.small(edit self) -> u32 { u32(@rng.below(4)) }

@@ -1,7 +1,10 @@
-// A slow and obvious kernel, written from the spec. It never forgets a handle, does all cleanup at
+// A slow and obvious kernel, written from the spec. It never removes a handle, does all cleanup at
 // once, and shares only types with the real one. Handles and objects are positions in its lists.
-// Usage is counted afresh each time, and what has ended goes on counting until `clean_up`.
-import revocable { Area, Kind, ModId, Origin, Passing, Quota, Refusal, Rights, Schedule, Usage }
+// Usage is counted afresh each time, and what has ended goes on counting until `clean_up`. A
+// forgotten handle is left out of usage and histories, but revoking and unloading still see it.
+import revocable {
+  Area, Kind, ModId, Origin, Passing, Quota, Refusal, Rights, Schedule, Usage, host,
+}
 
 pub type Call =
   | create_timer(Schedule)
@@ -31,6 +34,7 @@ pub data Entry {
   parent: Int? = none,
   is_alive: Bool = true,
   is_on_record: Bool = true,
+  is_forgotten: Bool = false,
 }
 
 pub data Letter { sender: ModId, body: u8, entries: List<Int> }
@@ -166,8 +170,8 @@ pub fn PlainKernel.unload(edit self, mod: ModId) {
 pub fn PlainKernel.clean_up(edit self) {
   for edit entry in @entries { entry.is_on_record = entry.is_alive }
   for at in reverse 0..@entries.size {
-    if @entries[at].is_on_record and @entries[at].parent is some(parent) {
-      @entries[parent].is_on_record = true
+    if @entries[at].is_on_record and @source(at) is some(source) {
+      @entries[source].is_on_record = true
     }
   }
 
@@ -176,6 +180,17 @@ pub fn PlainKernel.clean_up(edit self) {
   }
 
   @dead_letters.clear()
+}
+
+// Does just the cleanup of the branches below a handle in which nothing works.
+pub fn PlainKernel.clean_up_below(edit self, at: Int) {
+  for child in @made_from(at) {
+    if not @leads_to_life(child) { @entries[child].is_on_record = false }
+  }
+}
+
+fn PlainKernel.leads_to_life(self, at: Int) -> Bool {
+  @entries[at].is_alive or @made_from(at).any(child => @leads_to_life(child))
 }
 
 pub fn PlainKernel.usage(self, mod: ModId) -> Usage {
@@ -216,10 +231,26 @@ pub fn PlainKernel.exists(self, object: Int) -> Bool {
 }
 
 pub fn PlainKernel.history(self, at: Int) -> List<Passing> {
-  Entry { origin, holder, parent, .. } = @entries[at]
+  Entry { origin, holder, .. } = @entries[at]
   receiver = holder else panic("a handle in a message has no descendants")
-  source = parent else return [Passing { origin, giver: none, receiver }]
+  source = @source(at) else return [Passing { origin, giver: none, receiver }]
   @history(source) + [Passing { origin, giver: @entries[source].holder, receiver }]
+}
+
+// The nearest ancestor that hasn't been forgotten.
+fn PlainKernel.source(self, at: Int) -> Int? {
+  parent = try @entries[at].parent
+  if @entries[parent].is_forgotten { @source(parent) } else { parent }
+}
+
+// The handles on record that were made directly from this one.
+fn PlainKernel.made_from(self, at: Int) -> List<Int> {
+  var found = List<Int>()
+  for other in at + 1..@entries.size {
+    if @entries[other].is_on_record and @source(other) == at { found.push(other) }
+  }
+
+  found
 }
 
 fn PlainKernel.held(self, mod: ModId, at: Int) -> Entry fails Refusal {
@@ -254,8 +285,20 @@ fn PlainKernel.add_child(edit self, parent: Int, origin: Origin, entry: Entry) -
 }
 
 fn PlainKernel.close(edit self, at: Int) {
+  is_forgotten = @should_forget(at)
   @entries[at].is_alive = false
-  @entries[at].is_on_record = @entries.any(entry => entry.is_on_record and entry.parent == at)
+  @entries[at].is_on_record = not is_forgotten and not @made_from(at).is_empty()
+  @entries[at].is_forgotten = is_forgotten
+}
+
+fn PlainKernel.should_forget(self, at: Int) -> Bool {
+  [only] = @made_from(at) else return false
+  Entry { holder, origin, .. } = @entries[at]
+  if origin == :created or holder == host { return false }
+  if @entries[only].origin != :sent or @entries[only].holder == holder { return false }
+
+  // The history has to go on showing each mod that the handle came through.
+  @history(at).count(passing => passing.receiver == holder) > 1
 }
 
 fn PlainKernel.kill(edit self, at: Int) {

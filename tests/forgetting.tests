@@ -1,9 +1,9 @@
 // A handle that's closed after it was only sent on is forgotten.
-import revocable { Area, Handle, Kernel, ModId, host }
+import revocable { Area, Handle, Kernel, ModId, Quota, host }
 import ./helpers { finish_cleanup }
 
-// Three mods each have the host's channel, and Ann has `a`, which the host granted from `region`.
-unique type Scene { kernel: Kernel, lines: List<Handle>, region: Handle, a: Handle }
+// Three mods each have the host's channel, and Ann has been granted `a`, for a region.
+unique type Scene { kernel: Kernel, lines: List<Handle>, a: Handle }
 
 const ann: ModId = 1
 const bo: ModId = 2
@@ -17,7 +17,7 @@ fn Scene.new() -> Scene {
   lines = [line] + mods.map(mod => kernel.grant(line, mod))
   region = kernel.create_region(Area { x: 0, y: 0, width: 8, height: 8 })
   a = kernel.grant(region, ann)
-  Scene { kernel, lines, region, a }
+  Scene { kernel, lines, a }
 }
 
 fn Scene.send(edit self, mod: ModId, handle: Handle) {
@@ -95,4 +95,147 @@ test "a handle in a message counts against its sender, and goes with it, whoever
     _ = scene.kernel.unload(ann)
     expect scene.kernel.receive(cy, scene.lines[Int(cy)])?.handles == [none]
   }
+}
+
+test "a wrapper that's sent on and closed is forgotten, and still narrows what was sent" {
+  var scene = Scene.new()
+  w = scene.kernel.wrap_region(ann, scene.a, :read_only, Area { x: 0, y: 0, width: 2, height: 2 })
+  b = scene.pass(w, ann, bo)
+  expect scene.count(ann) == 3
+  scene.kernel.close(ann, w)
+  expect scene.count(ann) == 2
+
+  expect scene.kernel.read_cell(bo, b, 1, 1) == 0
+  expect scene.kernel.write_cell(bo, b, 1, 1, 7) fails :not_allowed
+  expect scene.kernel.read_cell(bo, b, 2, 2) fails :out_of_bounds
+  expect scene.rest_of_history(bo, b) == "sent by Ann to Bo"
+
+  _ = scene.kernel.revoke(ann, scene.a)
+  expect not scene.kernel.holds(bo, b)
+}
+
+test "a handle is forgotten while the one that was sent is still in its message" {
+  var scene = Scene.new()
+  c = scene.kernel.duplicate(ann, scene.a)
+  scene.send(ann, c)
+  expect scene.count(ann) == 4
+  scene.kernel.close(ann, c)
+  expect scene.count(ann) == 3
+  expect scene.kernel.close(ann, c) fails :not_held
+
+  b = scene.receive(bo)
+  expect scene.kernel.read_cell(bo, b, 7, 7) == 0
+  expect [ann, bo].map(mod => scene.count(mod)) == [2, 2]
+  expect scene.kernel.peak_usage(ann).handles == 4
+}
+
+test "two mods with room for four handles pass one a million times" {
+  set_time_limit(120s)
+  var scene = Scene.new()
+  for mod in [ann, bo] { scene.kernel.set_quota(mod, Quota { handles: 4 }) }
+  b = scene.pass(scene.a, ann, bo)
+  var newest = scene.pass(b, bo, ann)
+  for _ in 0..500_000 {
+    newest = scene.give_away(scene.give_away(newest, ann, bo), bo, ann)
+  }
+
+  expect [ann, bo].map(mod => scene.count(mod)) == [3, 2]
+  expect scene.rest_of_history(ann, newest) == "sent by Ann to Bo, sent by Bo to Ann"
+
+  newest = scene.give_away(newest, ann, bo)
+  expect scene.rest_of_history(bo, newest) == "sent by Ann to Bo, sent by Bo to Bo"
+
+  _ = scene.kernel.revoke(bo, b)
+  expect not scene.kernel.holds(bo, newest) and scene.kernel.holds(ann, scene.a)
+}
+
+test "a handle that was sent twice stays, even once only one of those is left" {
+  var scene = Scene.new()
+  c = scene.kernel.duplicate(ann, scene.a)
+  received = List.filled_by(2, _ => scene.pass(c, ann, bo))
+  scene.kernel.close(ann, c)
+  expect scene.count(ann) == 3
+
+  first = each(0, 1)
+  scene.kernel.close(bo, received[first])
+  _ = finish_cleanup(edit scene.kernel)
+  expect scene.count(ann) == 3
+  expect scene.rest_of_history(bo, received[1 - first]) == "copied by Ann, sent by Ann to Bo"
+
+  scene.kernel.close(bo, received[1 - first])
+  _ = finish_cleanup(edit scene.kernel)
+  expect scene.count(ann) == 2
+}
+
+test "a handle that was only copied stays, even once the copy is forgotten" {
+  var scene = Scene.new()
+  c = scene.kernel.duplicate(ann, scene.a)
+  d = scene.kernel.duplicate(ann, c)
+  scene.kernel.close(ann, c)
+  expect scene.count(ann) == 4
+
+  b = scene.pass(d, ann, bo)
+  scene.kernel.close(ann, d)
+  expect scene.count(ann) == 3
+  _ = finish_cleanup(edit scene.kernel)
+  expect scene.count(ann) == 3
+  expect scene.rest_of_history(bo, b) == "copied by Ann, sent by Ann to Bo"
+}
+
+test "a handle is forgotten while the one that was sent is being revoked" {
+  var scene = Scene.new()
+  c = scene.kernel.duplicate(ann, scene.a)
+  b = scene.pass(c, ann, bo)
+  copies = List.filled_by(100_000, _ => scene.kernel.duplicate(bo, b))
+  revocation = scene.kernel.revoke(bo, b)
+  expect scene.kernel.clean_up(10, _ => panic("nothing is destroyed")) == 10
+
+  scene.kernel.close(ann, c)
+  expect scene.count(ann) == 2
+  expect not copies.any(handle => scene.kernel.holds(bo, handle))
+
+  _ = scene.kernel.clean_up(1_000_000, _ => panic("nothing is destroyed"))
+  expect scene.kernel.is_idle() and scene.kernel.has_finished(revocation)
+  expect scene.count(bo) == 1 and scene.kernel.holds(ann, scene.a)
+}
+
+test "the handle that came with an object stays" {
+  var scene = Scene.new()
+  timer = scene.give_away(scene.kernel.create_timer(ann, :stopped), ann, bo)
+  expect scene.count(ann) == 3
+  expect scene.history(bo, timer) == ["created by Ann", "sent by Ann to Bo"]
+}
+
+test "the host's handles stay" {
+  var scene = Scene.new()
+  b = scene.give_away(scene.pass(scene.a, ann, host), host, bo)
+  expect scene.count(host) == 3
+  expect scene.rest_of_history(bo, b) == "sent by Ann to host, sent by host to Bo"
+}
+
+test "a handle stays if its own mod has received the one that was sent" {
+  var scene = Scene.new()
+  c = scene.kernel.duplicate(ann, scene.a)
+  returned = scene.pass(c, ann, ann)
+  scene.kernel.close(ann, c)
+  expect scene.count(ann) == 4
+  expect scene.rest_of_history(ann, returned) == "copied by Ann, sent by Ann to Ann"
+}
+
+test "a handle stays if it's closed only after it has come back" {
+  var scene = Scene.new()
+  late = scene.pass(scene.pass(scene.a, ann, bo), bo, ann)
+  returned = scene.give_away(scene.pass(late, ann, bo), bo, ann)
+  scene.kernel.close(ann, late)
+  expect [ann, bo].map(mod => scene.count(mod)) == [4, 2]
+  expect scene.rest_of_history(ann, returned)
+    == "sent by Ann to Bo, sent by Bo to Ann, sent by Ann to Ann"
+}
+
+test "a handle is forgotten once the one made from it has been" {
+  var scene = Scene.new()
+  c = scene.kernel.duplicate(ann, scene.a)
+  b = scene.give_away(scene.kernel.duplicate(ann, c), ann, bo)
+  scene.kernel.close(ann, c)
+  expect scene.count(ann) == 2 and scene.rest_of_history(bo, b) == "sent by Ann to Bo"
 }

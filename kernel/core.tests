@@ -147,3 +147,43 @@ test "quotas bound the kernel's memory, however slow the cleanup is" (seed: u32)
     expect memory.mail.slots <= 3 * mail / 64 and memory.mail.blocks <= 3 * mail / 60
   }
 }
+
+// Has the mods pass a plot around a ring, with no cleanup. Each closes its handle after sending it,
+// and either before or after the next one receives.
+fn expect_ring_stays_small(mod_count: Size, closes_early: Bool, rounds: Size) {
+  var kernel = Kernel.new(1, 1), early: (Memory, List<Usage>)? = none
+  mods = List.filled_by(mod_count, _ => kernel.load("mod"))
+  channel = kernel.create_channel(host)
+  lines = mods.map(mod => kernel.grant(channel, mod))
+  var plot = kernel.grant(kernel.create_region(Area { x: 0, y: 0, width: 1, height: 1 }), mods[0])
+  for round in 1..=rounds {
+    for at, giver in mods {
+      next = (at + 1) % mod_count
+      kernel.send(giver, lines[at], "", [plot])
+      if closes_early { kernel.close(giver, plot) }
+      received = kernel.receive(mods[next], lines[next])?.handles.first() else panic("it was sent")
+      if not closes_early { kernel.close(giver, plot) }
+      plot = received else panic("it wasn't revoked")
+    }
+
+    if round == 10 {
+      early = (kernel.memory(), mods.map(mod => kernel.peak_usage(mod)))
+    }
+  }
+
+  expect (kernel.memory(), mods.map(mod => kernel.peak_usage(mod))) == early
+
+  // The plot has still come through each of them.
+  _ = kernel.unload(mods[mod_count - 1])
+  expect not kernel.holds(mods[0], plot)
+}
+
+test "two mods that take turns with a plot take no more after a million rounds than after ten" {
+  set_time_limit(120s)
+  expect_ring_stays_small(2, true, 1_000_000)
+}
+
+// The larger rings fill more than one block of spans.
+test "a ring of any size takes no more after many rounds than after ten" {
+  expect_ring_stays_small(each(2..=20), each(true, false), 500)
+}

@@ -45,6 +45,28 @@ test "a span is cut just when it's inside one that was cut" (seed: u32, reach: u
   expect spans.is_empty()
 }
 
+test "removing a span leaves those inside it in the ones around it" (seed: u32) {
+  var rng = random.new(seed), spans = Spans.new(), chain = List<Id<Span>>()
+  for _ in 0..300 { chain.push(spans.add(chain.last())) }
+
+  // The chain is cut from this depth inward.
+  var cut_depth = chain.size
+  while chain.size > 0 {
+    at = rng.below(chain.size)
+    if rng.below(40) == 0 {
+      spans.cut(chain[at])
+      cut_depth = min(cut_depth, at)
+    } else {
+      spans.remove(chain.remove(at))
+      if at < cut_depth { cut_depth -= 1 }
+    }
+
+    for depth, span in chain { expect spans.is_cut(span) == (depth >= cut_depth) }
+  }
+
+  expect spans.is_empty()
+}
+
 test "cutting the middle of a long chain cuts just its inner half, in a short B-tree" {
   var spans = Spans.new(), chain = List<Id<Span>>()
   for _ in 0..20_000 { chain.push(spans.add(chain.last())) }

@@ -1,6 +1,7 @@
 // Cleans up after a mod that has left a million handles, in each of the shapes that are hardest on
 // the kernel. It checks the results and the number of steps, and prints how long things took. It
-// then sends a million handles in one message, to a mod that has room for half of them.
+// then sends a million handles in one message, to a mod that has room for half of them. Last, it
+// closes each link of a chain of a million sends, from the top.
 import random
 import revocable { Area, Handle, Kernel, ModId, Quota, Usage, host }
 
@@ -128,7 +129,32 @@ fn overfill() {
   check(kernel.usage(sender) == Usage { handles: 1 }, "the sender gets its room back")
 }
 
+// A close that visited the handle's descendants would make this take hours.
+fn close_a_chain() {
+  var kernel = Kernel.new(1, 1)
+  (culprit, helper) = (kernel.load("culprit"), kernel.load("helper"))
+  line = kernel.create_channel(host)
+  lines = Map.of([culprit, helper], mod => (mod, kernel.grant(line, mod)))
+  var scene = Scene { kernel, culprit, helper, lines }
+  mods = [culprit, helper]
+  var chain: List<Handle> = [scene.kernel.create_timer(culprit, :stopped)]
+  for at in 0..handle_count {
+    chain.push(scene.pass(chain[at], mods[at % 2], mods[1 - at % 2]))
+  }
+
+  closing = Clock.monotonic()
+  for at in 0..handle_count { scene.kernel.close(mods[at % 2], chain[at]) }
+  Console.print("chain: closed in {Clock.monotonic() - closing}")
+
+  newest = chain[handle_count]
+  check(scene.kernel.history(culprit, newest).size == 3, "only each mod's first handle stays")
+  check(mods.map(mod => scene.kernel.usage(mod).handles) == [3, 2], "the rest stop counting")
+  _ = scene.kernel.unload(helper)
+  check(not scene.kernel.holds(culprit, newest), "a closed handle hides nothing")
+}
+
 fn main() {
   for shape in Shape.all { run(shape) }
   overfill()
+  close_a_chain()
 }

@@ -8,7 +8,7 @@ import ./pool { Id, Key, slot_count }
 import ./quotas { Ledger, Quota, Usage, one_handle, one_object, postage }
 import ./task { HandleInfo, Task }
 import ./timers { Schedule, Timer }
-import ./tree { ModId, Node, Origin, Passing, Removed, Revocation, Tree }
+import ./tree { ModId, Node, Origin, Passing, Removed, Revocation, Tree, lineage_ends_with }
 
 type Access { object: Id<Object>, permit: Permit }
 pub type Handle { key: Key<Node<Access>> }
@@ -131,6 +131,10 @@ pub Core is Task {
     claim succeeds == ((old self).access(handle) is not none)
     claim if succeeds {
       @tree.only_loses(old @tree, handle.key.id) and @tree.standing(handle.key) is none
+    }
+
+    claim if succeeds {
+      @ledger.has_added(old @ledger, @caller, -Int((old self).goes_at_close(handle)), 0, 0)
     }
 
     id = @find(handle)
@@ -362,7 +366,16 @@ fn Core.derive_to_send(edit self, sources: [Id<Node<Access>>]) -> List<Handle> f
       and @objects.same_bodies(old @objects, none)
 
     prove @tree.key_at(source) == (old @tree).key_at(source)
-    sent.push(@derive(source, :sent, @tree.access(source)))
+    spec before = self
+    spec key = (old @tree).key_at(source)
+    prove (old @tree).standing(key) is some(was) and identical(@tree.standing(key), was)
+    proof lineage_ends_with(old @tree, key)
+    child = @derive(source, :sent, @tree.access(source))
+    prove @is_sent_copy(old self, child, key)
+    prove @tree.standing(child.key) is some(now)
+      and now.lineage.handles.get(now.lineage.handles.size - 2) == key
+    prove @tree.same_standings(before.tree, child.key)
+    sent.push(child)
   }
 
   sent

@@ -41,6 +41,20 @@ pub spec fn Tree.is_usable(self, id: Id<Node<T>>) -> Bool {
   @record(id)?.state == :held and not @is_cut_off(id)
 }
 
+// Just one handle on record was made directly from this one, and it's in a message or was received
+// by someone else.
+pub spec fn Tree.was_only_sent_on(self, id: Id<Node<T>>) -> Bool {
+  any child: Id<Node<T>> {
+    @is_only_child(child, id)
+      and (@record(child)?.state == :in_message or @holder_at(child) != @holder_at(id))
+  }
+}
+
+// Whether the handle's holder also had one of its ancestors.
+pub spec fn Tree.has_come_before(self, id: Id<Node<T>>) -> Bool {
+  @record(id) is some(record) and @lineage_below(record.parent).mods.has(record.holder)
+}
+
 // What every change keeps to. A handle that has stopped working never works again, one that works
 // keeps its access and its ancestors, and no revocation is forgotten.
 pub spec fn Tree.follows(self, before: Tree<T>) -> Bool {

@@ -177,7 +177,8 @@ pub fn Tree.deliver(edit self, id: Id<Node<T>>, receiver: ModId) {
 
 fn Tree.move_to_table(edit self, id: Id<Node<T>>, holder: ModId, is_arrival: Bool) {
   proved require @is_linked()
-  claim @is_linked() and @only_record_differs(old self, id) and @has_new_lineage(old self, id)
+  claim @is_linked() and @only_record_differs(old self, id)
+  claim @has_new_receiver(old self, id, holder)
   claim (old self).record(id) is some(was)
     and identical(@record(id), Record { ..was, holder, state: :held, is_arrival })
 
@@ -187,7 +188,7 @@ fn Tree.move_to_table(edit self, id: Id<Node<T>>, holder: ModId, is_arrival: Boo
   node.state = :held
   node.is_arrival = is_arrival
   @join_list(id)
-  @note_lineage(id)
+  @note_receiver(id, holder)
 }
 
 // Removes a handle in a message that will never be delivered, unless it has already gone.
@@ -218,7 +219,9 @@ pub fn Tree.discard(edit self, handle: Key<Node<T>>) -> Removed<T>? {
 pub fn Tree.close(edit self, id: Id<Node<T>>, may_forget: Bool = true) -> ignorable Bool {
   proved require @is_valid() and @is_usable(id)
   claim @is_valid() and @follows(old self) and @only_loses(old self, id)
-  claim result == (old self).is_leaf(id)
+  claim result
+    == ((old self).is_leaf(id)
+      or (may_forget and (old self).was_only_sent_on(id) and (old self).has_come_before(id)))
   claim @has_moved_node(old self, if result { (old self).holder_at(id) } else { none }, none)
 
   proof childless_is_leaf(self, id)
@@ -354,6 +357,14 @@ fn Tree.take_leaf(edit self, id: Id<Node<T>>) -> Node<T> {
 // Whether the handle was only sent on, and isn't an arrival. Unloading its holder needs an arrival
 // to find what came through that mod. A root is one too, so a history keeps its creation.
 fn Tree.can_splice_out(self, id: Id<Node<T>>) -> Bool {
+  proved require @is_valid()
+  claim result == (@was_only_sent_on(id) and @has_come_before(id))
+
+  proof {
+    childless_is_leaf(self, id)
+    lone_child_is_only(self, id)
+  }
+
   node = @nodes.at(id)
   child = @nodes.at(node.first_child else return false)
 
@@ -365,9 +376,16 @@ fn Tree.can_splice_out(self, id: Id<Node<T>>) -> Bool {
 // Removes a node that has one child, and visits no other descendant. They link only to arrivals and
 // their own parents, and no walk is on or above a handle that works.
 fn Tree.splice_out(edit self, id: Id<Node<T>>) {
+  proved require @is_valid() and @is_usable(id)
+  proved require @was_only_sent_on(id) and @has_come_before(id)
+  claim @is_valid() and @follows(old self) and @only_loses(old self, id)
+  claim @has_moved_node(old self, (old self).holder_at(id), none)
+
   @leave_list(id)
   node = @leave_place_to_child(id)
   if node.span is some(span) { @spans.remove(span) }
+  proof splicing_keeps_tree(old self, self, id)
+  proof nodes_after_change(old self, self, id)
 }
 
 fn Tree.mark_spent(edit self, id: Id<Node<T>>) {
@@ -417,8 +435,16 @@ fn Tree.leave_family(edit self, id: Id<Node<T>>) -> Node<T> {
 
 // Takes a node out of the pool, and puts its only child where it was among its siblings.
 fn Tree.leave_place_to_child(edit self, id: Id<Node<T>>) -> Node<T> {
+  proved require @children_are_linked() and any child: Id<Node<T>> { @is_only_child(child, id) }
+  claim @children_are_linked() and @has_spliced_out(old self, id)
+  claim @same_listings(old self, id) and @listing(id) is none
+  claim identical((old self).record(id), record_of((old self).key_at(id), result))
+
+  proof lone_child_is_only(self, id)
+  prove every other: Id<Node<T>> { @family(other)?.parent == @record(other)?.parent }
   node = @nodes.remove(id)
   child = node.first_child else panic("only a node with a child is spliced out")
+  @births = proof_only(@births.with_age_of(u32(child), u32(id)))
   edit heir = @nodes.at(child)
   heir.parent = node.parent
   heir.next_sibling = node.next_sibling
@@ -431,6 +457,8 @@ fn Tree.leave_place_to_child(edit self, id: Id<Node<T>>) -> Node<T> {
     @nodes.at(parent).first_child = child
   }
 
+  prove @has_handed_place(old self, id, child)
+  proof handing_place_keeps_links(old self, self, id, child)
   node
 }
 

@@ -86,6 +86,26 @@ pub fn closing_hides_nothing(
   can_use(edit kernel, user, grandchild)
 }
 
+// A mod can't launder a handle. Once one has come through it, unloading the mod cuts that one off,
+// whichever handles have been closed and forgotten in between.
+pub fn forgetting_hides_nothing(
+  edit kernel: Kernel,
+  mod: ModId,
+  handle: Handle,
+  before: [Move],
+  after: [Move],
+  user: ModId,
+) -> Bool {
+  claim if succeeds and (old kernel).core.tree.standing(handle.key) is some(was) {
+    not (result and was.lineage.mods.has(mod))
+  }
+
+  _ = play(edit kernel, before)
+  _ = kernel.unload(mod)
+  _ = play(edit kernel, after)
+  can_use(edit kernel, user, handle)
+}
+
 // A handle from another branch still works, and allows the same, once a revocation is cleaned up.
 pub fn other_branches_are_untouched(
   edit kernel: Kernel,

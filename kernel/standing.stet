@@ -56,7 +56,8 @@ pub spec fn Tree.has_come_before(self, id: Id<Node<T>>) -> Bool {
 }
 
 // What every change keeps to. A handle that has stopped working never works again, one that works
-// keeps its access and its ancestors, and no revocation is forgotten.
+// keeps its access, its ancestors and the mods that it came through, and no revocation is
+// forgotten.
 pub spec fn Tree.follows(self, before: Tree<T>) -> Bool {
   before.targets.is_prefix_of(@targets)
     and before.finished_count <= @finished_count
@@ -67,6 +68,7 @@ pub spec fn Tree.follows(self, before: Tree<T>) -> Bool {
             before.standing(handle) is some(was)
               and identical(now.access, was.access)
               and now.lineage.handles == was.lineage.handles
+              and every mod: ModId { now.lineage.mods.has(mod) or not was.lineage.mods.has(mod) }
           }
       }
     }

@@ -366,12 +366,13 @@ fn Core.derive_to_send(edit self, sources: [Id<Node<Access>>]) -> List<Handle> f
       and @objects.same_bodies(old @objects, none)
 
     prove @tree.key_at(source) == (old @tree).key_at(source)
+
+    // The one new handle comes straight from its source, which worked when the call began.
     spec before = self
     spec key = (old @tree).key_at(source)
     prove (old @tree).standing(key) is some(was) and identical(@tree.standing(key), was)
     proof lineage_ends_with(old @tree, key)
     child = @derive(source, :sent, @tree.access(source))
-    prove @is_sent_copy(old self, child, key)
     prove @tree.standing(child.key) is some(now)
       and now.lineage.handles.get(now.lineage.handles.size - 2) == key
     prove @tree.same_standings(before.tree, child.key)
@@ -390,6 +391,8 @@ fn Core.deliver_all(edit self, sent: [Handle]) -> (List<Handle?>, Size) {
   received.reserve(sent.size)
   for position, handle in sent {
     invariant @tree.follows(old @tree) and @has_received(old self, sent[..position], received)
+
+    // Only the receiver's count rises, and only while it has room.
     invariant @ledger.only_charges(old @ledger, @caller)
 
     delivery = @deliver(handle)

@@ -51,8 +51,8 @@
   it or setting a quota doesn't reset it, and a grant never shows in the giver's.
 - An unloaded mod's quota reads back as it was last set, and the host's as no limits. Asking for the
   usage, peak or quota of an id that was never loaded panics, as asking for its name does.
-- Only a handle that was just sent on is forgotten at its close. So one that's copied and closed
-  again and again takes more memory and more of a quota each time.
+- A handle that's copied and closed again and again is never forgotten, so it takes more memory and
+  more of a quota each time.
 - Once a handle is forgotten, the one that was sent from it counts as made directly from the one
   before. While it's in a message, it still counts against the mod that really sent it.
 - A handle that's closed, revoked or another mod's is refused in the same way, with `:not_held`.

@@ -68,7 +68,7 @@ The kernel keeps three counts for each mod, and for the host.
 
 | Count | What counts, and for how long |
 |-|-|
-| `handles` | A handle counts against its holder, or its sender while it's in a message. One that's closed with no descendants stops counting at once. Any other that's closed or revoked counts until cleanup removes it, and a closed one stays for as long as it has descendants |
+| `handles` | A handle counts against its holder, or its sender while it's in a message. One that's closed stops counting at once if it has no descendants, or if it's forgotten (see below). Any other that's closed or revoked counts until cleanup removes it, and a closed one stays for as long as it has descendants |
 | `objects` | An object counts against its maker until cleanup reports it destroyed, whoever holds it |
 | `mail` | A message counts against its sender until it's received or wholly discarded. It costs its body's length, plus 64, plus 64 for each handle that was sent in it |
 
@@ -92,6 +92,27 @@ below the usage takes nothing away, and a call that doesn't raise that count sti
 Receiving is never refused for quota. A message's handles are taken in order, and one from another
 mod that there's no room for is dropped, as if its sender had closed it. It arrives as `none`, and
 the message's `dropped` says how many there were. A mod's own handles already count, so they fit.
+
+### A handle that's sent on and closed
+
+When a mod closes a handle that it has only sent on, the kernel forgets it. "Only sent on" means
+that just one handle still on record was made directly from it, and that one is in a message or was
+received by someone else. This is judged once, at the close. So mods that take turns with a handle,
+each closing it after sending it, take no more room after a million rounds than after ten.
+
+A forgotten handle stops counting at once, with no cleanup, and drops out of every history. The
+entry after it is still a send to the same receiver, and takes over the forgotten entry's giver. So
+a history may leave out a copy or a wrapper, or show a mod sending to itself. The handle that was
+sent allows what it did, and is cut off by the same revocations and unloadings.
+
+These stay on record, and count, for as long as they have descendants:
+- The handle that came with an object, so that a history always begins with the creation.
+- The host's handles.
+- A mod's first handle in a history. It's how unloading that mod finds what it passed on, so a
+  history always names every mod that the handle came through. Allow one for it in a quota.
+- A closed handle from which several on record were made directly, or whose only one is a copy, a
+  wrapper or one that the same mod received. So a mod should close its handle before it receives
+  that one back.
 
 ### Getting room back from a helper that never reads
 
@@ -126,7 +147,7 @@ has it can act as the host, so never pass it to a mod's code.
 | `clean_up(budget, on_destroyed)`, `step()` | Does some cleanup, and reports the objects that were destroyed. Call one in each frame |
 | `run_as(mod, edit job)` | Runs code as a mod, or as `host`, outside a frame, and returns its result or its failure. A job that fails keeps what it had done |
 | `send(mod, …)`, `read_cell(mod, …)` and so on | Makes one of the calls in the next table as a mod, or as `host` |
-| `table(mod)`, `history(mod, handle)` | Lists a mod's handles, and who passed one to whom |
+| `table(mod)`, `history(mod, handle)` | Lists a mod's handles, and who passed one to whom, leaving out the handles that were forgotten |
 | `usage(mod)`, `peak_usage(mod)` | Gives the three counts of the host or any mod, even an unloaded one, or the most that each has been between calls. Both take constant time |
 | `set_quota(mod, quota)`, `quota(mod)` | Sets a mod's limits, or reads them. Setting the host's fails with `:not_allowed`, and an unloaded mod's with `:not_loaded` |
 | `has_finished(revocation)`, `is_idle()`, `exists(object)` | Says how far the cleanup has got |
@@ -140,7 +161,7 @@ nothing.
 | Call | What it does |
 |-|-|
 | `duplicate`, `wrap`, `wrap_region` | Makes a descendant, which may have fewer rights or a smaller area |
-| `close` | Gives up one handle. Its descendants go on working |
+| `close` | Gives up one handle. Its descendants go on working. If it was only sent on, it may be forgotten |
 | `revoke` | Cuts off a handle and its descendants. To lend a handle, send a copy, and later revoke the copy |
 | `holds`, `inspect` | Says whether a handle works, and what it's for |
 | `create_channel`, `send`, `receive` | Passes bytes and handles. A handle that's revoked on the way arrives as `none` |
@@ -163,7 +184,8 @@ nothing.
 A step removes at most three nodes of the derivation tree, and removing a handle takes one to three
 steps. While a revocation is under way, checking a handle takes time in proportion to the logarithm
 of its tree's size, plus the number of different mods in its history. Otherwise it takes constant
-time. `table` also visits each handle that the mod has closed and that still has descendants.
+time. Closing a handle doesn't visit its descendants. `table` also visits each handle that the mod
+has closed and that's still on record.
 
 test/scale.stet cleans up a million handles in seven shapes, such as a chain a million deep. On the
 machine where this was written, cutting them off took under 0.02 ms. A thousand steps then took 0.02
@@ -182,7 +204,10 @@ of them again, which adds about half a minute to its first `stet prove`.
 Proved, for every call that returns:
 - **Revocation.** As soon as a handle is revoked, it and its descendants stop working, even those in
   undelivered messages and those below a closed handle. They never work again. The same goes for
-  every handle that came through a mod that's unloaded.
+  every handle that came through a mod that's unloaded, whichever handles have been forgotten.
+- **Closing.** Closing a handle never stops another from working, or changes what it allows. It
+  stops counting at once just when it has no descendants, or when it was only sent on and is neither
+  the host's nor its mod's first in its history. No other count changes.
 - **Copying.** A handle that doesn't work for a mod can't be copied, wrapped, sent or used by it,
   and the host can't grant one. If it was revoked in a message, it arrives as `none`.
 - **Finishing.** If `has_finished` says so, all of that revocation's handles have been removed,
@@ -233,11 +258,13 @@ Only tested:
 - Which mod gets a turn in a frame, when a waiting one wakes, and when a timer ticks.
 - That later messages reuse the memory of one that's received or discarded.
 - That a call is refused with the right `Refusal`, which names the right count.
-- The peaks, the number in `dropped`, and when a closed handle that had descendants stops counting.
-- That the counts bound the kernel's memory, including what it keeps for revocations.
-- That checking a handle doesn't read its whole history, and the number of steps that a cleanup
-  takes. test/scale.stet prints the times above, and sets no limit on them. test/large_message.stet
-  limits the time of a step that discards a large message.
+- The peaks, the number in `dropped`, and when a closed handle that stayed on record stops counting.
+- That the counts bound the kernel's memory, including what it keeps for revocations, and that
+  passing a handle around takes no more memory after a million rounds than after ten.
+- That checking a handle doesn't read its whole history, that closing one doesn't visit its
+  descendants, and the number of steps that a cleanup takes. test/scale.stet prints the times above,
+  and sets no limit on them. test/large_message.stet limits the time of a step that discards a large
+  message.
 
 tests/model.tests has several mods make random calls between cleanup steps, and compares the results
 with those of a slow and obvious kernel. It does so with quotas too, and then also compares each

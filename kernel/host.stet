@@ -195,7 +195,8 @@ pub fn Kernel.table(self, mod: ModId) -> List<Handle> {
   if @is_loaded(mod) { @core.tree.table(mod).map(key => Handle { key }) } else { [] }
 }
 
-// Who passed one of a mod's handles to whom, starting with the creation of its object.
+// Who passed one of a mod's handles to whom, starting with the creation of its object. It leaves
+// out the handles that were forgotten when they were closed.
 pub fn Kernel.history(self, mod: ModId, handle: Handle) -> List<Passing> fails Refusal {
   @core.tree.history(@core.tree.find(mod, handle.key) else fail :not_held)
 }

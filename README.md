@@ -205,15 +205,19 @@ Proved, for every call that returns:
 - **Revocation.** As soon as a handle is revoked, it and its descendants stop working, even those in
   undelivered messages and those below a closed handle. They never work again. The same goes for
   every handle that came through a mod that's unloaded, whichever handles have been forgotten.
-- **Closing.** Closing a handle never stops another from working, or changes what it allows. It
-  stops counting at once just when it has no descendants, or when it was only sent on and is neither
-  the host's nor its mod's first in its history. No other count changes.
+- **Closing.** `close` never stops another handle from working, or changes what it allows. The
+  closed handle stops counting at once in just two cases, and no other count changes:
+  - It has no descendants on record. A revoked one is on record until cleanup removes it, and a
+    closed one may be too.
+  - It was only sent on, and is neither the host's nor its mod's first in its history.
 - **Copying.** A handle that doesn't work for a mod can't be copied, wrapped, sent or used by it,
   and the host can't grant one. If it was revoked in a message, it arrives as `none`.
-- **Finishing.** If `has_finished` says so, all of that revocation's handles have been removed,
-  however many others are under way.
+- **Finishing.** Once `has_finished` is true, all the handles that the revocation cut off have been
+  removed, however many others are under way. Handles that were already closed, and destroyed
+  objects and their messages, may count for longer, so keep cleaning up until `is_idle`.
 - **Other branches.** A revocation changes no other handle. Cleanup changes no handle that works in
-  a mod's table. It only takes a working handle from a message in a destroyed channel.
+  a mod's table. It discards a working handle only if that's in a message, and the channel's last
+  handle has been closed or revoked.
 - **Destruction.** An object exists just as long as it has a handle, counting those in messages and
   those that a revocation has yet to remove. It never comes back, and no step reports it before
   then, or twice. Once the kernel is idle, a step has reported each one that has gone.
@@ -238,9 +242,9 @@ Where the proofs stop:
 - They don't show that a call never panics. These are checked at run time, and panic: a link to an
   empty slot, a step's loop passing its constant limit, a handle in a message being delivered twice
   or discarded after delivery, and a handle being put in an unloaded mod's table.
-- They take a channel's oldest message to be whichever its link leads to. That a message stays in
-  the channel that it was sent to, in order and with its contents, is only tested. So is that a
-  destroyed channel gives up all of its handles.
+- They don't show that a message arrives on the channel that it was sent to, in order, and with the
+  right sender, body and handles. That's only tested, and so is that a destroyed channel gives up
+  all of its handles.
 - The limits on a step count its calls of the functions that remove things. Its time is only
   measured.
 - The laws suppose that a mod's code can only make a Task's calls. That's left to the compiler, since
@@ -249,8 +253,8 @@ Where the proofs stop:
   mod, in its turn or in a job.
 
 Only tested:
-- What `history`, `table` and `inspect` return, and that `clean_up` passes each notice to its
-  callback once.
+- What `history`, `table`, `inspect`, `quota` and a Task's `usage` return, and that `clean_up`
+  passes each notice to its callback once.
 - That a revocation finishes in the next step once its handles have gone and all earlier ones have
   finished.
 - That a turn or a job uses its own mod's table, and that `kernel.send(mod, …)` and the like make

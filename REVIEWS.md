@@ -1,5 +1,63 @@
 # Reviews
 
+## 2027-01-07, second review, at ec818c7
+
+**One bug found,** and five more gaps for the owner to decide.
+
+### Bug: one mod can keep another's closed handles from ever being cleaned up
+**Input.** Load Ann and then Cy, and grant each a region. Ann's limit is 100 handles, and Cy's is
+1,002. In a *round*, a mod copies its region to c, wraps c as w, and closes c and then w. If the wrap
+is refused, it closes c. In each frame Ann does one round and Cy does 1,000, and the game then calls
+`clean_up(1000, …)`, as README.md's example does. Run 100,000 frames.
+
+**The right answer.** Ann's room comes back, if a little late, and she's never refused. She holds one
+handle, and each c has no descendants left, so it only waits for a step. README.md says that such
+room comes back as the game takes steps, and names only a large revocation as able to delay it.
+Nothing is revoked here. A mod that keeps to its quota shouldn't be able to use up another's for good.
+
+**What it did.** In 100 million steps, cleanup removed all of Cy's closed handles and none of Ann's.
+She was refused with `:over_quota(:handles)` in frame 99 and in every frame after it. She ended at 99
+handles, with one in her table. Cy was never refused and ended at 1, so usage points to the wrong mod.
+- No quota suits her. With a limit of 50,000, she's refused from frame 49,999 on.
+- If she does just one round, in frame 1, that c still counts after all 100,000 frames.
+- It takes a mod that fills each frame's budget. If the game calls `step()` once in each frame, as
+  README.md allows, one round by Cy is enough, with a limit of 3, and Ann fares just the same.
+- If Cy is loaded first, or makes and revokes 1,000 copies in place of the rounds, Ann peaks at 3 and
+  is never refused. Cy is the one who's held back.
+
+### For the owner to decide
+8. **A mod can fill another's quota by sending it handles.** Cy, limited to 3 handles, sends Bo 99
+   messages with one in each. Bo reads only the bodies, and reaches his limit of 100, while Cy's peak
+   is 2. Bo can't make a timer, and the plot that Ann sends him next is dropped. He can't decline a
+   handle or list his table, and README.md doesn't tell him to close those that he doesn't want.
+9. **A handle that's sent on and closed can be lost on the way, and its sender isn't told.** Cy lends
+   a channel to Ann and Bo. Ann sends Bo the last handle to a plot that never came through Cy, and
+   closes hers. Cy is unloaded, and cleanup destroys the plot. The drop in 8 destroys it too. NOTES.md
+   allows this, though SPEC.md says that handles from other branches are untouched.
+10. **README.md's `report` can cut off the wrong helper.** Ann's limit is 1,000 for mail, and she has
+    a channel for each of two helpers. Cy leaves ten messages of 36 bytes unread. Her next report, to
+    Bo, revokes his empty channel and gets no room back. Also, a report to a helper that has already
+    been cut off fails with `:not_held`, where the comment says that it returns false.
+11. **A read-only handle can take all of a timer's ticks.** Ann lends Bo one for her timer, and both
+    wait for it. He was loaded first, so in 1,000 frames he takes 100 ticks and she gets none. Only a
+    comment in kernel/task.stet says that holders share the ticks.
+12. **Reloading a mod gets around its limit on mail.** One that sends 1 MB to a channel that nobody
+    reads, and is unloaded and loaded again 200 times, leaves 200 MB after cleanup until idle.
+
+### What else I tried
+All of it was through separate programs that added the package, and none found a fault.
+- 1,516 random games of 300 or 6,000 frames against a new model, with the calls made in turns and
+  jobs. They compared who got a turn, waits, faults, ticks, cells, refusals, message bodies, `inspect`
+  and the order of `table`. Half also compared exact histories, usage, peaks and `dropped` under
+  quotas, and the rest left cleanups half finished.
+- A million revocations under way at once, and unloading a mod with a million closed handles, in three
+  shapes each. A handle took at most two steps, and 1,000 steps at most 1 ms.
+- 200 million random calls by four mods at their quotas, with no, slow and fast cleanup, in 14 MB.
+- Copying and closing over 2^32 times, to use up a slot. The first copy never worked again.
+- Mods that reach for the kernel through a trait's parts, a format, a trace or another task. Only the
+  trace compiled, and it showed nothing.
+- The demo as a program of its own, through `stet release`.
+
 ## 2027-01-07, at 10a4934
 
 **No bug found.** The gaps below are for the owner to decide.

@@ -1,5 +1,5 @@
-import revocable { Handle, Kernel, ModId, ObjectId, Revocation, host }
-import ./helpers { small_kernel, task_sees_finished }
+import revocable { Handle, Kernel, ModId, ObjectId, Quota, Revocation, host }
+import ./helpers { farm, finish_cleanup, small_kernel, task_sees_finished }
 
 fn new_timers(edit kernel: Kernel, mod: ModId, count: Int) -> List<Handle> {
   List.filled_by(count, _ => kernel.create_timer(mod, :stopped))
@@ -130,4 +130,52 @@ test "of several revocations, each finishes once its own handles have gone" {
   }
 
   expect started.size == 5 and started.all(one => kernel.has_finished(one.revocation))
+}
+
+// A mod that has been granted only a region.
+data Farmer { mod: ModId, plot: Handle }
+
+fn load_farmer(edit kernel: Kernel, limit: Size) -> Farmer {
+  mod = kernel.load("farmer")
+  kernel.set_quota(mod, Quota { handles: limit })
+  Farmer { mod, plot: kernel.grant(kernel.create_region(farm), mod) }
+}
+
+// Leaves one closed handle for cleanup, or else returns false, if there's no room to.
+fn Farmer.play_round(self, edit kernel: Kernel) -> Bool {
+  c = kernel.duplicate(@mod, @plot) catch :over_quota(:handles) { return false }
+  w = kernel.wrap(@mod, c, :read_only) catch :over_quota(:handles) {
+    kernel.close(@mod, c)
+    return false
+  }
+
+  for handle in [c, w] { kernel.close(@mod, handle) }
+  true
+}
+
+test "a mod gets its room back, though another fills each frame's budget for cleanup" {
+  var kernel = small_kernel()
+  (ann, cy) = (load_farmer(edit kernel, 100), load_farmer(edit kernel, 1002))
+
+  // test/long_games.stet plays 100,000 of these frames.
+  for _ in 0..300 {
+    expect ann.play_round(edit kernel)
+    for _ in 0..1000 { _ = cy.play_round(edit kernel) }
+    _ = kernel.clean_up(1000, _ => {})
+  }
+
+  _ = finish_cleanup(edit kernel)
+  expect kernel.usage(ann.mod).handles == 1 and kernel.usage(cy.mod).handles == 1
+}
+
+test "a closed handle goes, though another mod leaves a newer one before each step" {
+  var kernel = small_kernel()
+  (ann, cy) = (load_farmer(edit kernel, 100), load_farmer(edit kernel, 3))
+  expect ann.play_round(edit kernel)
+  for _ in 0..12 {
+    _ = cy.play_round(edit kernel)
+    _ = kernel.step()
+  }
+
+  expect kernel.usage(ann.mod).handles == 1
 }

@@ -1,8 +1,9 @@
-// Tests that messages' memory is reused and that quotas bound memory, which no public call shows.
+// Tests what no public call shows: that messages' memory is reused, that quotas bound memory, and
+// how long each closed handle waits for cleanup.
 import random { Rng }
 import ./channels { Footprint, footprint_of }
 import ./objects { count_object_slots }
-import ./tree { TreeFootprint, tree_footprint }
+import ./tree { TreeFootprint, count_on_record, owed_removals, tree_footprint }
 
 fn Kernel.footprint(self) -> Footprint { footprint_of(@core.mail) }
 
@@ -186,4 +187,48 @@ test "two mods that take turns with a plot take no more after a million rounds t
 // The larger rings fill more than one block of spans.
 test "a ring of any size takes no more after many rounds than after ten" {
   expect_ring_stays_small(each(2..=20), each(true, false), 500)
+}
+
+// Makes some calls, and then closes most of the mod's handles. The same seed makes much the same
+// calls, so a mod can keep up whatever habit does the most harm.
+fn Kernel.follow_habit(edit self, seed: u32, mod: ModId, line: Handle) {
+  var rng = random.new(seed)
+  for _ in 0..rng.between(2, 10) {
+    own = @table(mod)
+    handle = own[min(rng.below(4) / 3, own.size - 1)]
+    match rng.below(10) {
+      0..=3 => _ = @duplicate(mod, handle) catch :over_quota(_) {}
+      4..=5 => @send(mod, line, "", [handle]) catch :over_quota(_) {}
+      6..=8 => _ = @receive(mod, line)
+      else => if handle != line { _ = @revoke(mod, handle) }
+    }
+  }
+
+  kept = rng.below(2)
+  for handle in reverse @table(mod)[kept..] {
+    if handle != line { @close(mod, handle) }
+  }
+}
+
+test "a closed handle waits at most three steps for each on record, whatever mods do" (seed: u32) {
+  var rng = random.new(seed), kernel = Kernel.new(1, 1)
+  mods = List.filled_by(3, _ => kernel.load("mod"))
+  channel = kernel.create_channel(host)
+  lines = mods.map(mod => kernel.grant(channel, mod))
+  habits = mods.map(_ => u32(rng.below(1 << 32)))
+  for mod in mods { kernel.set_quota(mod, Quota { handles: rng.between(3, 12) }) }
+
+  var steps = 0, deadlines = List<(Key<Node<Access>>, Int)>()
+  budget = rng.between(1, 4)
+  while steps < 150 {
+    for at, mod in mods { kernel.follow_habit(habits[at], mod, lines[at]) }
+    for _ in 0..budget {
+      fresh = steps + 3 * count_on_record(kernel.core.tree)
+      deadlines = owed_removals(kernel.core.tree)
+        .map(key => deadlines.first_where(((known, _)) => known == key) else (key, fresh))
+      for (_, deadline) in deadlines { expect steps < deadline }
+      _ = kernel.step()
+      steps += 1
+    }
+  }
 }

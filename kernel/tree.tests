@@ -1,5 +1,5 @@
 import random
-import ./pool { count_slots }
+import ./pool { count_slots, used_ids }
 import ./spans { count_span_slots }
 
 type Handle = Key<Node<Int>>
@@ -226,4 +226,18 @@ pub fn tree_footprint<T: Plain>(tree: Tree<T>) -> TreeFootprint {
     spans: count_span_slots(tree.spans),
     revocations: tree.pending.size,
   }
+}
+
+pub fn count_on_record<T: Plain>(tree: Tree<T>) -> Size { tree.nodes.size }
+
+// The closed handles that cleanup ought to remove. This goes by the nodes' parents, and not by the
+// tree's own list of them.
+pub fn owed_removals<T: Plain>(tree: Tree<T>) -> List<Key<Node<T>>> {
+  ids = used_ids(tree.nodes)
+  ids
+    .filter(id => {
+      if tree.nodes.at(id).state is :held | :in_message { return false }
+      not ids.any(other => tree.nodes.at(other).parent == id)
+    })
+    .map(id => tree.nodes.key(id))
 }

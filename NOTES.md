@@ -36,6 +36,9 @@
     back, take no more quota or memory after a million rounds than after ten.
 14. Closing a handle never stops another from working, or changes what it allows.
 15. Closing stays quick, however many descendants the handle has.
+16. No mod can keep another's closed handles from being cleaned up. Once a closed handle has no
+    descendants on record, cleanup removes it within three steps for each handle that the whole
+    kernel then had on record.
 
 ## Other rules
 - Revoking a handle includes the handle itself, and all of them stop working as soon as it starts.

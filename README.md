@@ -174,7 +174,9 @@ nothing.
 - Tasks are cooperative: the kernel can't stop a mod whose code loops forever or panics.
 - Quotas don't cover a mod's own memory or time, only what the kernel keeps for it.
 - Room that waits for cleanup comes back only as the game takes steps. Revocations finish in order,
-  so another mod's large revocation can delay it.
+  so another mod's large revocation can delay it. Closed handles wait their turn too. Once one has
+  no descendants on record, it goes within three steps for each handle that the whole kernel then
+  had on record, whatever any mod does afterward.
 - A `Handle`, `ObjectId` or `Revocation` means something only to the kernel that made it. Another
   kernel doesn't detect it, and may take it for one of its own. **If your game starts a new kernel
   for each level, drop the old handles, objects and revocations,** including those that mods keep.

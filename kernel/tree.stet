@@ -51,6 +51,7 @@ pub type Tree<T: Plain> {
   nodes: Pool<Node<T>>,
   tables: List<Table<T>> = [],
   first_spent: Id<Node<T>>? = none,
+  last_spent: Id<Node<T>>? = none,  // Nodes join a list at the front, so this has waited longest.
   spans: Spans = Spans.new(),
   pending: Deque<Target<T>>,
   walk: Walk<T>? = none,
@@ -244,7 +245,8 @@ pub fn Tree.close(edit self, id: Id<Node<T>>, may_forget: Bool = true) -> ignora
 }
 
 // Removes one spent node, if there is one, and returns its holder. That may leave its parent spent,
-// so a long line of closed handles goes one call at a time.
+// so a long line of closed handles goes one call at a time. They go in the order that they became
+// spent, so nothing that a mod does later can delay one.
 pub fn Tree.forget_one(edit self) -> ignorable ModId? {
   proved require @is_valid()
   claim @is_valid() and @follows(old self) and @same_handles(old self)
@@ -252,12 +254,12 @@ pub fn Tree.forget_one(edit self) -> ignorable ModId? {
   claim @has_moved_node(old self, result, none)
   claim Tree.remove_leaf.calls.size <= 1
 
-  id = try @first_spent
-  prove @first_in(none) == id and @record(id)?.state == :spent
+  id = try @last_spent
+  prove @listing(id) is some(listing) and listing.list is none and @record(id)?.state == :spent
   @remove_leaf(id).holder
 }
 
-pub fn Tree.is_idle(self) -> Bool { @first_spent is none and @pending.is_empty() }
+pub fn Tree.is_idle(self) -> Bool { @last_spent is none and @pending.is_empty() }
 
 // The handles that this mod can use, newest first.
 pub fn Tree.table(self, holder: ModId) -> List<Key<Node<T>>> {
@@ -479,7 +481,11 @@ fn Tree.join_list(edit self, id: Id<Node<T>>) {
   prove (old self).listing(id) is some(listing) and next == (old self).first_in(listing.list)
   @nodes.at(id).previous_in_list = none
   @nodes.at(id).next_in_list = next
-  if next is some(other) { @nodes.at(other).previous_in_list = id }
+  if next is some(other) {
+    @nodes.at(other).previous_in_list = id
+  } else if @nodes.at(id).state == :spent {
+    @last_spent = id
+  }
 }
 
 fn Tree.leave_list(edit self, id: Id<Node<T>>) {
@@ -488,6 +494,7 @@ fn Tree.leave_list(edit self, id: Id<Node<T>>) {
 
   previous = @nodes.at(id).previous_in_list
   next = @nodes.at(id).next_in_list
+  if @last_spent == id { @last_spent = previous }
   if next is some(other) { @nodes.at(other).previous_in_list = previous }
   if previous is some(other) {
     @nodes.at(other).next_in_list = next

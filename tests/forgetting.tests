@@ -1,4 +1,4 @@
-// A handle that's closed after it was only sent on is forgotten.
+// A closed handle is forgotten once the only one on record that was made from it was sent.
 import revocable { Area, Handle, Kernel, ModId, Quota, host }
 import ./helpers { finish_cleanup }
 
@@ -149,7 +149,7 @@ test "two mods with room for four handles pass one a million times" {
   expect not scene.kernel.holds(bo, newest) and scene.kernel.holds(ann, scene.a)
 }
 
-test "a handle that was sent twice stays, even once only one of those is left" {
+test "cleanup forgets a handle that was sent twice, once only one of those is left" {
   var scene = Scene.new()
   c = scene.kernel.duplicate(ann, scene.a)
   received = List.filled_by(2, _ => scene.pass(c, ann, bo))
@@ -157,17 +157,24 @@ test "a handle that was sent twice stays, even once only one of those is left" {
   expect scene.count(ann) == 3
 
   first = each(0, 1)
+  other = received[1 - first]
   scene.kernel.close(bo, received[first])
-  _ = finish_cleanup(edit scene.kernel)
   expect scene.count(ann) == 3
-  expect scene.rest_of_history(bo, received[1 - first]) == "copied by Ann, sent by Ann to Bo"
+  expect scene.rest_of_history(bo, other) == "copied by Ann, sent by Ann to Bo"
 
-  scene.kernel.close(bo, received[1 - first])
   _ = finish_cleanup(edit scene.kernel)
-  expect scene.count(ann) == 2
+  expect scene.count(ann) == 2 and scene.rest_of_history(bo, other) == "sent by Ann to Bo"
+
+  if each(true, false) {
+    scene.kernel.close(bo, other)
+  } else {
+    _ = scene.kernel.revoke(ann, scene.a)
+  }
+
+  expect not scene.kernel.holds(bo, other) and scene.count(ann) == 2
 }
 
-test "a handle that was only copied stays, even once the copy is forgotten" {
+test "cleanup forgets a handle that was only copied, once the copy is forgotten" {
   var scene = Scene.new()
   c = scene.kernel.duplicate(ann, scene.a)
   d = scene.kernel.duplicate(ann, c)
@@ -177,9 +184,10 @@ test "a handle that was only copied stays, even once the copy is forgotten" {
   b = scene.pass(d, ann, bo)
   scene.kernel.close(ann, d)
   expect scene.count(ann) == 3
-  _ = finish_cleanup(edit scene.kernel)
-  expect scene.count(ann) == 3
   expect scene.rest_of_history(bo, b) == "copied by Ann, sent by Ann to Bo"
+
+  _ = finish_cleanup(edit scene.kernel)
+  expect scene.count(ann) == 2 and scene.rest_of_history(bo, b) == "sent by Ann to Bo"
 }
 
 test "a handle is forgotten while the one that was sent is being revoked" {
@@ -213,23 +221,22 @@ test "the host's handles stay" {
   expect scene.rest_of_history(bo, b) == "sent by Ann to host, sent by host to Bo"
 }
 
-test "a handle stays if its own mod has received the one that was sent" {
+test "a handle is forgotten though its own mod has received the one that was sent" {
   var scene = Scene.new()
   c = scene.kernel.duplicate(ann, scene.a)
   returned = scene.pass(c, ann, ann)
   scene.kernel.close(ann, c)
-  expect scene.count(ann) == 4
-  expect scene.rest_of_history(ann, returned) == "copied by Ann, sent by Ann to Ann"
+  expect scene.count(ann) == 3
+  expect scene.rest_of_history(ann, returned) == "sent by Ann to Ann"
 }
 
-test "a handle stays if it's closed only after it has come back" {
+test "a handle is forgotten though it's closed only after it has come back" {
   var scene = Scene.new()
   late = scene.pass(scene.pass(scene.a, ann, bo), bo, ann)
   returned = scene.give_away(scene.pass(late, ann, bo), bo, ann)
   scene.kernel.close(ann, late)
-  expect [ann, bo].map(mod => scene.count(mod)) == [4, 2]
-  expect scene.rest_of_history(ann, returned)
-    == "sent by Ann to Bo, sent by Bo to Ann, sent by Ann to Ann"
+  expect [ann, bo].map(mod => scene.count(mod)) == [3, 2]
+  expect scene.rest_of_history(ann, returned) == "sent by Ann to Bo, sent by Bo to Ann"
 }
 
 test "a handle is forgotten once the one made from it has been" {
@@ -238,4 +245,92 @@ test "a handle is forgotten once the one made from it has been" {
   b = scene.give_away(scene.kernel.duplicate(ann, c), ann, bo)
   scene.kernel.close(ann, c)
   expect scene.count(ann) == 2 and scene.rest_of_history(bo, b) == "sent by Ann to Bo"
+}
+
+// Ann's newest handle has been to Bo and back many times, and takes no more room for that.
+fn Scene.expect_one_exchange_on_record(edit self, newest: Handle) {
+  expect [ann, bo].map(mod => @count(mod)) == [3, 2]
+  expect @rest_of_history(ann, newest) == "sent by Ann to Bo, sent by Bo to Ann"
+  _ = @kernel.unload(bo)
+  expect not @kernel.holds(ann, newest)
+}
+
+test "a mod that closes a handle only after it has come back needs no cleanup" {
+  set_time_limit(120s)
+  var scene = Scene.new(), newest = scene.a
+  for mod in [ann, bo] { scene.kernel.set_quota(mod, Quota { handles: 4 }) }
+  for _ in 0..1_000_000 {
+    returned = scene.give_away(scene.pass(newest, ann, bo), bo, ann)
+    scene.kernel.close(ann, newest)
+    newest = returned
+  }
+
+  scene.expect_one_exchange_on_record(newest)
+}
+
+test "a mod can lend a copy and revoke it in each of its turns with a plot" {
+  var scene = Scene.new(), newest = scene.a
+  for mod in [ann, bo] { scene.kernel.set_quota(mod, Quota { handles: 5 }) }
+  for _ in 0..100_000 {
+    lent = scene.kernel.duplicate(ann, newest)
+    _ = scene.pass(lent, ann, cy)
+    _ = scene.kernel.revoke(ann, lent)
+    newest = scene.give_away(scene.give_away(newest, ann, bo), bo, ann)
+    _ = finish_cleanup(edit scene.kernel)
+  }
+
+  scene.expect_one_exchange_on_record(newest)
+}
+
+test "a mod can send a wrapper in each of its turns with a plot, and close the plot first" {
+  var scene = Scene.new(), newest = scene.a
+  for mod in [ann, bo] { scene.kernel.set_quota(mod, Quota { handles: 5 }) }
+  for _ in 0..100_000 {
+    wrapper = scene.kernel.wrap(ann, newest, :read_write)
+    scene.send(ann, wrapper)
+    for handle in [newest, wrapper] { scene.kernel.close(ann, handle) }
+    newest = scene.give_away(scene.receive(bo), bo, ann)
+    _ = finish_cleanup(edit scene.kernel)
+  }
+
+  scene.expect_one_exchange_on_record(newest)
+}
+
+// Ann closes `a` and a line of a million copies of it. Bo gets one that was sent from the last.
+fn Scene.give_away_a_long_line(edit self) -> Handle {
+  var newest = @a
+  for _ in 0..1_000_000 {
+    next = @kernel.duplicate(ann, newest)
+    @kernel.close(ann, newest)
+    newest = next
+  }
+
+  b = @pass(newest, ann, bo)
+  @kernel.close(ann, newest)
+  expect @count(ann) == 1_000_001
+  b
+}
+
+test "cleanup forgets a line of a million closed copies, once the last has been sent on" {
+  set_time_limit(120s)
+  var scene = Scene.new()
+  b = scene.give_away_a_long_line()
+  _ = scene.kernel.clean_up(3_000_000, _ => panic("nothing is destroyed"))
+  expect scene.kernel.is_idle() and scene.count(ann) == 2
+  expect scene.rest_of_history(bo, b) == "sent by Ann to Bo"
+
+  _ = scene.kernel.unload(ann)
+  expect not scene.kernel.holds(bo, b)
+}
+
+test "unloading a mod cuts off a line of its copies that cleanup has begun to forget" {
+  set_time_limit(120s)
+  var scene = Scene.new()
+  b = scene.give_away_a_long_line()
+  expect scene.kernel.clean_up(1000, _ => panic("nothing is destroyed")) == 1000
+  _ = scene.kernel.unload(ann)
+  expect not scene.kernel.holds(bo, b)
+
+  _ = scene.kernel.clean_up(3_000_000, _ => panic("nothing is destroyed"))
+  expect scene.kernel.is_idle() and [ann, bo].map(mod => scene.count(mod)) == [0, 1]
 }

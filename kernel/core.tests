@@ -189,6 +189,70 @@ test "a ring of any size takes no more after many rounds than after ten" {
   expect_ring_stays_small(each(2..=20), each(true, false), 500)
 }
 
+// Copies, wraps and lends the plot, sends on the newest handle, and takes back what it lent.
+// Returns the handles that the mod has yet to close.
+fn Kernel.pass_on(
+  edit self,
+  edit rng: Rng,
+  mod: ModId,
+  line: Handle,
+  plot: Handle,
+) -> List<Handle> {
+  var own: List<Handle> = [plot], lent = List<Handle>()
+  for _ in 0..rng.below(5) {
+    newest = own[own.size - 1]
+    match rng.below(3) {
+      0 => own.push(@duplicate(mod, newest))
+      1 => own.push(@wrap(mod, newest, :read_write))
+      else => lent.push(@duplicate(mod, newest))
+    }
+  }
+
+  @send(mod, line, "", own.last_items(1) + lent)
+  for handle in lent { _ = @revoke(mod, handle) }
+  own
+}
+
+data Closing { turn: Int, mod: ModId, handle: Handle }
+
+// Each mod has its own way to pass the plot on, and closes each handle up to two laps later.
+test "however mods take turns with a plot, many laps take no more than ten" (seed: u32) {
+  var rng = random.new(seed), kernel = Kernel.new(1, 1), closings = List<Closing>()
+  mods = List.filled_by(rng.between(1, 4), _ => kernel.load("mod"))
+  channel = kernel.create_channel(host)
+  lines = mods.map(mod => kernel.grant(channel, mod))
+  habits = mods.map(_ => u32(rng.below(1 << 32)))
+  var plot = kernel.grant(kernel.create_region(Area { x: 0, y: 0, width: 1, height: 1 }), mods[0])
+  var early: (Size, List<Usage>)? = none
+  for turn in 0..100 * mods.size {
+    (at, next) = (turn % mods.size, (turn + 1) % mods.size)
+    var habit = random.new(habits[at])
+    for handle in kernel.pass_on(edit habit, mods[at], lines[at], plot) {
+      closing = Closing { turn: turn + habit.below(2 * mods.size + 1), mod: mods[at], handle }
+      closings.insert(habit.below(2) * closings.size, closing)
+    }
+
+    message = kernel.receive(mods[next], lines[next]) else panic("it was sent")
+    plot = message.handles[0] else panic("it wasn't revoked")
+    for closing in closings {
+      if closing.turn == turn { kernel.close(closing.mod, closing.handle) }
+    }
+
+    closings.retain(closing => closing.turn > turn)
+    _ = kernel.reclaim_channels()
+    if turn == 10 * mods.size {
+      early = (kernel.memory().tree.nodes, mods.map(mod => kernel.peak_usage(mod)))
+    }
+  }
+
+  // How many blocks the spans fill depends on where they happen to have been split.
+  TreeFootprint { nodes, spans, .. } = kernel.memory().tree
+  expect (nodes, mods.map(mod => kernel.peak_usage(mod))) == early and spans <= 2 * nodes
+
+  _ = kernel.unload(mods[rng.below(mods.size)])
+  expect kernel.history(mods[0], plot) fails :not_held
+}
+
 // Makes some calls, and then closes most of the mod's handles. The same seed makes much the same
 // calls, so a mod can keep up whatever habit does the most harm.
 fn Kernel.follow_habit(edit self, seed: u32, mod: ModId, line: Handle) {

@@ -230,14 +230,20 @@ pub fn tree_footprint<T: Plain>(tree: Tree<T>) -> TreeFootprint {
 
 pub fn count_on_record<T: Plain>(tree: Tree<T>) -> Size { tree.nodes.size }
 
-// The closed handles that cleanup ought to remove. This goes by the nodes' parents, and not by the
-// tree's own list of them.
+// The closed handles that cleanup ought to remove or forget, if none is the host's. This goes by the
+// nodes' parents, and not by the tree's own list of them.
 pub fn owed_removals<T: Plain>(tree: Tree<T>) -> List<Key<Node<T>>> {
   ids = used_ids(tree.nodes)
   ids
     .filter(id => {
-      if tree.nodes.at(id).state is :held | :in_message { return false }
-      not ids.any(other => tree.nodes.at(other).parent == id)
+      Node { state, holder, .. } = tree.nodes.at(id)
+      if state is :held | :in_message { return false }
+      match ids.filter(other => tree.nodes.at(other).parent == id) {
+        [] => true
+        [only] => tree.nodes.at(only).origin == :sent
+          and tree.history(id).count(passing => passing.receiver == holder) > 1
+        else => false
+      }
     })
     .map(id => tree.nodes.key(id))
 }

@@ -2,8 +2,8 @@
 // frames and a few steps of cleanup in between.
 import random { Rng }
 import revocable {
-  Area, Handle, Job, Kernel, Kind, Message, ModId, ObjectId, Quota, Refusal, Rights, Schedule, Task,
-  Usage, host,
+  Area, Handle, Job, Kernel, Kind, Message, ModId, ObjectId, Passing, Quota, Refusal, Rights,
+  Schedule, Task, Usage, host,
 }
 import ./helpers { farm, skip_frames, small_kernel }
 import ./plain { Call, PlainKernel, Reply, Thing }
@@ -94,13 +94,37 @@ fn Game.compare_usage(edit self) {
   }
 }
 
+// Cleanup shortens histories, so while it's half finished, one may be anywhere between what it
+// would be with none of it and with all of it.
+fn Game.compare_histories(self) {
+  var cleaned = copy @plain
+  if @is_half_cleaned { cleaned.clean_up() }
+  for mod in @mods {
+    for at in @plain.table(mod) {
+      history = @real.history(mod, @handle(at))
+      expect abridges(history, @plain.history(at)) and abridges(cleaned.history(at), history)
+    }
+  }
+}
+
+// Whether the short history is the long one, with any number of its entries forgotten.
+fn abridges(short: [Passing], long: [Passing]) -> Bool {
+  var kept = List<Passing>()
+  for passing in long {
+    entry = Passing { ..passing, giver: kept.last()?.receiver }
+    if short.get(kept.size) == entry { kept.push(entry) }
+  }
+
+  kept == short
+}
+
 fn Game.compare(edit self) {
+  @compare_histories()
   for mod in @mods {
     expected = @plain.table(mod)
     listed = @real.table(mod)
     expect listed.size == expected.size and expected.all(at => listed.has(@handle(at)))
     for at in expected {
-      expect @real.history(mod, @handle(at)) == @plain.history(at)
       info = @real.inspect(mod, @handle(at))
       entry = @plain.entries[at]
       expect info.rights == entry.rights and info.area == entry.area

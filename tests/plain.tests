@@ -166,7 +166,7 @@ pub fn PlainKernel.unload(edit self, mod: ModId) {
   @empty_destroyed_channels()
 }
 
-// Forgets all but the handles that work, their ancestors and their objects.
+// Keeps only the handles that work, their objects, and the ancestors that can't be forgotten.
 pub fn PlainKernel.clean_up(edit self) {
   for edit entry in @entries { entry.is_on_record = entry.is_alive }
   for at in reverse 0..@entries.size {
@@ -175,6 +175,8 @@ pub fn PlainKernel.clean_up(edit self) {
     }
   }
 
+  for at in reverse 0..@entries.size { @forget_if_due(at) }
+
   for object in @makers.keys() {
     if not @exists(object) { _ = @makers.swap_remove(object) }
   }
@@ -182,10 +184,16 @@ pub fn PlainKernel.clean_up(edit self) {
   @dead_letters.clear()
 }
 
-// Does just the cleanup of the branches below a handle in which nothing works.
+// Does just the cleanup that can leave a handle with nothing made from it but one that was sent. It
+// removes the branches in which nothing works, and forgets the copies and wrappers that it can.
 pub fn PlainKernel.clean_up_below(edit self, at: Int) {
   for child in @made_from(at) {
-    if not @leads_to_life(child) { @entries[child].is_on_record = false }
+    if not @leads_to_life(child) {
+      @entries[child].is_on_record = false
+    } else if not @entries[child].is_alive and @entries[child].origin != :sent {
+      @clean_up_below(child)
+      @forget_if_due(child)
+    }
   }
 }
 
@@ -285,17 +293,22 @@ fn PlainKernel.add_child(edit self, parent: Int, origin: Origin, entry: Entry) -
 }
 
 fn PlainKernel.close(edit self, at: Int) {
-  is_forgotten = @should_forget(at)
   @entries[at].is_alive = false
-  @entries[at].is_on_record = not is_forgotten and not @made_from(at).is_empty()
-  @entries[at].is_forgotten = is_forgotten
+  @entries[at].is_on_record = not @made_from(at).is_empty()
+  @forget_if_due(at)
+}
+
+fn PlainKernel.forget_if_due(edit self, at: Int) {
+  if @entries[at].is_alive or not @entries[at].is_on_record or not @should_forget(at) { return }
+  @entries[at].is_on_record = false
+  @entries[at].is_forgotten = true
 }
 
 fn PlainKernel.should_forget(self, at: Int) -> Bool {
   [only] = @made_from(at) else return false
   Entry { holder, origin, .. } = @entries[at]
   if origin == :created or holder == host { return false }
-  if @entries[only].origin != :sent or @entries[only].holder == holder { return false }
+  if @entries[only].origin != :sent { return false }
 
   // The history has to go on showing each mod that the handle came through.
   @history(at).count(passing => passing.receiver == holder) > 1

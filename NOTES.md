@@ -1,16 +1,7 @@
 # Notes
 
 ## Open questions about the spec
-- **Is it all right that a mod's first handle in a history is never forgotten?** The ticket "Forget a
-  handle that's sent on and closed" makes no exception for it, but rule 2 needs one. If Ann sends to
-  Bo, and he sends to Cy and closes his handle, it's the only record that Cy's came through Bo. So
-  it stays, counts and shows in histories as before. That's one handle for each mod in a history,
-  however long they pass it around. It stays even if all that's below it has been revoked, until
-  cleanup removes those, since closing can't search them and stay quick.
-- **Should a handle be forgotten if it's closed only after it has come back?** If Ann sends to Bo, he
-  sends back and closes, and she receives before she closes, then hers has only one that the same
-  mod received. That ticket says that it stays, so it does, and a mod that always closes so late
-  takes one more handle in each round.
+None.
 
 ## Rules that must always hold
 1. Once a revocation has finished, no handle that descends from the revoked one works, even if it
@@ -32,13 +23,14 @@
     objects, messages and revocations grow without bound, even if cleanup never runs.
 12. With no limits set, nothing is refused or dropped for quota. Quotas never hinder closing,
     revoking, unloading or cleanup, and receiving is never refused for quota.
-13. Mods that pass one handle among themselves, each closing it after sending it and before it comes
-    back, take no more quota or memory after a million rounds than after ten.
+13. Mods that pass one handle among themselves, each closing it after sending it, take no more quota
+    or memory after a million exchanges than after ten. While cleanup keeps up, that's also so if
+    they wrap it, or lend it and take it back.
 14. Closing a handle never stops another from working, or changes what it allows.
 15. Closing stays quick, however many descendants the handle has.
 16. No mod can keep another's closed handles from being cleaned up. Once a closed handle has no
     descendants on record, cleanup removes it within three steps for each handle that the whole
-    kernel then had on record.
+    kernel then had on record. The same goes once it can be forgotten, unless it has been cut off.
 
 ## Other rules
 - Revoking a handle includes the handle itself, and all of them stop working as soon as it starts.
@@ -54,8 +46,11 @@
   it or setting a quota doesn't reset it, and a grant never shows in the giver's.
 - An unloaded mod's quota reads back as it was last set, and the host's as no limits. Asking for the
   usage, peak or quota of an id that was never loaded panics, as asking for its name does.
-- A handle that's copied and closed again and again is never forgotten, so it takes more memory and
-  more of a quota each time.
+- A handle that's copied and closed again and again takes more memory and more of a quota each time,
+  until the newest copy is closed too.
+- If mods that take turns keep many handles open at once, the index for revocations can take a
+  further small block after the tenth exchange. The handles on record bound it, and it's the one
+  exception to rule 13.
 - Once a handle is forgotten, the one that was sent from it counts as made directly from the one
   before. While it's in a message, it still counts against the mod that really sent it.
 - A handle that's closed, revoked or another mod's is refused in the same way, with `:not_held`.

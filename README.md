@@ -68,7 +68,7 @@ The kernel keeps three counts for each mod, and for the host.
 
 | Count | What counts, and for how long |
 |-|-|
-| `handles` | A handle counts against its holder, or its sender while it's in a message. One that's closed stops counting at once if it has no descendants, or if it's forgotten (see below). Any other that's closed or revoked counts until cleanup removes it, and a closed one stays for as long as it has descendants |
+| `handles` | A handle counts against its holder, or its sender while it's in a message. One that's closed stops counting at once if it has no descendants, or if it can be forgotten (see below). Any other that's closed stays until one of those is so. That one, or one that's revoked, counts until cleanup removes it |
 | `objects` | An object counts against its maker until cleanup reports it destroyed, whoever holds it |
 | `mail` | A message counts against its sender until it's received or wholly discarded. It costs its body's length, plus 64, plus 64 for each handle that was sent in it |
 
@@ -95,14 +95,18 @@ the message's `dropped` says how many there were. A mod's own handles already co
 
 ### A handle that's sent on and closed
 
-When a mod closes a handle that it has only sent on, the kernel forgets it. "Only sent on" means
-that just one handle still on record was made directly from it, and that one is in a message or was
-received by someone else. This is judged once, at the close. So mods that take turns with a handle,
-each closing it after sending it, take no more room after a million rounds than after ten.
+The kernel forgets a closed handle that has only been sent on. "Only sent on" means that just one
+handle on record counts as made directly from it, and that one was sent, whoever received it. If
+that's so at the close, it goes at once. If it becomes so later, because the others have gone or a
+copy in between has been forgotten, it counts until cleanup forgets it.
 
-A forgotten handle stops counting at once, with no cleanup, and drops out of every history. The
-entry after it is still a send to the same receiver, and takes over the forgotten entry's giver. So
-a history may leave out a copy or a wrapper, or show a mod sending to itself. The handle that was
+So mods that take turns with a handle, each closing it after sending it, take no more room after a
+million exchanges than after ten. While cleanup keeps up, that's also so if they wrap it, or lend it
+and take it back.
+
+A forgotten handle stops counting, and drops out of every history. The entry after it is still a
+send to the same receiver, and takes over the forgotten entry's giver. So a history may leave out a
+copy or a wrapper, or show a mod sending to itself, and cleanup may shorten it. The handle that was
 sent allows what it did, and is cut off by the same revocations and unloadings.
 
 These stay on record, and count, for as long as they have descendants:
@@ -110,9 +114,9 @@ These stay on record, and count, for as long as they have descendants:
 - The host's handles.
 - A mod's first handle in a history. It's how unloading that mod finds what it passed on, so a
   history always names every mod that the handle came through. Allow one for it in a quota.
-- A closed handle from which several on record were made directly, or whose only one is a copy, a
-  wrapper or one that the same mod received. So a mod should close its handle before it receives
-  that one back.
+
+A closed handle also stays while several on record count as made directly from it, or its only one
+is a copy or a wrapper.
 
 ### Getting room back from a helper that never reads
 
@@ -176,7 +180,8 @@ nothing.
 - Room that waits for cleanup comes back only as the game takes steps. Revocations finish in order,
   so another mod's large revocation can delay it. Closed handles wait their turn too. Once one has
   no descendants on record, it goes within three steps for each handle that the whole kernel then
-  had on record, whatever any mod does afterward.
+  had on record, whatever any mod does afterward. The same goes once it can be forgotten, unless it
+  has been cut off.
 - A `Handle`, `ObjectId` or `Revocation` means something only to the kernel that made it. Another
   kernel doesn't detect it, and may take it for one of its own. **If your game starts a new kernel
   for each level, drop the old handles, objects and revocations,** including those that mods keep.
@@ -212,6 +217,8 @@ Proved, for every call that returns:
   - It has no descendants on record. A revoked one is on record until cleanup removes it, and a
     closed one may be too.
   - It was only sent on, and is neither the host's nor its mod's first in its history.
+
+  Once the kernel is idle, no closed handle of either kind is on record, whenever it became so.
 - **Copying.** A handle that doesn't work for a mod can't be copied, wrapped, sent or used by it,
   and the host can't grant one. If it was revoked in a message, it arrives as `none`.
 - **Finishing.** Once `has_finished` is true, all the handles that the revocation cut off have been
@@ -264,7 +271,8 @@ Only tested:
 - Which mod gets a turn in a frame, when a waiting one wakes, and when a timer ticks.
 - That later messages reuse the memory of one that's received or discarded.
 - That a call is refused with the right `Refusal`, which names the right count.
-- The peaks, the number in `dropped`, and when a closed handle that stayed on record stops counting.
+- The peaks, and the number in `dropped`.
+- How many steps a closed handle waits for cleanup, and so that no mod can keep another's waiting.
 - That the counts bound the kernel's memory, including what it keeps for revocations, and that
   passing a handle around takes no more memory after a million rounds than after ten.
 - That checking a handle doesn't read its whole history, that closing one doesn't visit its
@@ -274,4 +282,5 @@ Only tested:
 
 tests/model.tests has several mods make random calls between cleanup steps, and compares the results
 with those of a slow and obvious kernel. It does so with quotas too, and then also compares each
-mod's usage and peaks after every call.
+mod's usage and peaks after every call. While a cleanup is half finished, it only checks that a
+history lies between what it would be with none of that cleanup and with all of it.

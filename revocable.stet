@@ -33,7 +33,7 @@ pub type Fault = core.Fault
 pub type ModId = tree.ModId
 
 // The game's own table, where regions start. It can't be unloaded.
-pub const host: ModId = core.host
+pub const host: ModId = tree.host
 
 // Names an entry in one mod's table, and means nothing in another's. Use it only with the kernel
 // that it came from.

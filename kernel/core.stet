@@ -8,7 +8,7 @@ import ./pool { Id, Key, slot_count }
 import ./quotas { Ledger, Quota, Usage, one_handle, one_object, postage }
 import ./task { HandleInfo, Task }
 import ./timers { Schedule, Timer }
-import ./tree { ModId, Node, Origin, Passing, Removed, Revocation, Tree, lineage_ends_with }
+import ./tree { ModId, Node, Origin, Passing, Removed, Revocation, Tree, host, lineage_ends_with }
 
 type Access { object: Id<Object>, permit: Permit }
 pub type Handle { key: Key<Node<Access>> }
@@ -134,12 +134,12 @@ pub Core is Task {
     }
 
     claim if succeeds {
-      @ledger.has_added(old @ledger, @caller, -Int((old self).goes_at_close(handle)), 0, 0)
+      @ledger.has_added(old @ledger, @caller, -Int(not (old @tree).must_stay(handle.key.id)), 0, 0)
     }
 
     id = @find(handle)
     @objects.drop_handle(@tree.access(id).object)
-    if @tree.close(id, may_forget: @caller != host) { @ledger.refund(@caller, one_handle) }
+    if @tree.close(id) { @ledger.refund(@caller, one_handle) }
     proof count_after_change(old @tree, @tree, id)
   }
 

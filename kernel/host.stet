@@ -1,9 +1,6 @@
 // What only the game can do. It keeps the Kernel, and lends each mod just a Task.
 part of core
 
-// The game's own table, where regions start. It can't be unloaded.
-pub const host: ModId = 0
-
 pub unique type Kernel { core: Core, names: List<Text>, schedule: List<Scheduled> = [] }
   // `task`, `run_as` and `run_frame` lend the Core, whose own methods keep these rules.
   claim every method except [task, run_as, run_frame] { @core.tree.follows(old @core.tree) }
@@ -196,7 +193,7 @@ pub fn Kernel.table(self, mod: ModId) -> List<Handle> {
 }
 
 // Who passed one of a mod's handles to whom, starting with the creation of its object. It leaves
-// out the handles that were forgotten when they were closed.
+// out the handles that were forgotten.
 pub fn Kernel.history(self, mod: ModId, handle: Handle) -> List<Passing> fails Refusal {
   @core.tree.history(@core.tree.find(mod, handle.key) else fail :not_held)
 }
@@ -223,6 +220,7 @@ pub fn Kernel.has_finished(self, revocation: Revocation) -> Bool {
 
 // Whether there's no cleanup left to do.
 pub fn Kernel.is_idle(self) -> Bool {
+  claim if result { @core.tree.is_tidy() }
   claim if result {
     every object: ObjectId { @core.objects.stage(object) != :destroyed }
   }
@@ -242,7 +240,7 @@ pub fn Kernel.step(edit self) -> Destroyed? {
 
   // It always gets on with the cleanup, and never does more than a little of it.
   claim (old self).is_idle() or @core.is_ahead_of(old @core)
-  claim Tree.remove_leaf.calls.size <= 3
+  claim Tree.remove_leaf.calls.size + Tree.splice_out.calls.size <= 3
   claim Mail.discard_piece.calls.size <= 1
     and Mail.pop.calls.size == 0
     and Objects.reclaim_one.calls.size <= 1
@@ -266,7 +264,7 @@ fn Core.advance_revocation(edit self) {
 
 fn Core.forget_one(edit self) {
   claim @ledger.only_charges(old @ledger, none)
-  claim Tree.remove_leaf.calls.size <= 1
+  claim Tree.remove_leaf.calls.size + Tree.splice_out.calls.size <= 1
   claim if (old @tree).has_spent() { @is_ahead_of(old self) } else { identical(self, old self) }
   claim @tree.same_standings(old @tree, none)
 
@@ -302,6 +300,7 @@ pub fn Kernel.clean_up(edit self, budget: Size, on_destroyed: fn(Destroyed)) -> 
   claim @core.keeps_tables(old @core) and @core.ledger.only_charges(old @core.ledger, none)
   claim Kernel.step.calls.size == result
   claim never uses Tree.remove_leaf except [Kernel.step, on_destroyed]
+  claim never uses Tree.splice_out except [Kernel.step, on_destroyed]
   claim never uses Objects.reclaim_one except [Kernel.step, on_destroyed]
   claim result == 0 or @core.is_ahead_of(old @core)
   claim after Kernel.step returned some(destroyed) { report(destroyed) called }

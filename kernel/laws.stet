@@ -132,11 +132,12 @@ pub fn destroyed_at_most_once(edit kernel: Kernel, moves: [Move]) -> List<Object
   play(edit kernel, moves)
 }
 
-// The cleanup always comes to an end. By then each revocation has finished, and each object that
-// has no handle has been reported.
+// The cleanup always comes to an end. By then each revocation has finished, each object that has no
+// handle has been reported, and each closed handle that can go has gone.
 pub fn finish_cleanup(edit kernel: Kernel) {
   claim terminates
   claim kernel.core.keeps_tables(old kernel.core)
+  claim kernel.core.tree.is_tidy()
   claim every revocation: Revocation {
     if kernel.core.tree.target_of(revocation) is not none { kernel.has_finished(revocation) }
   }

@@ -78,13 +78,6 @@ spec fn Core.is_sent_copy(self, before: Core, child: Handle, source: Key<Node<Ac
     and now.lineage == was.lineage.with_handle(child.key, before.caller)
 }
 
-// Whether closing the handle would stop it from counting at once.
-spec fn Core.goes_at_close(self, handle: Handle) -> Bool {
-  id = handle.key.id
-  @tree.is_leaf(id)
-    or (@caller != host and @tree.was_only_sent_on(id) and @tree.has_come_before(id))
-}
-
 // The handle is the only one to a new object, and can read and write it.
 spec fn Core.has_created(self, before: Core, handle: Handle, kind: Kind) -> Bool {
   access = @access(handle) else return false

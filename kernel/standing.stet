@@ -41,17 +41,31 @@ pub spec fn Tree.is_usable(self, id: Id<Node<T>>) -> Bool {
   @record(id)?.state == :held and not @is_cut_off(id)
 }
 
-// Just one handle on record was made directly from this one, and it's in a message or was received
-// by someone else.
-pub spec fn Tree.was_only_sent_on(self, id: Id<Node<T>>) -> Bool {
+// Whether the handle has to stay on record even if it's closed.
+pub spec fn Tree.must_stay(self, id: Id<Node<T>>) -> Bool {
+  not @is_leaf(id) and not @can_be_forgotten(id)
+}
+
+// No closed handle is on record that needn't be.
+pub spec fn Tree.is_tidy(self) -> Bool {
+  every id: Id<Node<T>> {
+    if @record(id)?.state is some(:closed | :spent) { @must_stay(id) }
+  }
+}
+
+spec fn Tree.can_be_forgotten(self, id: Id<Node<T>>) -> Bool {
+  @was_only_sent_on(id) and @holder_at(id) != host and @has_come_before(id)
+}
+
+// Just one handle on record counts as made directly from this one, and it was sent.
+spec fn Tree.was_only_sent_on(self, id: Id<Node<T>>) -> Bool {
   any child: Id<Node<T>> {
-    @is_only_child(child, id)
-      and (@record(child)?.state == :in_message or @holder_at(child) != @holder_at(id))
+    @is_only_child(child, id) and @record(child)?.origin == :sent
   }
 }
 
 // Whether the handle's holder also had one of its ancestors.
-pub spec fn Tree.has_come_before(self, id: Id<Node<T>>) -> Bool {
+spec fn Tree.has_come_before(self, id: Id<Node<T>>) -> Bool {
   @record(id) is some(record) and @lineage_below(record.parent).mods.has(record.holder)
 }
 

@@ -42,6 +42,7 @@ pub trait Task {
 
   // Gives up one handle. Its descendants go on working. If it was only sent on, and isn't this
   // mod's first in its history, it's forgotten: it stops counting, and drops out of every history.
+  // If that only becomes so later, cleanup forgets it.
   close(edit self, handle: Handle) fails Refusal
 
   // Stops the handle and all its descendants from working. Cleanup steps then remove them.

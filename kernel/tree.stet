@@ -4,16 +4,19 @@
 // holder's table, which is a list threaded through the nodes. T is what a handle gives access to.
 //
 // A closed handle stays in the tree while it has descendants. Otherwise a mod could hide what it
-// had passed on by closing its own handle. The exception is one that was only sent on, by a mod
-// that also has a node above it. That one is spliced out, and otherwise only leaves are ever
+// had passed on by closing its own handle. The exception is one whose only child was sent, and
+// whose mod also has a node above it. That one is spliced out, and otherwise only leaves are ever
 // removed.
-part revocation, standing, proofs/links, proofs/lineage, proofs/cutoff, proofs/holders
+part revocation, standing, proofs/links, proofs/lineage, proofs/cutoff, proofs/spent, proofs/holders
 
 import ./pool { Id, Key, Pool, slot_count }
 import ./proofs/notes { Ages, Notes }
 import ./spans { Span, Spans }
 
 pub type ModId = distinct u32
+
+// The game's own table, where regions start. It can't be unloaded.
+pub const host: ModId = 0
 
 pub type Origin = created | copied | wrapped | sent | granted
 
@@ -23,7 +26,8 @@ pub data Passing { origin: Origin, giver: ModId?, receiver: ModId }
 // A node that has left the tree. It has no access if it was just the record of a closed handle.
 pub data Removed<T: Plain> { holder: ModId, access: T? }
 
-// A spent node is a closed one whose last descendant has gone, and that's waiting to be removed.
+// A spent node is a closed one that has since become a leaf, or can now be spliced out, and that's
+// waiting for cleanup. A closed node never gains a child, so it can't come to be needed again.
 type State = held | in_message | closed | spent
 
 pub type Node<T: Plain> {
@@ -215,21 +219,19 @@ pub fn Tree.discard(edit self, handle: Key<Node<T>>) -> Removed<T>? {
   @remove_leaf(id)
 }
 
-// Returns whether the handle's node was removed, which it is if it has no descendants, or if it may
-// be forgotten and was only sent on.
-pub fn Tree.close(edit self, id: Id<Node<T>>, may_forget: Bool = true) -> ignorable Bool {
+// Returns whether the handle's node was removed, which it is if it has no descendants, or if it can
+// be forgotten.
+pub fn Tree.close(edit self, id: Id<Node<T>>) -> ignorable Bool {
   proved require @is_valid() and @is_usable(id)
   claim @is_valid() and @follows(old self) and @only_loses(old self, id)
-  claim result
-    == ((old self).is_leaf(id)
-      or (may_forget and (old self).was_only_sent_on(id) and (old self).has_come_before(id)))
+  claim result == not (old self).must_stay(id)
   claim @has_moved_node(old self, if result { (old self).holder_at(id) } else { none }, none)
 
   proof childless_is_leaf(self, id)
   if @nodes.at(id).first_child is none {
     _ = @remove_leaf(id)
     true
-  } else if may_forget and @can_splice_out(id) {
+  } else if @can_splice_out(id) {
     @splice_out(id)
     true
   } else {
@@ -252,14 +254,23 @@ pub fn Tree.forget_one(edit self) -> ignorable ModId? {
   claim @is_valid() and @follows(old self) and @same_handles(old self)
   claim if (old self).has_spent() { @has_shrunk(old self) } else { identical(self, old self) }
   claim @has_moved_node(old self, result, none)
-  claim Tree.remove_leaf.calls.size <= 1
+  claim Tree.remove_leaf.calls.size + Tree.splice_out.calls.size <= 1
 
   id = try @last_spent
   prove @listing(id) is some(listing) and listing.list is none and @record(id)?.state == :spent
-  @remove_leaf(id).holder
+  proof childless_is_leaf(self, id)
+  holder = @nodes.at(id).holder
+  if @nodes.at(id).first_child is none { _ = @remove_leaf(id) } else { @splice_out(id) }
+  holder
 }
 
-pub fn Tree.is_idle(self) -> Bool { @last_spent is none and @pending.is_empty() }
+pub fn Tree.is_idle(self) -> Bool {
+  proved require @is_valid()
+  claim if result { @is_tidy() }
+
+  proof tidy_without_spent(self)
+  @last_spent is none and @pending.is_empty()
+}
 
 // The handles that this mod can use, newest first.
 pub fn Tree.table(self, holder: ModId) -> List<Key<Node<T>>> {
@@ -330,37 +341,22 @@ fn Tree.remove_leaf(edit self, id: Id<Node<T>>) -> Removed<T> {
   claim result.holder == (old self).holder_at(id) and @has_moved_node(old self, result.holder, none)
 
   @move_walk_off(id)
-  node = @take_leaf(id)
+  @leave_list(id)
+  node = @leave_family(id)
   if node.span is some(span) { @spans.remove(span) }
   proof removing_keeps_tree(old self, self, id)
   proof nodes_after_change(old self, self, id)
+  if node.parent is some(parent) { @queue_if_spent(parent) }
   access = if node.state is :held | :in_message { some(node.access) } else { none }
   Removed { holder: node.holder, access }
 }
 
-fn Tree.take_leaf(edit self, id: Id<Node<T>>) -> Node<T> {
-  proved require @is_linked() and @is_leaf(id)
-  claim @is_linked() and @has_removed(old self, id) and @nodes.size == old @nodes.size - 1
-  claim identical((old self).record(id), record_of((old self).key_at(id), result))
-
-  @leave_list(id)
-  node = @leave_family(id)
-  if node.previous_sibling is none
-      and node.next_sibling is none
-      and node.parent is some(parent)
-      and @nodes.at(parent).state == :closed {
-    proof childless_is_leaf(self, parent)
-    @mark_spent(parent)
-  }
-
-  node
-}
-
-// Whether the handle was only sent on, and isn't an arrival. Unloading its holder needs an arrival
-// to find what came through that mod. A root is one too, so a history keeps its creation.
+// Whether the handle was only sent on, and is neither the host's nor an arrival. Unloading its
+// holder needs an arrival to find what came through that mod. A root is one too, so a history keeps
+// its creation.
 fn Tree.can_splice_out(self, id: Id<Node<T>>) -> Bool {
-  proved require @is_valid()
-  claim result == (@was_only_sent_on(id) and @has_come_before(id))
+  proved require @is_sound()
+  claim result == @can_be_forgotten(id)
 
   proof {
     childless_is_leaf(self, id)
@@ -368,26 +364,40 @@ fn Tree.can_splice_out(self, id: Id<Node<T>>) -> Bool {
   }
 
   node = @nodes.at(id)
+  if node.is_arrival or node.holder == host { return false }
   child = @nodes.at(node.first_child else return false)
-
-  // A copy or a wrapper always has its parent's holder, and is never in a message.
-  is_sent_on = child.state == :in_message or child.holder != node.holder
-  is_sent_on and child.next_sibling is none and not node.is_arrival
+  child.origin == :sent and child.next_sibling is none
 }
 
 // Removes a node that has one child, and visits no other descendant. They link only to arrivals and
-// their own parents, and no walk is on or above a handle that works.
+// their own parents. The node may have been cut off, since a step has no time to find that out.
 fn Tree.splice_out(edit self, id: Id<Node<T>>) {
-  proved require @is_valid() and @is_usable(id)
-  proved require @was_only_sent_on(id) and @has_come_before(id)
-  claim @is_valid() and @follows(old self) and @only_loses(old self, id)
+  proved require @is_valid() and @can_be_forgotten(id) and @record(id)?.is_revoked == false
+  claim @is_valid() and @follows(old self) and @only_loses(old self, id) and @has_shrunk(old self)
   claim @has_moved_node(old self, (old self).holder_at(id), none)
 
+  @move_walk_to_child(id)
   @leave_list(id)
   node = @leave_place_to_child(id)
   if node.span is some(span) { @spans.remove(span) }
   proof splicing_keeps_tree(old self, self, id)
   proof nodes_after_change(old self, self, id)
+  if node.parent is some(parent) { @queue_if_spent(parent) }
+}
+
+// Only the loss of a child can leave a node spent, so both kinds of removal end with this.
+fn Tree.queue_if_spent(edit self, id: Id<Node<T>>) {
+  proved require @is_sound() and @spent_are_right(id)
+  claim @is_valid() and @follows(old self) and @same_handles(old self)
+  claim @same_node_counts(old self) and @work_left() == (old self).work_left()
+
+  proof childless_is_leaf(self, id)
+  node = @nodes.at(id)
+  if node.state == :closed and (node.first_child is none or @can_splice_out(id)) {
+    @mark_spent(id)
+    proof spending_keeps_tree(old self, self, id)
+    proof nodes_after_change(old self, self, id)
+  }
 }
 
 fn Tree.mark_spent(edit self, id: Id<Node<T>>) {

@@ -4,13 +4,13 @@ import ./spans { count_span_slots }
 
 type Handle = Key<Node<Int>>
 
-const ann: ModId = 0
-const bo: ModId = 1
-const cy: ModId = 2
+const ann: ModId = 1
+const bo: ModId = 2
+const cy: ModId = 3
 
 fn tree_of_three_mods() -> Tree<Int> {
   var tree = Tree<Int>.new()
-  for _ in 0..3 { _ = tree.add_table() }
+  for mod in [host, ann, bo, cy] { expect tree.add_table() == mod }
   tree
 }
 
@@ -53,7 +53,7 @@ test "a history includes the handles that have been closed" {
 test "closed handles are forgotten one at a time, once their last descendant has gone" {
   var tree = tree_of_three_mods(), handle = tree.add_root(ann, 7)
   for _ in 0..5 {
-    next = pass(edit tree, handle, bo)
+    next = tree.derive(tree.id(handle), :copied, 7)
     tree.close(tree.id(handle))
     handle = next
   }
@@ -158,7 +158,7 @@ test "revoking a table takes back what its mod passed on, even through a handle 
 
 test "passing a handle back and forth doesn't lengthen the search for an unloaded mod" {
   var tree = tree_of_three_mods(), handle = tree.add_root(ann, 7)
-  for round in 0..300 { handle = pass(edit tree, handle, ModId(u32(round % 3))) }
+  for round in 0..300 { handle = pass(edit tree, handle, [ann, bo, cy][round % 3]) }
 
   var arrivals = 0, at = tree.id(handle)
   while tree.nodes.at(at).earlier_arrival is some(earlier) {
@@ -173,7 +173,7 @@ test "passing a handle back and forth doesn't lengthen the search for an unloade
 test "a check reads only the arrivals in a history, and the handle's parent" {
   var tree = tree_of_three_mods(), history: List<Handle> = [tree.add_root(ann, 7)]
   for round in 1..=300 {
-    history.push(pass(edit tree, history[round - 1], ModId(u32(round % 3))))
+    history.push(pass(edit tree, history[round - 1], [ann, bo, cy][round % 3]))
   }
 
   newcomer = tree.add_table()
@@ -189,7 +189,7 @@ test "a check reads only the arrivals in a history, and the handle's parent" {
 test "nothing is left behind, whatever was closed or revoked along the way" (seed: u32) {
   var rng = random.new(seed), tree = tree_of_three_mods(), handles = List<(ModId, Handle)>()
   for _ in 0..1000 {
-    receiver = ModId(u32(rng.below(3)))
+    receiver = [ann, bo, cy][rng.below(3)]
     handles.retain(((holder, handle)) => tree.find(holder, handle) is not none)
     (_, chosen) = rng.choice(handles.last_items(8)) else {
       handles.push((receiver, tree.add_root(receiver, 7)))
@@ -230,8 +230,8 @@ pub fn tree_footprint<T: Plain>(tree: Tree<T>) -> TreeFootprint {
 
 pub fn count_on_record<T: Plain>(tree: Tree<T>) -> Size { tree.nodes.size }
 
-// The closed handles that cleanup ought to remove or forget, if none is the host's. This goes by the
-// nodes' parents, and not by the tree's own list of them.
+// The closed handles that cleanup ought to remove or forget, if none is the host's. This goes by
+// the nodes' parents, and not by the tree's own list of them.
 pub fn owed_removals<T: Plain>(tree: Tree<T>) -> List<Key<Node<T>>> {
   ids = used_ids(tree.nodes)
   ids

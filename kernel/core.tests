@@ -1,5 +1,5 @@
-// Tests what no public call shows: that messages' memory is reused, that quotas bound memory, and
-// how long each closed handle waits for cleanup.
+// Tests what no public call shows: that messages' memory is reused, that quotas bound memory, how
+// long each closed handle waits for cleanup, and what's kept for a waiting mod.
 import random { Rng }
 import ./channels { Footprint, footprint_of }
 import ./objects { count_object_slots }
@@ -294,5 +294,49 @@ test "a closed handle waits at most three steps for each on record, whatever mod
       _ = kernel.step()
       steps += 1
     }
+  }
+}
+
+type Waiter { awaited: List<Handle>, turns: Size = 0 }
+
+Waiter is Mods {
+  fn take_turn(edit self, edit _task: any Task) -> Next fails Refusal {
+    @turns += 1
+    :wait_for(@awaited)
+  }
+}
+
+// A frame can only spend time on what's kept.
+test "whatever a mod waits for, no repeat is kept, and it wakes when it should" (seed: u32) {
+  var rng = random.new(seed), kernel = Kernel.new(1, 1), closed = List<Handle>()
+  bo = kernel.load("bo")
+  var lines = List.filled_by(rng.between(1, 40), _ => kernel.create_channel(bo))
+  for _ in 0..20 {
+    // The new handle takes the closed one's slot.
+    closed.push(lines.swap_remove(rng.below(lines.size)))
+    kernel.close(bo, closed[closed.size - 1])
+    lines.push(kernel.create_channel(bo))
+
+    choices = lines + closed.last_items(rng.below(2))
+    awaited = List.filled_by(rng.between(1, 80), _ => choices[rng.below(choices.size)])
+    var waiter = Waiter { awaited }
+    _ = kernel.run_frame(edit waiter)
+    expect waiter.turns == 1
+    if kernel.schedule[0].next is :wait_for(kept) {
+      expect kept.all(handle => kept.count(other => other == handle) == 1)
+    }
+
+    // Only a closed handle wakes it now, whichever of its other channels have messages.
+    for line in lines {
+      _ = kernel.receive(bo, line)
+      if not awaited.has(line) { kernel.send(bo, line, "", []) }
+    }
+
+    _ = kernel.run_frame(edit waiter)
+    expect waiter.turns == 1 + Int(awaited.any(handle => closed.has(handle)))
+
+    // Any one of them wakes it for the next round.
+    chosen = awaited[rng.below(awaited.size)]
+    if lines.has(chosen) { kernel.send(bo, chosen, "", []) }
   }
 }

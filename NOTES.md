@@ -31,6 +31,7 @@ None.
 16. No mod can keep another's closed handles from being cleaned up. Once a closed handle has no
     descendants on record, cleanup removes it within three steps for each handle that the whole
     kernel then had on record. The same goes once it can be forgotten, unless it has been cut off.
+17. After the frame in which a mod starts to wait, repeats in its list cost no time or memory.
 
 ## Other rules
 - Revoking a handle includes the handle itself, and all of them stop working as soon as it starts.

@@ -192,7 +192,8 @@ A step removes at most three nodes of the derivation tree, and removing a handle
 steps. While a revocation is under way, checking a handle takes time in proportion to the logarithm
 of its tree's size, plus the number of different mods in its history. Otherwise it takes constant
 time. Closing a handle doesn't visit its descendants. `table` also visits each handle that the mod
-has closed and that's still on record.
+has closed and that's still on record. A frame checks each handle that a mod is waiting for once,
+however often its list named it, since repeats are dropped as the wait starts.
 
 test/scale.stet cleans up a million handles in seven shapes, such as a chain a million deep. On the
 machine where this was written, cutting them off took under 0.02 ms. A thousand steps then took 0.02
@@ -268,7 +269,8 @@ Only tested:
   finished.
 - That a turn or a job uses its own mod's table, and that `kernel.send(mod, …)` and the like make
   just that Task's call, as that mod.
-- Which mod gets a turn in a frame, when a waiting one wakes, and when a timer ticks.
+- Which mod gets a turn in a frame, when a waiting one wakes, that no repeat in its list is kept,
+  and when a timer ticks.
 - That later messages reuse the memory of one that's received or discarded.
 - That a call is refused with the right `Refusal`, which names the right count.
 - The peaks, and the number in `dropped`.

@@ -32,9 +32,40 @@ pub fn Kernel.run_frame(edit self, edit mods: any Mods) -> List<Fault> {
       faults.push(Fault { mod: scheduled.mod, refusal })
       :next_frame
     }
+
+    @sieve.drop_repeats(edit scheduled.next)
   }
 
   faults
+}
+
+// Finds the repeats in a wait, with no hashing to slow an ordinary one. For each slot of the tree,
+// it has the position that its handle last had in any wait. Those are checked before they're
+// trusted, so they never have to be cleared.
+type Sieve { positions: List<u32> = [] }
+
+// Each frame reads a waiting mod's list, which no quota would limit if it kept its repeats.
+fn Sieve.drop_repeats(edit self, edit next: Next) {
+  :wait_for(handles) = edit next else return
+  var kept = 0
+  for position in 0..handles.size {
+    handle = handles[position]
+    slot = Int(handle.key.id)
+    @positions.grow_to(slot + 1, 0)
+    earlier = Int(@positions[slot])
+    if earlier >= kept or handles[earlier].key.id != handle.key.id {
+      @positions[slot] = u32(kept)
+      handles[kept] = handle
+      kept += 1
+    } else if handles[earlier] != handle {
+      // Two handles can't both be in one slot, so one would be refused, and that ends a wait.
+      next = :next_frame
+      return
+    }
+  }
+
+  handles.truncate(kept)
+  handles.shrink_to_fit()
 }
 
 fn Core.is_ready(self, next: Next) -> Bool {

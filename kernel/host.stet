@@ -1,7 +1,12 @@
 // What only the game can do. It keeps the Kernel, and lends each mod just a Task.
 part of core
 
-pub unique type Kernel { core: Core, names: List<Text>, schedule: List<Scheduled> = [] }
+pub unique type Kernel {
+  core: Core,
+  names: List<Text>,
+  schedule: List<Scheduled> = [],
+  sieve: Sieve = Sieve {},
+}
   // `task`, `run_as` and `run_frame` lend the Core, whose own methods keep these rules.
   claim every method except [task, run_as, run_frame] { @core.tree.follows(old @core.tree) }
   claim every method except [task, run_as, run_frame, step, clean_up] {

@@ -1,0 +1,70 @@
+#!/bin/sh
+# Tests the `report` example, just as README.md has it.
+set -eu
+mkdir -p tmp
+folder=$(mktemp -d tmp/readme_report.XXXXXX)
+trap 'rm -rf "$folder"' EXIT
+
+{
+  printf 'import revocable { Handle, Task }\n\n'
+  sed -n '/^fn report(/,/^}/p' README.md
+} > "$folder/report.stet"
+
+cat > "$folder/report.tests" <<'STET'
+import revocable { Job, Kernel, ModId, Quota, Refusal, host }
+
+type Reporting { outbox: Handle, size: Size }
+
+Reporting is Job {
+  fn run(edit self, edit task: any Task) -> Bool fails Refusal {
+    report(edit task, @outbox, List.filled(@size, u8(7)))
+  }
+}
+
+// Ann has made a channel for each helper and lent it to him. Her limit on mail is 1,000.
+data Helper { mod: ModId, outbox: Handle, inbox: Handle }
+unique type Team { kernel: Kernel, ann: ModId, helpers: List<Helper> }
+
+fn Team.new(helper_count: Size) -> Team {
+  var kernel = Kernel.new(1, 1)
+  ann = kernel.load("ann")
+  line = kernel.create_channel(host)
+  ann_line = kernel.grant(line, ann)
+  helpers = List.filled_by(helper_count, _ => {
+    (mod, outbox) = (kernel.load("helper"), kernel.create_channel(ann))
+    kernel.send(ann, ann_line, "", [outbox])
+    message = kernel.receive(mod, kernel.grant(line, mod)) else panic("it was sent")
+    Helper { mod, outbox, inbox: message.handles[0] else panic("it wasn't revoked") }
+  })
+
+  kernel.set_quota(ann, Quota { mail: 1000 })
+  Team { kernel, ann, helpers }
+}
+
+fn Team.report_to(edit self, helper: Int, size: Size = 36) -> Bool {
+  var job = Reporting { outbox: @helpers[helper].outbox, size }
+  @kernel.run_as(@ann, edit job)
+}
+
+fn Team.is_cut_off(self, helper: Int) -> Bool {
+  not @kernel.table(@helpers[helper].mod).has(@helpers[helper].inbox)
+}
+
+fn Team.finish_cleanup(edit self) {
+  while not @kernel.is_idle() { _ = @kernel.step() }
+}
+
+test "only the helper that hasn't read its reports is cut off" {
+  var team = Team.new(2)
+  (bo, cy) = (0, 1)
+  for _ in 0..10 { expect team.report_to(cy) }
+  expect not team.report_to(bo) and not team.is_cut_off(bo)
+  expect not team.report_to(cy) and team.is_cut_off(cy)
+
+  team.finish_cleanup()
+  expect team.kernel.usage(team.ann).mail == 0
+  expect team.report_to(bo) and not team.report_to(cy)
+}
+STET
+
+stet test "$folder/report.stet"

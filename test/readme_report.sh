@@ -65,6 +65,45 @@ test "only the helper that hasn't read its reports is cut off" {
   expect team.kernel.usage(team.ann).mail == 0
   expect team.report_to(bo) and not team.report_to(cy)
 }
+
+// In a `reply`, the helper puts a handle of his own in the channel.
+type Action = report(u8) | read_one | reply | clean_up
+type Index = Int where 0 <= it < 3
+
+test "a helper is cut off just when there's no room and something's unread" (
+  events: List<(Index, Action)>,
+) {
+  var team = Team.new(3), unread = [0; 3], is_cut_off = [false; 3]
+  for (at, action) in events {
+    Helper { mod, inbox, .. } = team.helpers[at]
+    match action {
+      :report(size) => {
+        had = team.kernel.usage(team.ann)
+        cost = 4 * Int(size) + 64
+        is_sent = had.mail + cost <= 1000 and not is_cut_off[at]
+        expect team.report_to(at, 4 * Int(size)) == is_sent
+        expect team.kernel.usage(team.ann).handles == had.handles
+        if is_sent {
+          expect team.kernel.usage(team.ann).mail == had.mail + cost
+          unread[at] += 1
+        } else if unread[at] > 0 {
+          is_cut_off[at] = true
+        }
+      }
+      :read_one => if not is_cut_off[at] {
+        expect (team.kernel.receive(mod, inbox) is none) == (unread[at] == 0)
+        unread[at] = max(unread[at] - 1, 0)
+      }
+      :reply => if not is_cut_off[at] {
+        team.kernel.send(mod, inbox, "", [team.kernel.create_timer(mod, :stopped)])
+        unread[at] += 1
+      }
+      :clean_up => team.finish_cleanup()
+    }
+
+    for helper in 0..3 { expect team.is_cut_off(helper) == is_cut_off[helper] }
+  }
+}
 STET
 
 stet test "$folder/report.stet"

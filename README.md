@@ -120,13 +120,20 @@ is a copy or a wrapper.
 
 ### Getting room back from a helper that never reads
 
-A mod should make the channel itself, lend it to the helper, and keep its own first handle. Revoking
+A mod should make a channel for each helper, lend it to him, and keep its own first handle. Revoking
 that handle destroys the channel, and cleanup then discards the messages.
 
 ```stet
-// Returns false if the helper has been cut off. The room comes back as the game cleans up.
+// Returns whether the report was sent. If there's no room for it and this helper's channel has
+// something unread, he's cut off, and the room that he took comes back as the game cleans up.
 fn report(edit task: any Task, outbox: Handle, news: [u8]) -> Bool {
+  if not task.holds(outbox) { return false }
+
   task.send(outbox, news, []) catch :over_quota(:mail) {
+    // All the helpers share the mod's limit, so this one may not be to blame. The only way to see
+    // is to take a message, which cutting him off would discard anyway, with any handles in it.
+    unread = task.receive(outbox) else return false
+    for handle in unread.handles { task.close(handle else continue) }
     _ = task.revoke(outbox)
     return false
   }
@@ -134,6 +141,9 @@ fn report(edit task: any Task, outbox: Handle, news: [u8]) -> Bool {
   true
 }
 ```
+
+A slow helper looks just like one that never reads, so this cuts him off too if he has anything
+unread when the room runs out, even if another helper took most of it.
 
 Closing the handle wouldn't do, since the helper's keeps the channel. Nor would revoking a handle to
 someone else's channel. There a mod can only receive the messages itself, if it may read them.
@@ -273,6 +283,7 @@ Only tested:
   and when a timer ticks.
 - That later messages reuse the memory of one that's received or discarded.
 - That a call is refused with the right `Refusal`, which names the right count.
+- The `report` example above, which test/readme_report.sh runs just as it's written here.
 - The peaks, and the number in `dropped`.
 - How many steps a closed handle waits for cleanup, and so that no mod can keep another's waiting.
 - That the counts bound the kernel's memory, including what it keeps for revocations, and that

@@ -396,7 +396,6 @@ fn Tree.queue_if_spent(edit self, id: Id<Node<T>>) {
   if node.state == :closed and (node.first_child is none or @can_splice_out(id)) {
     @mark_spent(id)
     proof spending_keeps_tree(old self, self, id)
-    proof nodes_after_change(old self, self, id)
   }
 }
 

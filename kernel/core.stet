@@ -138,8 +138,13 @@ pub Core is Task {
     }
 
     id = @find(handle)
-    @objects.drop_handle(@tree.access(id).object)
-    if @tree.close(id) { @ledger.refund(@caller, one_handle) }
+    if @tree.close(id) is some(removed) {
+      release(edit @objects, edit @ledger, removed)
+    } else {
+      // It stays on record, and counts against its holder, but no longer keeps its object.
+      @objects.drop_handle(@tree.access(id).object)
+    }
+
     proof count_after_change(old @tree, @tree, id)
   }
 

@@ -245,7 +245,7 @@ pub fn Kernel.step(edit self) -> Destroyed? {
 
   // It always gets on with the cleanup, and never does more than a little of it.
   claim (old self).is_idle() or @core.is_ahead_of(old @core)
-  claim Tree.remove_leaf.calls.size + Tree.splice_out.calls.size <= 3
+  claim Tree.remove_node.calls.size <= 3
   claim Mail.discard_piece.calls.size <= 1
     and Mail.pop.calls.size == 0
     and Objects.reclaim_one.calls.size <= 1
@@ -259,7 +259,7 @@ pub fn Kernel.step(edit self) -> Destroyed? {
 
 fn Core.advance_revocation(edit self) {
   claim @ledger.only_charges(old @ledger, none)
-  claim Tree.remove_leaf.calls.size <= 1
+  claim Tree.remove_node.calls.size <= 1
   claim @is_ahead_of(old self) or (not (old @tree).is_revoking() and identical(self, old self))
   claim @tree.same_standings(old @tree, none) and @objects.same_bodies(old @objects, none)
 
@@ -269,17 +269,17 @@ fn Core.advance_revocation(edit self) {
 
 fn Core.forget_one(edit self) {
   claim @ledger.only_charges(old @ledger, none)
-  claim Tree.remove_leaf.calls.size + Tree.splice_out.calls.size <= 1
+  claim Tree.remove_node.calls.size <= 1
   claim if (old @tree).has_spent() { @is_ahead_of(old self) } else { identical(self, old self) }
-  claim @tree.same_standings(old @tree, none)
+  claim @tree.same_standings(old @tree, none) and identical(@objects, old @objects)
 
-  if @tree.forget_one() is some(holder) { @ledger.refund(holder, one_handle) }
+  if @tree.forget_one() is some(removed) { release(edit @objects, edit @ledger, removed) }
   proof count_is_unchanged(old @tree, @tree)
 }
 
 fn Core.advance_reclaiming(edit self) -> Destroyed? {
   claim @ledger.only_charges(old @ledger, none)
-  claim Tree.remove_leaf.calls.size <= 1
+  claim Tree.remove_node.calls.size <= 1
   claim Mail.discard_piece.calls.size <= 1 and Mail.pop.calls.size == 0
   claim Objects.reclaim_one.calls.size <= 1
   claim if (old @objects).is_idle() { identical(self, old self) } else { @is_ahead_of(old self) }
@@ -304,8 +304,7 @@ pub fn Kernel.clean_up(edit self, budget: Size, on_destroyed: fn(Destroyed)) -> 
   claim result == budget or (result < budget and @is_idle())
   claim @core.keeps_tables(old @core) and @core.ledger.only_charges(old @core.ledger, none)
   claim Kernel.step.calls.size == result
-  claim never uses Tree.remove_leaf except [Kernel.step, on_destroyed]
-  claim never uses Tree.splice_out except [Kernel.step, on_destroyed]
+  claim never uses Tree.remove_node except [Kernel.step, on_destroyed]
   claim never uses Objects.reclaim_one except [Kernel.step, on_destroyed]
   claim result == 0 or @core.is_ahead_of(old @core)
   claim after Kernel.step returned some(destroyed) { report(destroyed) called }

@@ -82,7 +82,7 @@ pub fn Tree.advance_revocation(edit self) -> Removed<T>? {
     or (not (old self).is_revoking() and identical(self, old self))
   claim if result is not none { @has_shrunk(old self) }
   claim @has_moved_node(old self, result?.holder, none)
-  claim Tree.remove_leaf.calls.size <= 1
+  claim Tree.remove_node.calls.size <= 1
 
   if @walk is none { @start_walk() }
   spec started = self
@@ -92,7 +92,7 @@ pub fn Tree.advance_revocation(edit self) -> Removed<T>? {
     cover_is_inherited(self, walk.at, walk.root)
   }
 
-  child = @nodes.at(walk.at).first_child else return @remove_leaf(walk.at)
+  child = @nodes.at(walk.at).first_child else return @remove_node(walk.at)
   prove @record(child)?.parent == walk.at and @family(child)?.parent == walk.at
   walk.at = child
   proof spent_go_by_records(started, self)
@@ -136,37 +136,32 @@ fn Tree.next_root(self, target: Target<T>) -> Id<Node<T>>? {
   }
 }
 
-// Any leaf can go between two steps, as when its message is discarded, so each removal calls this.
-fn Tree.move_walk_off(edit self, leaf: Id<Node<T>>) {
-  proved require @is_a_forest() and @walk_is_right() and @is_leaf(leaf)
-  claim @walk_is_right() and if @walk is some(walk) { walk.at != leaf and walk.root != leaf }
-
-  proof leaf_is_above_nothing(self, leaf)
-
-  walk = @walk else return
-  if walk.at != leaf { return }
-  if leaf == walk.root {
-    @walk = none
-  } else {
-    parent = @nodes.at(leaf).parent else panic("a walk stays below its root")
-    @walk = Walk { root: walk.root, at: parent }
-  }
-}
-
-// A node that's about to be spliced out leaves its place in a walk to its only child.
-fn Tree.move_walk_to_child(edit self, id: Id<Node<T>>) {
-  proved require @is_linked() and @is_a_forest() and @walk_is_right() and @was_only_sent_on(id)
+// Any node can go between two steps, as when its message is discarded, so each removal calls this.
+// A walk moves down to the node's only child, or else back up to its parent.
+fn Tree.move_walk_off(edit self, id: Id<Node<T>>) {
+  proved require @is_linked() and @is_a_forest() and @walk_is_right() and not @must_stay(id)
   claim @walk_is_right() and if @walk is some(walk) { walk.at != id and walk.root != id }
 
-  child = @nodes.at(id).first_child else panic("only a node with a child is spliced out")
-  proof {
-    prove @record(child)?.parent == id and @is_only_child(child, id)
-    if @walk is some(walk) { only_child_is_above(self, walk.at, child, id) }
-  }
+  Walk { root, at } = @walk else return
+  if at != id and root != id { return }
 
-  edit walk = @walk else return
-  if walk.root == id { walk.root = child }
-  if walk.at == id { walk.at = child }
+  proof childless_is_leaf(self, id)
+  node = @nodes.at(id)
+  if node.first_child is some(child) {
+    proof {
+      prove @record(child)?.parent == id and @is_only_child(child, id)
+      only_child_is_above(self, at, child, id)
+    }
+
+    @walk = Walk {
+      root: if root == id { child } else { root },
+      at: if at == id { child } else { at },
+    }
+  } else if root == id {
+    @walk = none
+  } else {
+    @walk = Walk { root, at: node.parent else panic("a walk stays below its root") }
+  }
 }
 
 fn Tree.is_being_revoked(self, id: Id<Node<T>>) -> Bool {

@@ -212,56 +212,51 @@ pub fn Tree.discard(edit self, handle: Key<Node<T>>) -> Removed<T>? {
   }
 
   claim @has_moved_node(old self, result?.holder, none)
-  claim Tree.remove_leaf.calls.size <= 1
+  claim Tree.remove_node.calls.size <= 1
 
   id = try @nodes.find(handle)
   if @nodes.at(id).state != :in_message { panic("a delivered handle is in no message") }
-  @remove_leaf(id)
+  @remove_node(id)
 }
 
-// Returns whether the handle's node was removed, which it is if it has no descendants, or if it can
-// be forgotten.
-pub fn Tree.close(edit self, id: Id<Node<T>>) -> ignorable Bool {
+// The handle's node is removed if it has no descendants, or if it can be forgotten. Otherwise it
+// stays on record, and the result is none.
+pub fn Tree.close(edit self, id: Id<Node<T>>) -> ignorable Removed<T>? {
   proved require @is_valid() and @is_usable(id)
   claim @is_valid() and @follows(old self) and @only_loses(old self, id)
-  claim result == not (old self).must_stay(id)
-  claim @has_moved_node(old self, if result { (old self).holder_at(id) } else { none }, none)
-
-  proof childless_is_leaf(self, id)
-  if @nodes.at(id).first_child is none {
-    _ = @remove_leaf(id)
-    true
-  } else if @can_splice_out(id) {
-    @splice_out(id)
-    true
-  } else {
-    @nodes.at(id).state = :closed
-    prove @same_families(old self)
-      and @same_listings(old self, none)
-      and @only_record_differs(old self, id)
-    prove (old self).record(id) is some(was)
-      and identical(@record(id), Record { ..was, state: :closed })
-    proof nodes_after_change(old self, self, id)
-    false
+  claim (result is none) == (old self).must_stay(id)
+  claim if result is some(removed) {
+    removed.holder == (old self).holder_at(id)
+      and identical(removed.access, (old self).access_at(id))
   }
+
+  claim @has_moved_node(old self, result?.holder, none)
+
+  if @can_go(id) { return @remove_node(id) }
+
+  @nodes.at(id).state = :closed
+  prove @same_families(old self)
+    and @same_listings(old self, none)
+    and @only_record_differs(old self, id)
+  prove (old self).record(id) is some(was)
+    and identical(@record(id), Record { ..was, state: :closed })
+  proof nodes_after_change(old self, self, id)
+  none
 }
 
-// Removes one spent node, if there is one, and returns its holder. That may leave its parent spent,
-// so a long line of closed handles goes one call at a time. They go in the order that they became
-// spent, so nothing that a mod does later can delay one.
-pub fn Tree.forget_one(edit self) -> ignorable ModId? {
+// Removes one spent node, if there is one. That may leave its parent spent, so a long line of
+// closed handles goes one call at a time. They go in the order that they became spent, so nothing
+// that a mod does later can delay one.
+pub fn Tree.forget_one(edit self) -> ignorable Removed<T>? {
   proved require @is_valid()
   claim @is_valid() and @follows(old self) and @same_handles(old self)
   claim if (old self).has_spent() { @has_shrunk(old self) } else { identical(self, old self) }
-  claim @has_moved_node(old self, result, none)
-  claim Tree.remove_leaf.calls.size + Tree.splice_out.calls.size <= 1
+  claim result?.access is none and @has_moved_node(old self, result?.holder, none)
+  claim Tree.remove_node.calls.size <= 1
 
   id = try @last_spent
   prove @listing(id) is some(listing) and listing.list is none and @record(id)?.state == :spent
-  proof childless_is_leaf(self, id)
-  holder = @nodes.at(id).holder
-  if @nodes.at(id).first_child is none { _ = @remove_leaf(id) } else { @splice_out(id) }
-  holder
+  @remove_node(id)
 }
 
 pub fn Tree.is_idle(self) -> Bool {
@@ -334,8 +329,12 @@ fn Tree.add_leaf(edit self, node: Node<T>) -> Id<Node<T>> {
   id
 }
 
-fn Tree.remove_leaf(edit self, id: Id<Node<T>>) -> Removed<T> {
-  proved require @is_valid() and @is_leaf(id)
+// Every node leaves the tree through here. It's a leaf, or else it's being forgotten, and its only
+// child takes its place. No other descendant is visited, since they link only to arrivals and their
+// own parents. The node may have been cut off, since a step has no time to find that out.
+// Without `inline`, closing and revoking are a few percent slower.
+inline fn Tree.remove_node(edit self, id: Id<Node<T>>) -> Removed<T> {
+  proved require @is_valid() and @can_be_removed(id)
   claim @is_valid() and @follows(old self) and @only_loses(old self, id)
   claim identical(result.access, (old self).access_at(id)) and @has_shrunk(old self)
   claim result.holder == (old self).holder_at(id) and @has_moved_node(old self, result.holder, none)
@@ -351,12 +350,12 @@ fn Tree.remove_leaf(edit self, id: Id<Node<T>>) -> Removed<T> {
   Removed { holder: node.holder, access }
 }
 
-// Whether the handle was only sent on, and is neither the host's nor an arrival. Unloading its
-// holder needs an arrival to find what came through that mod. A root is one too, so a history keeps
-// its creation.
-fn Tree.can_splice_out(self, id: Id<Node<T>>) -> Bool {
+// Whether the node needn't stay once it's closed. That's so if it's a leaf, or if it was only sent
+// on, and is neither the host's nor an arrival. Unloading its holder needs an arrival to find what
+// came through that mod. A root is one too, so a history keeps its creation.
+fn Tree.can_go(self, id: Id<Node<T>>) -> Bool {
   proved require @is_sound()
-  claim result == @can_be_forgotten(id)
+  claim result == not @must_stay(id)
 
   proof {
     childless_is_leaf(self, id)
@@ -364,36 +363,19 @@ fn Tree.can_splice_out(self, id: Id<Node<T>>) -> Bool {
   }
 
   node = @nodes.at(id)
+  first_child = node.first_child else return true
   if node.is_arrival or node.holder == host { return false }
-  child = @nodes.at(node.first_child else return false)
+  child = @nodes.at(first_child)
   child.origin == :sent and child.next_sibling is none
 }
 
-// Removes a node that has one child, and visits no other descendant. They link only to arrivals and
-// their own parents. The node may have been cut off, since a step has no time to find that out.
-fn Tree.splice_out(edit self, id: Id<Node<T>>) {
-  proved require @is_valid() and @can_be_forgotten(id) and @record(id)?.is_revoked == false
-  claim @is_valid() and @follows(old self) and @only_loses(old self, id) and @has_shrunk(old self)
-  claim @has_moved_node(old self, (old self).holder_at(id), none)
-
-  @move_walk_to_child(id)
-  @leave_list(id)
-  node = @leave_place_to_child(id)
-  if node.span is some(span) { @spans.remove(span) }
-  proof splicing_keeps_tree(old self, self, id)
-  proof nodes_after_change(old self, self, id)
-  if node.parent is some(parent) { @queue_if_spent(parent) }
-}
-
-// Only the loss of a child can leave a node spent, so both kinds of removal end with this.
+// Only a change in its children can leave a node spent, so each removal ends with this.
 fn Tree.queue_if_spent(edit self, id: Id<Node<T>>) {
   proved require @is_sound() and @spent_are_right(id)
   claim @is_valid() and @follows(old self) and @same_handles(old self)
   claim @same_node_counts(old self) and @work_left() == (old self).work_left()
 
-  proof childless_is_leaf(self, id)
-  node = @nodes.at(id)
-  if node.state == :closed and (node.first_child is none or @can_splice_out(id)) {
+  if @nodes.at(id).state == :closed and @can_go(id) {
     @mark_spent(id)
     proof spending_keeps_tree(old self, self, id)
   }
@@ -423,54 +405,47 @@ fn Tree.join_family(edit self, node: Node<T>) -> Id<Node<T>> {
   id
 }
 
-// Takes a leaf out of the pool, and closes the gap between its siblings.
+// Takes a node out of the pool. If it has a child, which must be its only one, that takes its place
+// among its siblings. Otherwise they close the gap.
 fn Tree.leave_family(edit self, id: Id<Node<T>>) -> Node<T> {
-  proved require @children_are_linked() and @is_leaf(id)
-  claim @children_are_linked() and @has_lost(old self, id, result)
+  proved require @children_are_linked()
+  proved require @is_leaf(id) or any child: Id<Node<T>> { @is_only_child(child, id) }
+  claim @children_are_linked() and @has_removed(old self, id)
   claim @same_listings(old self, id) and @listing(id) is none
+  claim identical((old self).record(id), record_of((old self).key_at(id), result))
   claim @nodes.size == old @nodes.size - 1
 
-  proof childless_is_leaf(self, id)
+  proof {
+    childless_is_leaf(self, id)
+    lone_child_is_only(self, id)
+  }
+
   prove every other: Id<Node<T>> { @family(other)?.parent == @record(other)?.parent }
   node = @nodes.remove(id)
-  if node.next_sibling is some(next) { @nodes.at(next).previous_sibling = node.previous_sibling }
-
-  if node.previous_sibling is some(previous) {
-    @nodes.at(previous).next_sibling = node.next_sibling
-  } else if node.parent is some(parent) {
-    @nodes.at(parent).first_child = node.next_sibling
+  if node.first_child is some(child) {
+    @births = proof_only(@births.with_age_of(u32(child), u32(id)))
+    @nodes.at(child).parent = node.parent
+    @link_siblings(node.parent, node.previous_sibling, child)
+    @link_siblings(node.parent, child, node.next_sibling)
+    prove @has_handed_place(old self, id, child)
+    proof handing_place_keeps_links(old self, self, id, child)
+  } else {
+    @link_siblings(node.parent, node.previous_sibling, node.next_sibling)
   }
 
   node
 }
 
-// Takes a node out of the pool, and puts its only child where it was among its siblings.
-fn Tree.leave_place_to_child(edit self, id: Id<Node<T>>) -> Node<T> {
-  proved require @children_are_linked() and any child: Id<Node<T>> { @is_only_child(child, id) }
-  claim @children_are_linked() and @has_spliced_out(old self, id)
-  claim @same_listings(old self, id) and @listing(id) is none
-  claim identical((old self).record(id), record_of((old self).key_at(id), result))
+// Makes two of a parent's children neighbors. None stands for the start or the end of the list.
+fn Tree.link_siblings(edit self, parent: Id<Node<T>>?, previous: Id<Node<T>>?, next: Id<Node<T>>?) {
+  claim @same_records(old self, none) and @same_listings(old self, none)
 
-  proof lone_child_is_only(self, id)
-  prove every other: Id<Node<T>> { @family(other)?.parent == @record(other)?.parent }
-  node = @nodes.remove(id)
-  child = node.first_child else panic("only a node with a child is spliced out")
-  @births = proof_only(@births.with_age_of(u32(child), u32(id)))
-  edit heir = @nodes.at(child)
-  heir.parent = node.parent
-  heir.next_sibling = node.next_sibling
-  heir.previous_sibling = node.previous_sibling
-  if node.next_sibling is some(next) { @nodes.at(next).previous_sibling = child }
-
-  if node.previous_sibling is some(previous) {
-    @nodes.at(previous).next_sibling = child
-  } else if node.parent is some(parent) {
-    @nodes.at(parent).first_child = child
+  if next is some(id) { @nodes.at(id).previous_sibling = previous }
+  if previous is some(id) {
+    @nodes.at(id).next_sibling = next
+  } else if parent is some(id) {
+    @nodes.at(id).first_child = next
   }
-
-  prove @has_handed_place(old self, id, child)
-  proof handing_place_keeps_links(old self, self, id, child)
-  node
 }
 
 // Each node is in one list: that of the spent nodes, or else its holder's table. This makes another

@@ -33,7 +33,7 @@ pub fn Kernel.run_frame(edit self, edit mods: any Mods) -> List<Fault> {
       :next_frame
     }
 
-    @sieve.drop_repeats(edit scheduled.next)
+    @sieve.simplify_wait(edit scheduled.next)
   }
 
   faults
@@ -44,8 +44,9 @@ pub fn Kernel.run_frame(edit self, edit mods: any Mods) -> List<Fault> {
 // trusted, so they never have to be cleared.
 type Sieve { positions: List<u32> = [] }
 
-// Each frame reads a waiting mod's list, which no quota would limit if it kept its repeats.
-fn Sieve.drop_repeats(edit self, edit next: Next) {
+// Drops the repeats from a wait, since each frame reads its list, and no quota would limit them. If
+// it finds that one of the handles has gone, it ends the wait instead, as the next frame would.
+fn Sieve.simplify_wait(edit self, edit next: Next) {
   :wait_for(handles) = edit next else return
   var kept = 0
   for position in 0..handles.size {

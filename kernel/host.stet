@@ -253,7 +253,7 @@ pub fn Kernel.step(edit self) -> Destroyed? {
   // Each kind of work gets a turn, so that no kind can hold up another. Each removes at most one
   // node, and the only loops below here are those of Spans.remove, which have constant limits.
   @core.advance_revocation()
-  @core.forget_one()
+  @core.remove_spent()
   @core.advance_reclaiming()
 }
 
@@ -267,13 +267,13 @@ fn Core.advance_revocation(edit self) {
   proof count_after_change(old @tree, @tree, (old @tree).next_to_revoke() else 0)
 }
 
-fn Core.forget_one(edit self) {
+fn Core.remove_spent(edit self) {
   claim @ledger.only_charges(old @ledger, none)
   claim Tree.remove_node.calls.size <= 1
   claim if (old @tree).has_spent() { @is_ahead_of(old self) } else { identical(self, old self) }
   claim @tree.same_standings(old @tree, none) and identical(@objects, old @objects)
 
-  if @tree.forget_one() is some(removed) { release(edit @objects, edit @ledger, removed) }
+  if @tree.remove_spent() is some(removed) { release(edit @objects, edit @ledger, removed) }
   proof count_is_unchanged(old @tree, @tree)
 }
 

@@ -348,7 +348,7 @@ fn Spans.take_out(edit self, entry: Entry) -> Id<Block> {
   @layout = proof_only(@layout.with_extent(entry, none))
   proof {
     removing_keeps_layout(old self, self, id, position, entry)
-    forgetting_keeps_cuts(old self, self, entry)
+    taking_out_keeps_cuts(old self, self, entry)
   }
 
   id
@@ -366,7 +366,7 @@ fn Spans.free_block(edit self, id: Id<Block>) {
   @layout = proof_only(@layout.with_extent(:block(id), none))
   proof {
     prove @same_links(old self, :block(id)) and @same_entries(old self, none)
-    forgetting_keeps_cuts(old self, self, :block(id))
+    taking_out_keeps_cuts(old self, self, :block(id))
   }
 }
 

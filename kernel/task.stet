@@ -40,9 +40,9 @@ pub trait Task {
   // Makes a copy of a region's handle with the same or fewer rights, for a part of its area.
   wrap_region(edit self, region: Handle, rights: Rights, area: Area) -> Handle fails Refusal
 
-  // Gives up one handle. Its descendants go on working. If it was only sent on, and isn't this
-  // mod's first in its history, it's forgotten: it stops counting, and drops out of every history.
-  // If that only becomes so later, cleanup forgets it.
+  // Gives up one handle. Its descendants go on working. If it was only sent on, it's forgotten: it
+  // stops counting, and drops out of every history. If that only becomes so later, cleanup forgets
+  // it. But the host's handles, and a mod's first in a history, stay while they have descendants.
   close(edit self, handle: Handle) fails Refusal
 
   // Stops the handle and all its descendants from working. Cleanup steps then remove them.

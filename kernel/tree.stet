@@ -1,12 +1,14 @@
 // The derivation tree, and the mods' tables of handles.
 //
-// Each handle is a node, whose parent is the handle that it was made from. A node is also in its
-// holder's table, which is a list threaded through the nodes. T is what a handle gives access to.
+// Each handle is a node, whose parent is the handle that it was made from. A node is also in one
+// list that's threaded through the nodes: its holder's table, or else the list of spent nodes. T is
+// what a handle gives access to.
 //
 // A closed handle stays in the tree while it has descendants. Otherwise a mod could hide what it
-// had passed on by closing its own handle. The exception is one whose only child was sent, and
-// whose mod also has a node above it. That one is spliced out, and otherwise only leaves are ever
-// removed.
+// had passed on by closing its own handle. The exception is a mod's handle whose only child was
+// sent, if that mod also has a node above it. That one is forgotten, and its child takes its place.
+// The host's handles are never forgotten. If a closed handle has to stay, and later needn't, it
+// waits for cleanup in the list of spent nodes.
 part revocation, standing, proofs/links, proofs/lineage, proofs/cutoff, proofs/spent, proofs/holders
 
 import ./pool { Id, Key, Pool, slot_count }
@@ -26,7 +28,7 @@ pub data Passing { origin: Origin, giver: ModId?, receiver: ModId }
 // A node that has left the tree. It has no access if it was just the record of a closed handle.
 pub data Removed<T: Plain> { holder: ModId, access: T? }
 
-// A spent node is a closed one that has since become a leaf, or can now be spliced out, and that's
+// A spent node is a closed one that has since become a leaf, or can now be forgotten, and that's
 // waiting for cleanup. A closed node never gains a child, so it can't come to be needed again.
 type State = held | in_message | closed | spent
 
@@ -247,7 +249,7 @@ pub fn Tree.close(edit self, id: Id<Node<T>>) -> ignorable Removed<T>? {
 // Removes one spent node, if there is one. That may leave its parent spent, so a long line of
 // closed handles goes one call at a time. They go in the order that they became spent, so nothing
 // that a mod does later can delay one.
-pub fn Tree.forget_one(edit self) -> ignorable Removed<T>? {
+pub fn Tree.remove_spent(edit self) -> ignorable Removed<T>? {
   proved require @is_valid()
   claim @is_valid() and @follows(old self) and @same_handles(old self)
   claim if (old self).has_spent() { @has_shrunk(old self) } else { identical(self, old self) }

@@ -50,7 +50,7 @@ test "a history includes the handles that have been closed" {
   ]
 }
 
-test "closed handles are forgotten one at a time, once their last descendant has gone" {
+test "closed handles are removed one at a time, once their last descendant has gone" {
   var tree = tree_of_three_mods(), handle = tree.add_root(ann, 7)
   for _ in 0..5 {
     next = tree.derive(tree.id(handle), :copied, 7)
@@ -61,7 +61,7 @@ test "closed handles are forgotten one at a time, once their last descendant has
   expect tree.is_idle()
   tree.close(tree.id(handle))
   for left in reverse 0..5 {
-    tree.forget_one()
+    tree.remove_spent()
     expect tree.nodes.size == left
   }
 
@@ -81,7 +81,7 @@ fn finish_cleanup(edit tree: Tree<Int>) -> Int {
   var removed = 0
   while not tree.is_idle() {
     if tree.advance_revocation()?.access is not none { removed += 1 }
-    tree.forget_one()
+    tree.remove_spent()
   }
 
   removed
@@ -119,7 +119,7 @@ test "a walk carries on when the leaf that it's on is discarded" (steps: u8) {
   }
 
   removed += Int(tree.discard(in_message) is not none)
-  tree.forget_one()
+  tree.remove_spent()
 
   // This takes a slot that was just freed, which a walk that hadn't moved would then remove.
   newcomer = tree.add_root(cy, 8)
@@ -200,7 +200,7 @@ test "nothing is left behind, whatever was closed or revoked along the way" (see
       0 => _ = tree.revoke(tree.id(chosen))
       1..=4 => tree.close(tree.id(chosen))
       5..=7 => _ = tree.advance_revocation()
-      8 => tree.forget_one()
+      8 => tree.remove_spent()
       else => handles.push((receiver, pass(edit tree, chosen, receiver)))
     }
   }

@@ -1,15 +1,11 @@
-// The derivation tree, and the mods' tables of handles.
+// The derivation tree and the mods' tables, and how handles are made, delivered and looked up.
+// closing.stet and revocation.stet have the ways that they end.
 //
 // Each handle is a node, whose parent is the handle that it was made from. A node is also in one
 // list that's threaded through the nodes: its holder's table, or else the list of spent nodes. T is
 // what a handle gives access to.
-//
-// A closed handle stays in the tree while it has descendants. Otherwise a mod could hide what it
-// had passed on by closing its own handle. The exception is a mod's handle whose only child was
-// sent, if that mod also has a node above it. That one is forgotten, and its child takes its place.
-// The host's handles are never forgotten. If a closed handle has to stay, and later needn't, it
-// waits for cleanup in the list of spent nodes.
-part revocation, standing, proofs/links, proofs/lineage, proofs/cutoff, proofs/spent, proofs/holders
+part closing, revocation, lists, standing
+part proofs/links, proofs/lineage, proofs/cutoff, proofs/spent, proofs/holders
 
 import ./pool { Id, Key, Pool, slot_count }
 import ./proofs/notes { Ages, Notes }
@@ -198,69 +194,6 @@ fn Tree.move_to_table(edit self, id: Id<Node<T>>, holder: ModId, is_arrival: Boo
   @note_receiver(id, holder)
 }
 
-// Removes a handle in a message that will never be delivered, unless it has already gone.
-pub fn Tree.discard(edit self, handle: Key<Node<T>>) -> Removed<T>? {
-  proved require @is_valid()
-  claim @is_valid() and @follows(old self)
-  claim if (old self).standing(handle) is some(was) { was.is_in_message and result is not none }
-  claim if result is some(removed) {
-    (old self).key_at(handle.id) == handle
-      and removed.access is not none
-      and identical((old self).access_at(handle.id), removed.access)
-      and @only_loses(old self, handle.id)
-      and @has_shrunk(old self)
-  } else {
-    identical(self, old self)
-  }
-
-  claim @has_moved_node(old self, result?.holder, none)
-  claim Tree.remove_node.calls.size <= 1
-
-  id = try @nodes.find(handle)
-  if @nodes.at(id).state != :in_message { panic("a delivered handle is in no message") }
-  @remove_node(id)
-}
-
-// The handle's node is removed if it has no descendants, or if it can be forgotten. Otherwise it
-// stays on record, and the result is none.
-pub fn Tree.close(edit self, id: Id<Node<T>>) -> ignorable Removed<T>? {
-  proved require @is_valid() and @is_usable(id)
-  claim @is_valid() and @follows(old self) and @only_loses(old self, id)
-  claim (result is none) == (old self).must_stay(id)
-  claim if result is some(removed) {
-    removed.holder == (old self).holder_at(id)
-      and identical(removed.access, (old self).access_at(id))
-  }
-
-  claim @has_moved_node(old self, result?.holder, none)
-
-  if @can_go(id) { return @remove_node(id) }
-
-  @nodes.at(id).state = :closed
-  prove @same_families(old self)
-    and @same_listings(old self, none)
-    and @only_record_differs(old self, id)
-  prove (old self).record(id) is some(was)
-    and identical(@record(id), Record { ..was, state: :closed })
-  proof nodes_after_change(old self, self, id)
-  none
-}
-
-// Removes one spent node, if there is one. That may leave its parent spent, so a long line of
-// closed handles goes one call at a time. They go in the order that they became spent, so nothing
-// that a mod does later can delay one.
-pub fn Tree.remove_spent(edit self) -> ignorable Removed<T>? {
-  proved require @is_valid()
-  claim @is_valid() and @follows(old self) and @same_handles(old self)
-  claim if (old self).has_spent() { @has_shrunk(old self) } else { identical(self, old self) }
-  claim result?.access is none and @has_moved_node(old self, result?.holder, none)
-  claim Tree.remove_node.calls.size <= 1
-
-  id = try @last_spent
-  prove @listing(id) is some(listing) and listing.list is none and @record(id)?.state == :spent
-  @remove_node(id)
-}
-
 pub fn Tree.is_idle(self) -> Bool {
   proved require @is_valid()
   claim if result { @is_tidy() }
@@ -329,162 +262,4 @@ fn Tree.add_leaf(edit self, node: Node<T>) -> Id<Node<T>> {
   proof adding_keeps_tree(old self, self, id, node)
   proof nodes_after_change(old self, self, id)
   id
-}
-
-// Every node leaves the tree through here. It's a leaf, or else it's being forgotten, and its only
-// child takes its place. No other descendant is visited, since they link only to arrivals and their
-// own parents. The node may have been cut off, since a step has no time to find that out.
-// Without `inline`, closing and revoking are a few percent slower.
-inline fn Tree.remove_node(edit self, id: Id<Node<T>>) -> Removed<T> {
-  proved require @is_valid() and @can_be_removed(id)
-  claim @is_valid() and @follows(old self) and @only_loses(old self, id)
-  claim identical(result.access, (old self).access_at(id)) and @has_shrunk(old self)
-  claim result.holder == (old self).holder_at(id) and @has_moved_node(old self, result.holder, none)
-
-  @move_walk_off(id)
-  @leave_list(id)
-  node = @leave_family(id)
-  if node.span is some(span) { @spans.remove(span) }
-  proof removing_keeps_tree(old self, self, id)
-  proof nodes_after_change(old self, self, id)
-  if node.parent is some(parent) { @queue_if_spent(parent) }
-  access = if node.state is :held | :in_message { some(node.access) } else { none }
-  Removed { holder: node.holder, access }
-}
-
-// Whether the node needn't stay once it's closed. That's so if it's a leaf, or if it was only sent
-// on, and is neither the host's nor an arrival. Unloading its holder needs an arrival to find what
-// came through that mod. A root is one too, so a history keeps its creation.
-fn Tree.can_go(self, id: Id<Node<T>>) -> Bool {
-  proved require @is_sound()
-  claim result == not @must_stay(id)
-
-  proof {
-    childless_is_leaf(self, id)
-    lone_child_is_only(self, id)
-  }
-
-  node = @nodes.at(id)
-  first_child = node.first_child else return true
-  if node.is_arrival or node.holder == host { return false }
-  child = @nodes.at(first_child)
-  child.origin == :sent and child.next_sibling is none
-}
-
-// Only a change in its children can leave a node spent, so each removal ends with this.
-fn Tree.queue_if_spent(edit self, id: Id<Node<T>>) {
-  proved require @is_sound() and @spent_are_right(id)
-  claim @is_valid() and @follows(old self) and @same_handles(old self)
-  claim @same_node_counts(old self) and @work_left() == (old self).work_left()
-
-  if @nodes.at(id).state == :closed and @can_go(id) {
-    @mark_spent(id)
-    proof spending_keeps_tree(old self, self, id)
-  }
-}
-
-fn Tree.mark_spent(edit self, id: Id<Node<T>>) {
-  proved require @is_linked()
-  claim @is_linked() and @only_record_differs(old self, id)
-  claim (old self).record(id) is some(was)
-    and identical(@record(id), Record { ..was, state: :spent })
-
-  @leave_list(id)
-  @nodes.at(id).state = :spent
-  @join_list(id)
-}
-
-// Puts a new node in the pool, in front of its siblings.
-fn Tree.join_family(edit self, node: Node<T>) -> Id<Node<T>> {
-  proved require @children_are_linked() and @can_be_first_child(node)
-  claim @children_are_linked() and @has_gained(old self, result, node)
-  claim @same_listings(old self, result) and (old self).listing(result) is none
-
-  id = @nodes.insert(node)
-  @births = proof_only(@births.with_newest(u32(id)))
-  if node.next_sibling is some(next) { @nodes.at(next).previous_sibling = id }
-  if node.parent is some(parent) { @nodes.at(parent).first_child = id }
-  id
-}
-
-// Takes a node out of the pool. If it has a child, which must be its only one, that takes its place
-// among its siblings. Otherwise they close the gap.
-fn Tree.leave_family(edit self, id: Id<Node<T>>) -> Node<T> {
-  proved require @children_are_linked()
-  proved require @is_leaf(id) or any child: Id<Node<T>> { @is_only_child(child, id) }
-  claim @children_are_linked() and @has_removed(old self, id)
-  claim @same_listings(old self, id) and @listing(id) is none
-  claim identical((old self).record(id), record_of((old self).key_at(id), result))
-  claim @nodes.size == old @nodes.size - 1
-
-  proof {
-    childless_is_leaf(self, id)
-    lone_child_is_only(self, id)
-  }
-
-  prove every other: Id<Node<T>> { @family(other)?.parent == @record(other)?.parent }
-  node = @nodes.remove(id)
-  if node.first_child is some(child) {
-    @births = proof_only(@births.with_age_of(u32(child), u32(id)))
-    @nodes.at(child).parent = node.parent
-    @link_siblings(node.parent, node.previous_sibling, child)
-    @link_siblings(node.parent, child, node.next_sibling)
-    prove @has_handed_place(old self, id, child)
-    proof handing_place_keeps_links(old self, self, id, child)
-  } else {
-    @link_siblings(node.parent, node.previous_sibling, node.next_sibling)
-  }
-
-  node
-}
-
-// Makes two of a parent's children neighbors. None stands for the start or the end of the list.
-fn Tree.link_siblings(edit self, parent: Id<Node<T>>?, previous: Id<Node<T>>?, next: Id<Node<T>>?) {
-  claim @same_records(old self, none) and @same_listings(old self, none)
-
-  if next is some(id) { @nodes.at(id).previous_sibling = previous }
-  if previous is some(id) {
-    @nodes.at(id).next_sibling = next
-  } else if parent is some(id) {
-    @nodes.at(id).first_child = next
-  }
-}
-
-// Each node is in one list: that of the spent nodes, or else its holder's table. This makes another
-// node the first in that list, and returns the one that was.
-fn Tree.replace_first(edit self, member: Id<Node<T>>, first: Id<Node<T>>?) -> Id<Node<T>>? {
-  if @nodes.at(member).state == :spent { return replace(edit @first_spent, first) }
-  holder = @nodes.at(member).holder
-  replace(edit @tables[Int(holder)].first, first)
-}
-
-fn Tree.join_list(edit self, id: Id<Node<T>>) {
-  proved require @lists_are_linked(id)
-  claim @lists_are_linked(none) and @only_lists_differ(old self)
-
-  @joinings = proof_only(@joinings.with_newest(u32(id)))
-  next = @replace_first(id, id)
-  prove (old self).listing(id) is some(listing) and next == (old self).first_in(listing.list)
-  @nodes.at(id).previous_in_list = none
-  @nodes.at(id).next_in_list = next
-  if next is some(other) {
-    @nodes.at(other).previous_in_list = id
-  } else if @nodes.at(id).state == :spent {
-    @last_spent = id
-  }
-}
-
-fn Tree.leave_list(edit self, id: Id<Node<T>>) {
-  proved require @lists_are_linked(none)
-  claim @lists_are_linked(id) and @only_lists_differ(old self)
-
-  previous = @nodes.at(id).previous_in_list
-  next = @nodes.at(id).next_in_list
-  if @last_spent == id { @last_spent = previous }
-  if next is some(other) { @nodes.at(other).previous_in_list = previous }
-  if previous is some(other) {
-    @nodes.at(other).next_in_list = next
-  } else {
-    _ = @replace_first(id, next)
-  }
 }

@@ -1,5 +1,5 @@
 // The kernel's state, and the calls that mods make on it.
-part acting, frames, host, rules, laws, proofs/counts, proofs/progress
+part acting, cleanup, frames, host, rules, laws, proofs/counts, proofs/progress
 
 import ./access { Area, Permit, Refusal, Rights }
 import ./channels { Channel, Envelope, Mail, Message }

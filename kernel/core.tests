@@ -1,21 +1,12 @@
 // Tests what no public call shows: that messages' memory is reused, that quotas bound memory, how
 // long each closed handle waits for cleanup, and what's kept for a waiting mod.
 import random { Rng }
+import /tests/helpers { idle_frame }
 import ./channels { Footprint, footprint_of }
 import ./objects { count_object_slots }
 import ./tree { TreeFootprint, count_on_record, owed_removals, tree_footprint }
 
 fn Kernel.footprint(self) -> Footprint { footprint_of(@core.mail) }
-
-// Cleans up until the kernel is idle, and returns how many channels were reported destroyed.
-fn Kernel.reclaim_channels(edit self) -> Int {
-  var count = 0
-  while not @is_idle() {
-    if @step()?.kind == :channel { count += 1 }
-  }
-
-  count
-}
 
 test "a received message's memory is reused" {
   var kernel = Kernel.new(1, 1), first: Footprint? = none
@@ -36,7 +27,7 @@ test "a discarded message's memory is reused" {
     line = kernel.create_channel(host)
     kernel.send(host, line, body, [])
     kernel.close(host, line)
-    destroyed += kernel.reclaim_channels()
+    destroyed += helpers.finish_cleanup(edit kernel).count(notice => notice.kind == :channel)
     if round == 0 { first = kernel.footprint() }
     expect kernel.footprint() == first
   }
@@ -66,7 +57,7 @@ fn Kernel.carry(edit self, traffic: [Traffic]) {
   }
 
   _ = @unload(mod)
-  _ = @reclaim_channels()
+  _ = helpers.finish_cleanup(edit self)
 }
 
 test "however messages end, the same traffic again takes no more memory" (traffic: List<Traffic>) {
@@ -239,7 +230,7 @@ test "however mods take turns with a plot, many laps take no more than ten" (see
     }
 
     closings.retain(closing => closing.turn > turn)
-    _ = kernel.reclaim_channels()
+    _ = helpers.finish_cleanup(edit kernel)
     if turn == 10 * mods.size {
       early = (kernel.memory().tree.nodes, mods.map(mod => kernel.peak_usage(mod)))
     }
@@ -297,15 +288,6 @@ test "a closed handle waits at most three steps for each on record, whatever mod
   }
 }
 
-type Waiter { awaited: List<Handle>, turns: Size = 0 }
-
-Waiter is Mods {
-  fn take_turn(edit self, edit _task: any Task) -> Next fails Refusal {
-    @turns += 1
-    :wait_for(@awaited)
-  }
-}
-
 // A frame can only spend time on what's kept.
 test "whatever a mod waits for, no repeat is kept, and it wakes when it should" (seed: u32) {
   var rng = random.new(seed), kernel = Kernel.new(1, 1), closed = List<Handle>()
@@ -319,9 +301,8 @@ test "whatever a mod waits for, no repeat is kept, and it wakes when it should" 
 
     choices = lines + closed.last_items(rng.below(2))
     awaited = List.filled_by(rng.between(1, 80), _ => choices[rng.below(choices.size)])
-    var waiter = Waiter { awaited }
-    _ = kernel.run_frame(edit waiter)
-    expect waiter.turns == 1
+    answers = [(bo, Next.wait_for(awaited))]
+    expect idle_frame(edit kernel, answers) == [bo]
     if kernel.schedule[0].next is :wait_for(kept) {
       expect kept.all(handle => kept.count(other => other == handle) == 1)
     }
@@ -332,8 +313,8 @@ test "whatever a mod waits for, no repeat is kept, and it wakes when it should" 
       if not awaited.has(line) { kernel.send(bo, line, "", []) }
     }
 
-    _ = kernel.run_frame(edit waiter)
-    expect waiter.turns == 1 + Int(awaited.any(handle => closed.has(handle)))
+    is_woken = awaited.any(handle => closed.has(handle))
+    expect idle_frame(edit kernel, answers).size == Int(is_woken)
 
     // Any one of them wakes it for the next round.
     chosen = awaited[rng.below(awaited.size)]

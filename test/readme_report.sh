@@ -12,6 +12,7 @@ trap 'rm -rf "$folder"' EXIT
 
 cat > "$folder/report.tests" <<'STET'
 import revocable { Job, Kernel, ModId, Quota, Refusal, host }
+import /tests/helpers { finish_cleanup }
 
 type Reporting { outbox: Handle, size: Size }
 
@@ -50,10 +51,6 @@ fn Team.is_cut_off(self, helper: Int) -> Bool {
   not @kernel.table(@helpers[helper].mod).has(@helpers[helper].inbox)
 }
 
-fn Team.finish_cleanup(edit self) {
-  while not @kernel.is_idle() { _ = @kernel.step() }
-}
-
 test "only the helper that hasn't read its reports is cut off" {
   var team = Team.new(2)
   (bo, cy) = (0, 1)
@@ -61,7 +58,7 @@ test "only the helper that hasn't read its reports is cut off" {
   expect not team.report_to(bo) and not team.is_cut_off(bo)
   expect not team.report_to(cy) and team.is_cut_off(cy)
 
-  team.finish_cleanup()
+  _ = finish_cleanup(edit team.kernel)
   expect team.kernel.usage(team.ann).mail == 0
   expect team.report_to(bo) and not team.report_to(cy)
 }
@@ -98,7 +95,7 @@ test "a helper is cut off just when there's no room and something's unread" (
         team.kernel.send(mod, inbox, "", [team.kernel.create_timer(mod, :stopped)])
         unread[at] += 1
       }
-      :clean_up => team.finish_cleanup()
+      :clean_up => _ = finish_cleanup(edit team.kernel)
     }
 
     for helper in 0..3 { expect team.is_cut_off(helper) == is_cut_off[helper] }

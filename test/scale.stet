@@ -4,6 +4,7 @@
 // closes each link of a chain of a million sends, from the top.
 import random
 import revocable { Area, Handle, Kernel, ModId, Quota, Usage, host }
+import /tests/helpers { check }
 
 const handle_count = 1_000_000
 const steps_per_frame = 1000
@@ -46,10 +47,6 @@ fn Scene.grow(edit self, shape: Shape, root: Handle) -> Handle {
   }
 
   made[made.size - 1]
-}
-
-fn check(condition: Bool, rule: Str) {
-  if not condition { panic("broken: {rule}") }
 }
 
 fn run(shape: Shape) {

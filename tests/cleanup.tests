@@ -1,5 +1,5 @@
 import revocable { Handle, Kernel, ModId, ObjectId, Quota, Revocation, host }
-import ./helpers { farm, finish_cleanup, small_kernel, task_sees_finished }
+import ./helpers { farm, finish_cleanup, leave_closed_handle, small_kernel, task_sees_finished }
 
 fn new_timers(edit kernel: Kernel, mod: ModId, count: Int) -> List<Handle> {
   List.filled_by(count, _ => kernel.create_timer(mod, :stopped))
@@ -141,26 +141,14 @@ fn load_farmer(edit kernel: Kernel, limit: Size) -> Farmer {
   Farmer { mod, plot: kernel.grant(kernel.create_region(farm), mod) }
 }
 
-// Leaves one closed handle for cleanup, or else returns false, if there's no room to.
-fn Farmer.play_round(self, edit kernel: Kernel) -> Bool {
-  c = kernel.duplicate(@mod, @plot) catch :over_quota(:handles) { return false }
-  w = kernel.wrap(@mod, c, :read_only) catch :over_quota(:handles) {
-    kernel.close(@mod, c)
-    return false
-  }
-
-  for handle in [c, w] { kernel.close(@mod, handle) }
-  true
-}
-
 test "a mod gets its room back, though another fills each frame's budget for cleanup" {
   var kernel = small_kernel()
   (ann, cy) = (load_farmer(edit kernel, 100), load_farmer(edit kernel, 1002))
 
   // test/long_games.stet plays 100,000 of these frames.
   for _ in 0..300 {
-    expect ann.play_round(edit kernel)
-    for _ in 0..1000 { _ = cy.play_round(edit kernel) }
+    expect leave_closed_handle(edit kernel, ann.mod, ann.plot)
+    for _ in 0..1000 { _ = leave_closed_handle(edit kernel, cy.mod, cy.plot) }
     _ = kernel.clean_up(1000, _ => {})
   }
 
@@ -171,9 +159,9 @@ test "a mod gets its room back, though another fills each frame's budget for cle
 test "a closed handle goes, though another mod leaves a newer one before each step" {
   var kernel = small_kernel()
   (ann, cy) = (load_farmer(edit kernel, 100), load_farmer(edit kernel, 3))
-  expect ann.play_round(edit kernel)
+  expect leave_closed_handle(edit kernel, ann.mod, ann.plot)
   for _ in 0..12 {
-    _ = cy.play_round(edit kernel)
+    _ = leave_closed_handle(edit kernel, cy.mod, cy.plot)
     _ = kernel.step()
   }
 

@@ -202,8 +202,8 @@ test "a handle is forgotten while the one that was sent is being revoked" {
   expect scene.count(ann) == 2
   expect not copies.any(handle => scene.kernel.holds(bo, handle))
 
-  _ = scene.kernel.clean_up(1_000_000, _ => panic("nothing is destroyed"))
-  expect scene.kernel.is_idle() and scene.kernel.has_finished(revocation)
+  expect finish_cleanup(edit scene.kernel, most_steps: 1_000_000) == []
+  expect scene.kernel.has_finished(revocation)
   expect scene.count(bo) == 1 and scene.kernel.holds(ann, scene.a)
 }
 
@@ -315,8 +315,8 @@ test "cleanup forgets a line of a million closed copies, once the last has been 
   set_time_limit(120s)
   var scene = Scene.new()
   b = scene.give_away_a_long_line()
-  _ = scene.kernel.clean_up(3_000_000, _ => panic("nothing is destroyed"))
-  expect scene.kernel.is_idle() and scene.count(ann) == 2
+  expect finish_cleanup(edit scene.kernel, most_steps: 3_000_000) == []
+  expect scene.count(ann) == 2
   expect scene.rest_of_history(bo, b) == "sent by Ann to Bo"
 
   _ = scene.kernel.unload(ann)
@@ -331,6 +331,6 @@ test "unloading a mod cuts off a line of its copies that cleanup has begun to fo
   _ = scene.kernel.unload(ann)
   expect not scene.kernel.holds(bo, b)
 
-  _ = scene.kernel.clean_up(3_000_000, _ => panic("nothing is destroyed"))
-  expect scene.kernel.is_idle() and [ann, bo].map(mod => scene.count(mod)) == [0, 1]
+  expect finish_cleanup(edit scene.kernel, most_steps: 3_000_000) == []
+  expect [ann, bo].map(mod => scene.count(mod)) == [0, 1]
 }

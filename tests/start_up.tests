@@ -1,4 +1,5 @@
-import revocable { Area, Handle, Job, Kernel, ModId, Mods, Next, Refusal, Task, host }
+import revocable { Area, Handle, Job, Kernel, ModId, Refusal, Task, host }
+import ./helpers { idle_frame }
 
 const world = Area { x: 0, y: 0, width: 64, height: 64 }
 
@@ -14,22 +15,6 @@ fn new_game() -> Game {
 }
 
 fn Game.cell(edit self, x: Int, y: Int) -> u32 { @kernel.read_cell(host, @screen, x, y) }
-
-type Turns { taken: List<ModId> = [] }
-
-Turns is Mods {
-  fn take_turn(edit self, edit task: any Task) -> Next fails Refusal {
-    @taken.push(task.id())
-    :next_frame
-  }
-}
-
-// Returns who had a turn.
-fn Game.run_frame(edit self) -> List<ModId> {
-  var turns = Turns {}
-  expect @kernel.run_frame(edit turns) == []
-  turns.taken
-}
 
 // Writes 7 to each of the cells, and returns a new timer.
 type StartUp { plot: Handle, cells: List<(Int, Int)>, ran: List<ModId> = [] }
@@ -50,7 +35,7 @@ test "start-up code runs as its own mod, before any frame" {
   expect game.kernel.table(game.ann) == [timer, game.plot]
   expect game.kernel.take_ticks(game.ann, timer) == 0
 
-  expect game.run_frame() == [game.ann, game.bo]
+  expect idle_frame(edit game.kernel) == [game.ann, game.bo]
   expect game.kernel.take_ticks(game.ann, timer) == 1
 }
 
@@ -59,7 +44,7 @@ test "a refusal in start-up code goes to the game, and the mod still gets its tu
   var start_up = StartUp { plot: game.plot, cells: [(1, 1), (8, 0)] }
   expect game.kernel.run_as(game.ann, edit start_up) fails :out_of_bounds
   expect game.cell(1, 1) == 7 and game.cell(8, 0) == 0
-  expect game.run_frame() == [game.ann, game.bo]
+  expect idle_frame(edit game.kernel) == [game.ann, game.bo]
 }
 
 test "an unloaded mod's start-up code doesn't run" {

@@ -1,22 +1,13 @@
 // Whether a mod gets a turn depends on its own handles, and not on who acted before it.
 import revocable { Handle, Kernel, ModId, Mods, Next, Refusal, Task, host }
-import ./helpers { small_kernel }
-
-type Neighbors { ann: ModId, bo_line: Handle, turns: List<ModId> = [] }
-
-Neighbors is Mods {
-  fn take_turn(edit self, edit task: any Task) -> Next fails Refusal {
-    @turns.push(task.id())
-    if task.id() == @ann { :next_frame } else { :wait_for([@bo_line]) }
-  }
-}
+import ./helpers { idle_frame, small_kernel }
 
 test "a waiting mod isn't woken by another's turn" {
   var kernel = small_kernel()
   (ann, bo) = (kernel.load("ann"), kernel.load("bo"))
-  var mods = Neighbors { ann, bo_line: kernel.create_channel(bo) }
-  for _ in 0..5 { expect kernel.run_frame(edit mods) == [] }
-  expect mods.turns == [ann, bo, ann, ann, ann, ann]
+  line = kernel.create_channel(bo)
+  turns = List.filled_by(5, _ => idle_frame(edit kernel, [(bo, :wait_for([line]))]))
+  expect turns == [[ann, bo], [ann], [ann], [ann], [ann]]
 }
 
 // There are three mods and three channels, and each mod has a handle to each channel.

@@ -1,11 +1,12 @@
 // Plays games that are too long for a test, in which one mod mustn't be able to harm the others.
-import revocable { Area, Kernel, Quota, host }
-import /tests/helpers { check, finish_cleanup, idle_frame, leave_closed_handle }
+import revocable { Quota, host }
+import /tests/helpers { check, farm, finish_cleanup, idle_frame, leave_closed_handle, small_kernel }
+import /tests/scene { Scene }
 
 fn fill_the_cleanup_budget() {
-  var kernel = Kernel.new(1, 1)
+  var kernel = small_kernel()
   (ann, cy) = (kernel.load("ann"), kernel.load("cy"))
-  region = kernel.create_region(Area { x: 0, y: 0, width: 1, height: 1 })
+  region = kernel.create_region(farm)
   (ann_plot, cy_plot) = (kernel.grant(region, ann), kernel.grant(region, cy))
   kernel.set_quota(ann, Quota { handles: 100 })
   kernel.set_quota(cy, Quota { handles: 1002 })
@@ -21,22 +22,21 @@ fn fill_the_cleanup_budget() {
 
 // Returns the median time of a frame while the mod waits, since a busy machine can delay any one.
 fn wait_for_one_channel(repeats: Size) -> Duration {
-  var kernel = Kernel.new(1, 1)
-  bo = kernel.load("bo")
-  line = kernel.create_channel(host)
-  bo_line = kernel.grant(line, bo)
-  kernel.set_quota(bo, Quota { handles: 1, objects: 0, mail: 0 })
-  first = idle_frame(edit kernel, [(bo, :wait_for(List.filled(repeats, bo_line)))])
-  check(first == [bo], "a new mod gets a turn")
+  var scene = Scene.new(0)
+  waiter = scene.load()
+  scene.kernel.set_quota(waiter, Quota { handles: 1, objects: 0, mail: 0 })
+  first =
+    idle_frame(edit scene.kernel, [(waiter, :wait_for(List.filled(repeats, scene.line(waiter))))])
+  check(first == [waiter], "a new mod gets a turn")
 
   frames = List.filled_by(1000, _ => {
     start = Clock.monotonic()
-    check(idle_frame(edit kernel).is_empty(), "a waiting mod gets no turn")
+    check(idle_frame(edit scene.kernel).is_empty(), "a waiting mod gets no turn")
     Clock.monotonic() - start
   })
 
-  kernel.send(host, line, "", [])
-  check(idle_frame(edit kernel) == [bo], "a message wakes a waiting mod")
+  scene.send(host, "", [])
+  check(idle_frame(edit scene.kernel) == [waiter], "a message wakes a waiting mod")
   frames.sorted()[frames.size / 2]
 }
 

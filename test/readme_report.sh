@@ -13,6 +13,7 @@ trap 'rm -rf "$folder"' EXIT
 cat > "$folder/report.tests" <<'STET'
 import revocable { Job, Kernel, ModId, Quota, Refusal, host }
 import /tests/helpers { finish_cleanup }
+import /tests/scene { Scene, ann }
 
 type Reporting { outbox: Handle, size: Size }
 
@@ -24,27 +25,22 @@ Reporting is Job {
 
 // Ann has made a channel for each helper and lent it to him. Her limit on mail is 1,000.
 data Helper { mod: ModId, outbox: Handle, inbox: Handle }
-unique type Team { kernel: Kernel, ann: ModId, helpers: List<Helper> }
+unique type Team { kernel: Kernel, helpers: List<Helper> }
 
 fn Team.new(helper_count: Size) -> Team {
-  var kernel = Kernel.new(1, 1)
-  ann = kernel.load("ann")
-  line = kernel.create_channel(host)
-  ann_line = kernel.grant(line, ann)
+  var scene = Scene.new(1)
   helpers = List.filled_by(helper_count, _ => {
-    (mod, outbox) = (kernel.load("helper"), kernel.create_channel(ann))
-    kernel.send(ann, ann_line, "", [outbox])
-    message = kernel.receive(mod, kernel.grant(line, mod)) else panic("it was sent")
-    Helper { mod, outbox, inbox: message.handles[0] else panic("it wasn't revoked") }
+    (mod, outbox) = (scene.load(), scene.kernel.create_channel(ann))
+    Helper { mod, outbox, inbox: scene.pass(outbox, ann, mod) }
   })
 
-  kernel.set_quota(ann, Quota { mail: 1000 })
-  Team { kernel, ann, helpers }
+  scene.kernel.set_quota(ann, Quota { mail: 1000 })
+  Team { kernel: take scene.kernel, helpers }
 }
 
 fn Team.report_to(edit self, helper: Int, size: Size = 36) -> Bool {
   var job = Reporting { outbox: @helpers[helper].outbox, size }
-  @kernel.run_as(@ann, edit job)
+  @kernel.run_as(ann, edit job)
 }
 
 fn Team.is_cut_off(self, helper: Int) -> Bool {
@@ -59,7 +55,7 @@ test "only the helper that hasn't read its reports is cut off" {
   expect not team.report_to(cy) and team.is_cut_off(cy)
 
   _ = finish_cleanup(edit team.kernel)
-  expect team.kernel.usage(team.ann).mail == 0
+  expect team.kernel.usage(ann).mail == 0
   expect team.report_to(bo) and not team.report_to(cy)
 }
 
@@ -75,13 +71,13 @@ test "a helper is cut off just when there's no room and something's unread" (
     Helper { mod, inbox, .. } = team.helpers[at]
     match action {
       :report(size) => {
-        had = team.kernel.usage(team.ann)
+        had = team.kernel.usage(ann)
         cost = 4 * Int(size) + 64
         is_sent = had.mail + cost <= 1000 and not is_cut_off[at]
         expect team.report_to(at, 4 * Int(size)) == is_sent
-        expect team.kernel.usage(team.ann).handles == had.handles
+        expect team.kernel.usage(ann).handles == had.handles
         if is_sent {
-          expect team.kernel.usage(team.ann).mail == had.mail + cost
+          expect team.kernel.usage(ann).mail == had.mail + cost
           unread[at] += 1
         } else if unread[at] > 0 {
           is_cut_off[at] = true

@@ -1,47 +1,7 @@
 // A closed handle is forgotten once the only one on record that was made from it was sent.
-import revocable { Area, Handle, Kernel, ModId, Quota, host }
-import ./helpers { finish_cleanup }
-
-// Three mods each have the host's channel, and Ann has been granted `a`, for a region.
-unique type Scene { kernel: Kernel, lines: List<Handle>, a: Handle }
-
-const ann: ModId = 1
-const bo: ModId = 2
-const cy: ModId = 3
-
-fn Scene.new() -> Scene {
-  var kernel = Kernel.new(8, 8)
-  line = kernel.create_channel(host)
-  mods = ["Ann", "Bo", "Cy"].map(name => kernel.load(name))
-  expect mods == [ann, bo, cy]
-  lines = [line] + mods.map(mod => kernel.grant(line, mod))
-  region = kernel.create_region(Area { x: 0, y: 0, width: 8, height: 8 })
-  a = kernel.grant(region, ann)
-  Scene { kernel, lines, a }
-}
-
-fn Scene.send(edit self, mod: ModId, handle: Handle) {
-  @kernel.send(mod, @lines[Int(mod)], "", [handle])
-}
-
-fn Scene.receive(edit self, mod: ModId) -> Handle {
-  message = @kernel.receive(mod, @lines[Int(mod)]) else panic("nothing was sent")
-  message.handles[0] else panic("the handle didn't arrive")
-}
-
-fn Scene.pass(edit self, handle: Handle, giver: ModId, receiver: ModId) -> Handle {
-  @send(giver, handle)
-  @receive(receiver)
-}
-
-// The giver closes its handle before the receiver takes the message.
-fn Scene.give_away(edit self, handle: Handle, giver: ModId, receiver: ModId) -> Handle {
-  @send(giver, handle)
-  @kernel.close(giver, handle)
-  @receive(receiver)
-}
-
-fn Scene.count(self, mod: ModId) -> Size { @kernel.usage(mod).handles }
+import revocable { Area, Handle, ModId, Quota, host }
+import ./helpers { farm, finish_cleanup }
+import ./scene { Scene, ann, bo, cy }
 
 fn Scene.history(self, mod: ModId, handle: Handle) -> List<Text> {
   @kernel.history(mod, handle).map(passing => {
@@ -54,7 +14,7 @@ fn Scene.history(self, mod: ModId, handle: Handle) -> List<Text> {
   })
 }
 
-// What follows the grant of `a`.
+// What follows the grant of the farm to Ann.
 fn Scene.rest_of_history(self, mod: ModId, handle: Handle) -> Text {
   history = @history(mod, handle)
   expect history[..2] == ["created by host", "granted by host to Ann"]
@@ -62,13 +22,14 @@ fn Scene.rest_of_history(self, mod: ModId, handle: Handle) -> Text {
 }
 
 test "a mod's first handle in a history stays, so unloading it takes back what it passed on" {
-  var scene = Scene.new()
-  first = scene.give_away(scene.a, ann, bo)
+  var scene = Scene.new(3)
+  plot = scene.grant_farm(ann)
+  first = scene.give_away(plot, ann, bo)
   second = scene.kernel.duplicate(bo, first)
-  scene.send(bo, second)
-  early = if each(true, false) { some(scene.receive(cy)) } else { none }
+  scene.send(bo, "", [second])
+  early = if each(true, false) { some(scene.receive_handle(cy)) } else { none }
   for handle in [second, first] { scene.kernel.close(bo, handle) }
-  last = early else scene.receive(cy)
+  last = early else scene.receive_handle(cy)
   expect [ann, bo, cy].map(mod => scene.count(mod)) == [2, 2, 2]
   expect scene.rest_of_history(cy, last) == "sent by Ann to Bo, sent by Bo to Cy"
 
@@ -79,61 +40,65 @@ test "a mod's first handle in a history stays, so unloading it takes back what i
 }
 
 test "a handle in a message counts against its sender, and goes with it, whoever is now its giver" {
-  var scene = Scene.new()
-  returned = scene.pass(scene.pass(scene.a, ann, bo), bo, ann)
-  scene.send(ann, returned)
+  var scene = Scene.new(3)
+  plot = scene.grant_farm(ann)
+  returned = scene.pass(scene.pass(plot, ann, bo), bo, ann)
+  scene.send(ann, "", [returned])
   scene.kernel.close(ann, returned)
   expect [ann, bo].map(mod => scene.count(mod)) == [3, 2]
 
   if each(true, false) {
-    last = scene.receive(cy)
+    last = scene.receive_handle(cy)
     expect scene.rest_of_history(cy, last) == "sent by Ann to Bo, sent by Bo to Cy"
     expect [ann, bo, cy].map(mod => scene.count(mod)) == [2, 2, 2]
     _ = scene.kernel.unload(ann)
     expect not scene.kernel.holds(cy, last)
   } else {
     _ = scene.kernel.unload(ann)
-    expect scene.kernel.receive(cy, scene.lines[Int(cy)])?.handles == [none]
+    expect scene.receive(cy)?.handles == [none]
   }
 }
 
 test "a wrapper that's sent on and closed is forgotten, and still narrows what was sent" {
-  var scene = Scene.new()
-  w = scene.kernel.wrap_region(ann, scene.a, :read_only, Area { x: 0, y: 0, width: 2, height: 2 })
+  var scene = Scene.new(3)
+  plot = scene.grant_farm(ann)
+  w = scene.kernel.wrap_region(ann, plot, :read_only, Area { ..farm, width: 2, height: 2 })
   b = scene.pass(w, ann, bo)
   expect scene.count(ann) == 3
   scene.kernel.close(ann, w)
   expect scene.count(ann) == 2
 
-  expect scene.kernel.read_cell(bo, b, 1, 1) == 0
-  expect scene.kernel.write_cell(bo, b, 1, 1, 7) fails :not_allowed
-  expect scene.kernel.read_cell(bo, b, 2, 2) fails :out_of_bounds
+  expect scene.kernel.read_cell(bo, b, 3, 2) == 0
+  expect scene.kernel.write_cell(bo, b, 3, 2, 7) fails :not_allowed
+  expect scene.kernel.read_cell(bo, b, 4, 3) fails :out_of_bounds
   expect scene.rest_of_history(bo, b) == "sent by Ann to Bo"
 
-  _ = scene.kernel.revoke(ann, scene.a)
+  _ = scene.kernel.revoke(ann, plot)
   expect not scene.kernel.holds(bo, b)
 }
 
 test "a handle is forgotten while the one that was sent is still in its message" {
-  var scene = Scene.new()
-  c = scene.kernel.duplicate(ann, scene.a)
-  scene.send(ann, c)
+  var scene = Scene.new(3)
+  plot = scene.grant_farm(ann)
+  c = scene.kernel.duplicate(ann, plot)
+  scene.send(ann, "", [c])
   expect scene.count(ann) == 4
   scene.kernel.close(ann, c)
   expect scene.count(ann) == 3
   expect scene.kernel.close(ann, c) fails :not_held
 
-  b = scene.receive(bo)
-  expect scene.kernel.read_cell(bo, b, 7, 7) == 0
+  b = scene.receive_handle(bo)
+  expect scene.kernel.read_cell(bo, b, 5, 3) == 0
   expect [ann, bo].map(mod => scene.count(mod)) == [2, 2]
   expect scene.kernel.peak_usage(ann).handles == 4
 }
 
 test "two mods with room for four handles pass one a million times" {
   set_time_limit(120s)
-  var scene = Scene.new()
+  var scene = Scene.new(3)
+  plot = scene.grant_farm(ann)
   for mod in [ann, bo] { scene.kernel.set_quota(mod, Quota { handles: 4 }) }
-  b = scene.pass(scene.a, ann, bo)
+  b = scene.pass(plot, ann, bo)
   var newest = scene.pass(b, bo, ann)
   for _ in 0..500_000 {
     newest = scene.give_away(scene.give_away(newest, ann, bo), bo, ann)
@@ -146,12 +111,13 @@ test "two mods with room for four handles pass one a million times" {
   expect scene.rest_of_history(bo, newest) == "sent by Ann to Bo, sent by Bo to Bo"
 
   _ = scene.kernel.revoke(bo, b)
-  expect not scene.kernel.holds(bo, newest) and scene.kernel.holds(ann, scene.a)
+  expect not scene.kernel.holds(bo, newest) and scene.kernel.holds(ann, plot)
 }
 
 test "cleanup forgets a handle that was sent twice, once only one of those is left" {
-  var scene = Scene.new()
-  c = scene.kernel.duplicate(ann, scene.a)
+  var scene = Scene.new(3)
+  plot = scene.grant_farm(ann)
+  c = scene.kernel.duplicate(ann, plot)
   received = List.filled_by(2, _ => scene.pass(c, ann, bo))
   scene.kernel.close(ann, c)
   expect scene.count(ann) == 3
@@ -165,18 +131,15 @@ test "cleanup forgets a handle that was sent twice, once only one of those is le
   _ = finish_cleanup(edit scene.kernel)
   expect scene.count(ann) == 2 and scene.rest_of_history(bo, other) == "sent by Ann to Bo"
 
-  if each(true, false) {
-    scene.kernel.close(bo, other)
-  } else {
-    _ = scene.kernel.revoke(ann, scene.a)
-  }
+  if each(true, false) { scene.kernel.close(bo, other) } else { _ = scene.kernel.revoke(ann, plot) }
 
   expect not scene.kernel.holds(bo, other) and scene.count(ann) == 2
 }
 
 test "cleanup forgets a handle that was only copied, once the copy is forgotten" {
-  var scene = Scene.new()
-  c = scene.kernel.duplicate(ann, scene.a)
+  var scene = Scene.new(3)
+  plot = scene.grant_farm(ann)
+  c = scene.kernel.duplicate(ann, plot)
   d = scene.kernel.duplicate(ann, c)
   scene.kernel.close(ann, c)
   expect scene.count(ann) == 4
@@ -191,8 +154,9 @@ test "cleanup forgets a handle that was only copied, once the copy is forgotten"
 }
 
 test "a handle is forgotten while the one that was sent is being revoked" {
-  var scene = Scene.new()
-  c = scene.kernel.duplicate(ann, scene.a)
+  var scene = Scene.new(3)
+  plot = scene.grant_farm(ann)
+  c = scene.kernel.duplicate(ann, plot)
   b = scene.pass(c, ann, bo)
   copies = List.filled_by(100_000, _ => scene.kernel.duplicate(bo, b))
   revocation = scene.kernel.revoke(bo, b)
@@ -204,26 +168,28 @@ test "a handle is forgotten while the one that was sent is being revoked" {
 
   expect finish_cleanup(edit scene.kernel, most_steps: 1_000_000) == []
   expect scene.kernel.has_finished(revocation)
-  expect scene.count(bo) == 1 and scene.kernel.holds(ann, scene.a)
+  expect scene.count(bo) == 1 and scene.kernel.holds(ann, plot)
 }
 
 test "the handle that came with an object stays" {
-  var scene = Scene.new()
+  var scene = Scene.new(3)
   timer = scene.give_away(scene.kernel.create_timer(ann, :stopped), ann, bo)
-  expect scene.count(ann) == 3
+  expect scene.count(ann) == 2
   expect scene.history(bo, timer) == ["created by Ann", "sent by Ann to Bo"]
 }
 
 test "the host's handles stay" {
-  var scene = Scene.new()
-  b = scene.give_away(scene.pass(scene.a, ann, host), host, bo)
+  var scene = Scene.new(3)
+  plot = scene.grant_farm(ann)
+  b = scene.give_away(scene.pass(plot, ann, host), host, bo)
   expect scene.count(host) == 3
   expect scene.rest_of_history(bo, b) == "sent by Ann to host, sent by host to Bo"
 }
 
 test "a handle is forgotten though its own mod has received the one that was sent" {
-  var scene = Scene.new()
-  c = scene.kernel.duplicate(ann, scene.a)
+  var scene = Scene.new(3)
+  plot = scene.grant_farm(ann)
+  c = scene.kernel.duplicate(ann, plot)
   returned = scene.pass(c, ann, ann)
   scene.kernel.close(ann, c)
   expect scene.count(ann) == 3
@@ -231,8 +197,9 @@ test "a handle is forgotten though its own mod has received the one that was sen
 }
 
 test "a handle is forgotten though it's closed only after it has come back" {
-  var scene = Scene.new()
-  late = scene.pass(scene.pass(scene.a, ann, bo), bo, ann)
+  var scene = Scene.new(3)
+  plot = scene.grant_farm(ann)
+  late = scene.pass(scene.pass(plot, ann, bo), bo, ann)
   returned = scene.give_away(scene.pass(late, ann, bo), bo, ann)
   scene.kernel.close(ann, late)
   expect [ann, bo].map(mod => scene.count(mod)) == [3, 2]
@@ -240,8 +207,9 @@ test "a handle is forgotten though it's closed only after it has come back" {
 }
 
 test "a handle is forgotten once the one made from it has been" {
-  var scene = Scene.new()
-  c = scene.kernel.duplicate(ann, scene.a)
+  var scene = Scene.new(3)
+  plot = scene.grant_farm(ann)
+  c = scene.kernel.duplicate(ann, plot)
   b = scene.give_away(scene.kernel.duplicate(ann, c), ann, bo)
   scene.kernel.close(ann, c)
   expect scene.count(ann) == 2 and scene.rest_of_history(bo, b) == "sent by Ann to Bo"
@@ -257,7 +225,7 @@ fn Scene.expect_one_exchange_on_record(edit self, newest: Handle) {
 
 test "a mod that closes a handle only after it has come back needs no cleanup" {
   set_time_limit(120s)
-  var scene = Scene.new(), newest = scene.a
+  var scene = Scene.new(3), newest = scene.grant_farm(ann)
   for mod in [ann, bo] { scene.kernel.set_quota(mod, Quota { handles: 4 }) }
   for _ in 0..1_000_000 {
     returned = scene.give_away(scene.pass(newest, ann, bo), bo, ann)
@@ -269,7 +237,7 @@ test "a mod that closes a handle only after it has come back needs no cleanup" {
 }
 
 test "a mod can lend a copy and revoke it in each of its turns with a plot" {
-  var scene = Scene.new(), newest = scene.a
+  var scene = Scene.new(3), newest = scene.grant_farm(ann)
   for mod in [ann, bo] { scene.kernel.set_quota(mod, Quota { handles: 5 }) }
   for _ in 0..100_000 {
     lent = scene.kernel.duplicate(ann, newest)
@@ -283,22 +251,22 @@ test "a mod can lend a copy and revoke it in each of its turns with a plot" {
 }
 
 test "a mod can send a wrapper in each of its turns with a plot, and close the plot first" {
-  var scene = Scene.new(), newest = scene.a
+  var scene = Scene.new(3), newest = scene.grant_farm(ann)
   for mod in [ann, bo] { scene.kernel.set_quota(mod, Quota { handles: 5 }) }
   for _ in 0..100_000 {
     wrapper = scene.kernel.wrap(ann, newest, :read_write)
-    scene.send(ann, wrapper)
+    scene.send(ann, "", [wrapper])
     for handle in [newest, wrapper] { scene.kernel.close(ann, handle) }
-    newest = scene.give_away(scene.receive(bo), bo, ann)
+    newest = scene.give_away(scene.receive_handle(bo), bo, ann)
     _ = finish_cleanup(edit scene.kernel)
   }
 
   scene.expect_one_exchange_on_record(newest)
 }
 
-// Ann closes `a` and a line of a million copies of it. Bo gets one that was sent from the last.
+// Ann closes the farm and a line of a million copies of it. Bo is sent one from the last.
 fn Scene.give_away_a_long_line(edit self) -> Handle {
-  var newest = @a
+  var newest = @grant_farm(ann)
   for _ in 0..1_000_000 {
     next = @kernel.duplicate(ann, newest)
     @kernel.close(ann, newest)
@@ -313,7 +281,7 @@ fn Scene.give_away_a_long_line(edit self) -> Handle {
 
 test "cleanup forgets a line of a million closed copies, once the last has been sent on" {
   set_time_limit(120s)
-  var scene = Scene.new()
+  var scene = Scene.new(3)
   b = scene.give_away_a_long_line()
   expect finish_cleanup(edit scene.kernel, most_steps: 3_000_000) == []
   expect scene.count(ann) == 2
@@ -325,7 +293,7 @@ test "cleanup forgets a line of a million closed copies, once the last has been 
 
 test "unloading a mod cuts off a line of its copies that cleanup has begun to forget" {
   set_time_limit(120s)
-  var scene = Scene.new()
+  var scene = Scene.new(3)
   b = scene.give_away_a_long_line()
   expect scene.kernel.clean_up(1000, _ => panic("nothing is destroyed")) == 1000
   _ = scene.kernel.unload(ann)

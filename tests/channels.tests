@@ -1,67 +1,65 @@
 import revocable { Message, Passing, host }
-import ./helpers { Pair, farm, finish_cleanup, load_pair, small_kernel }
+import ./helpers { farm, finish_cleanup, small_kernel }
+import ./scene { Scene, ann, bo }
 
 test "messages arrive in order, and their handles go in the receiver's table" {
-  var kernel = small_kernel()
-  Pair { ann, bo, ann_line, bo_line } = load_pair(edit kernel)
-  field = kernel.grant(kernel.create_region(farm), ann)
-  kernel.send(ann, ann_line, "first", [])
-  kernel.send(ann, ann_line, "second", [field])
+  var scene = Scene.new(2)
+  field = scene.grant_farm(ann)
+  scene.send(ann, "first", [])
+  scene.send(ann, "second", [field])
 
-  expect kernel.receive(bo, bo_line) == Message { sender: ann, body: "first".bytes, handles: [] }
-  message = try kernel.receive(bo, bo_line)
-  expect kernel.receive(bo, bo_line) is none
+  expect scene.receive(bo) == Message { sender: ann, body: "first".bytes, handles: [] }
+  message = try scene.receive(bo)
+  expect scene.receive(bo) is none
 
   lent = try message.handles[0]
-  kernel.write_cell(bo, lent, 2, 1, 5)
-  expect kernel.read_cell(ann, field, 2, 1) == 5
-  expect kernel.history(bo, lent).last() == Passing { origin: :sent, giver: ann, receiver: bo }
+  scene.kernel.write_cell(bo, lent, 2, 1, 5)
+  expect scene.kernel.read_cell(ann, field, 2, 1) == 5
+  expect scene.kernel.history(bo, lent).last()
+    == Passing { origin: :sent, giver: ann, receiver: bo }
 }
 
 test "a handle that's revoked inside a message arrives as none, however far cleanup has got" {
-  var kernel = small_kernel()
-  Pair { ann, bo, ann_line, bo_line } = load_pair(edit kernel)
-  field = kernel.grant(kernel.create_region(farm), ann)
-  loan = kernel.duplicate(ann, field)
-  kernel.send(ann, ann_line, "", [loan, field])
-  _ = kernel.revoke(ann, loan)
-  _ = kernel.clean_up(each(0..6), _ => {})
+  var scene = Scene.new(2)
+  field = scene.grant_farm(ann)
+  loan = scene.kernel.duplicate(ann, field)
+  scene.send(ann, "", [loan, field])
+  _ = scene.kernel.revoke(ann, loan)
+  _ = scene.kernel.clean_up(each(0..6), _ => {})
 
   // These reuse whatever slots the cleanup has freed.
-  for _ in 0..3 { _ = kernel.create_channel(bo) }
+  for _ in 0..3 { _ = scene.kernel.create_channel(bo) }
 
-  message = try kernel.receive(bo, bo_line)
-  expect message.handles is [none, some(spared)] and kernel.holds(bo, spared)
+  message = try scene.receive(bo)
+  expect message.handles is [none, some(spared)] and scene.kernel.holds(bo, spared)
 }
 
 test "unloading a mod cuts off its helper, even if it sent its handle away and closed it" {
-  var kernel = small_kernel()
-  Pair { ann, bo, ann_line, bo_line } = load_pair(edit kernel)
-  field = kernel.grant(kernel.create_region(farm), ann)
-  kernel.send(ann, ann_line, "", [field])
-  kernel.send(ann, ann_line, "", [field])
-  kernel.close(ann, field)
-  lent = try (try kernel.receive(bo, bo_line)).handles[0]
+  var scene = Scene.new(2)
+  field = scene.grant_farm(ann)
+  scene.send(ann, "", [field])
+  scene.send(ann, "", [field])
+  scene.kernel.close(ann, field)
+  lent = scene.receive_handle(bo)
 
-  _ = kernel.unload(ann)
-  _ = kernel.clean_up(each(0..12), _ => {})
-  expect kernel.duplicate(bo, lent) fails :not_held
-  expect kernel.receive(bo, bo_line) == Message { sender: ann, body: [], handles: [none] }
-  expect kernel.table(bo) == [bo_line]
+  _ = scene.kernel.unload(ann)
+  _ = scene.kernel.clean_up(each(0..12), _ => {})
+  expect scene.kernel.duplicate(bo, lent) fails :not_held
+  expect scene.receive(bo) == Message { sender: ann, body: [], handles: [none] }
+  expect scene.kernel.table(bo) == [scene.line(bo)]
 }
 
 test "a send that's refused sends nothing" {
-  var kernel = small_kernel()
-  Pair { ann, ann_line, bo_line, .. } = load_pair(edit kernel)
-  own = kernel.create_channel(ann)
-  object = kernel.inspect(ann, own).object
-  read_end = kernel.wrap(ann, ann_line, :read_only)
-  expect kernel.send(ann, ann_line, "", [own, bo_line]) fails :not_held
-  expect kernel.send(ann, read_end, "", [own]) fails :not_allowed
-  expect kernel.receive(ann, ann_line) is none
+  var scene = Scene.new(2)
+  own = scene.kernel.create_channel(ann)
+  object = scene.kernel.inspect(ann, own).object
+  read_end = scene.kernel.wrap(ann, scene.line(ann), :read_only)
+  expect scene.send(ann, "", [own, scene.line(bo)]) fails :not_held
+  expect scene.kernel.send(ann, read_end, "", [own]) fails :not_allowed
+  expect scene.receive(ann) is none
 
-  kernel.close(ann, own)
-  expect not kernel.exists(object)
+  scene.kernel.close(ann, own)
+  expect not scene.kernel.exists(object)
 }
 
 test "a handle in a message keeps its object until the channel is destroyed" {
@@ -79,13 +77,13 @@ test "a handle in a message keeps its object until the channel is destroyed" {
 
 test "a channel that holds its own last handle goes when its mod is unloaded" {
   var kernel = small_kernel()
-  ann = kernel.load("ann")
-  line = kernel.create_channel(ann)
-  kernel.send(ann, line, "", [line])
-  kernel.close(ann, line)
+  mod = kernel.load("mod")
+  line = kernel.create_channel(mod)
+  kernel.send(mod, line, "", [line])
+  kernel.close(mod, line)
   expect finish_cleanup(edit kernel) == []
 
-  _ = kernel.unload(ann)
+  _ = kernel.unload(mod)
   expect finish_cleanup(edit kernel).size == 1
 }
 

@@ -1,56 +1,51 @@
-import revocable { Fault, Handle, Kernel, ModId, Mods, Next, Refusal, Task, host }
-import ./helpers { Pair, farm, load_pair, small_kernel }
+import revocable { Fault, Handle, ModId, Mods, Next, Refusal, Task, host }
+import ./scene { Scene, ann, bo }
 
-type Listeners { pair: Pair, awaited: List<Handle>, ran: List<ModId> = [] }
+type Listeners { bo_line: Handle, awaited: List<Handle>, ran: List<ModId> = [] }
 
 Listeners is Mods {
   fn take_turn(edit self, edit task: any Task) -> Next fails Refusal {
     @ran.push(task.id())
-    if task.id() == @pair.ann { return :finished }
-    _ = task.receive(@pair.bo_line)
+    if task.id() == ann { return :finished }
+    _ = task.receive(@bo_line)
     :wait_for(@awaited)
   }
 }
 
 // Runs a frame in which Ann finishes, and Bo reads one message and waits. Returns who had a turn.
-fn listen(edit kernel: Kernel, pair: Pair, awaited: [Handle]) -> List<ModId> {
-  var mods = Listeners { pair, awaited }
-  expect kernel.run_frame(edit mods) == []
+fn listen(edit scene: Scene, awaited: [Handle]) -> List<ModId> {
+  var mods = Listeners { bo_line: scene.line(bo), awaited }
+  expect scene.kernel.run_frame(edit mods) == []
   mods.ran
 }
 
 test "a waiting mod gets a turn for each message, and a finished one gets none" {
-  var kernel = small_kernel()
-  pair = load_pair(edit kernel)
-  expect listen(edit kernel, pair, [pair.bo_line]) == [pair.ann, pair.bo]
-  expect listen(edit kernel, pair, [pair.bo_line]) == []
+  var scene = Scene.new(2)
+  expect listen(edit scene, [scene.line(bo)]) == [ann, bo]
+  expect listen(edit scene, [scene.line(bo)]) == []
 
-  for _ in 0..2 { kernel.send(pair.ann, pair.ann_line, "", []) }
-  for _ in 0..2 {
-    expect listen(edit kernel, pair, [pair.bo_line]) == [pair.bo]
-  }
+  for _ in 0..2 { scene.send(ann, "", []) }
+  for _ in 0..2 { expect listen(edit scene, [scene.line(bo)]) == [bo] }
 
-  expect listen(edit kernel, pair, [pair.bo_line]) == []
+  expect listen(edit scene, [scene.line(bo)]) == []
 }
 
 test "a mod is woken when a handle that it's waiting for is revoked" {
-  var kernel = small_kernel()
-  pair = load_pair(edit kernel)
-  line = kernel.create_channel(host)
-  awaited = [pair.bo_line, kernel.grant(line, pair.bo)]
-  _ = listen(edit kernel, pair, awaited)
-  expect listen(edit kernel, pair, awaited) == []
+  var scene = Scene.new(2)
+  line = scene.kernel.create_channel(host)
+  awaited = [scene.line(bo), scene.kernel.grant(line, bo)]
+  _ = listen(edit scene, awaited)
+  expect listen(edit scene, awaited) == []
 
-  _ = kernel.revoke(host, line)
-  expect listen(edit kernel, pair, awaited) == [pair.bo]
+  _ = scene.kernel.revoke(host, line)
+  expect listen(edit scene, awaited) == [bo]
 }
 
 test "waiting can't show whether a channel has messages without the right to read" {
-  var kernel = small_kernel()
-  pair = load_pair(edit kernel)
-  write_end = kernel.wrap(pair.bo, pair.bo_line, :write_only)
-  _ = listen(edit kernel, pair, [write_end])
-  expect listen(edit kernel, pair, [write_end]) == [pair.bo]
+  var scene = Scene.new(2)
+  write_end = scene.kernel.wrap(bo, scene.line(bo), :write_only)
+  _ = listen(edit scene, [write_end])
+  expect listen(edit scene, [write_end]) == [bo]
 }
 
 // Mods that all write to one cell.
@@ -64,14 +59,13 @@ Writers is Mods {
 }
 
 test "a refusal ends only that mod's turn, and an unloaded mod gets no more" {
-  var kernel = small_kernel()
-  Pair { ann, bo, .. } = load_pair(edit kernel)
-  field = kernel.grant(kernel.create_region(farm), bo)
+  var scene = Scene.new(2)
+  field = scene.grant_farm(bo)
   for frame in 1..=3 {
-    if frame == 3 { _ = kernel.unload(ann) }
+    if frame == 3 { _ = scene.kernel.unload(ann) }
     var mods = Writers { field, value: u32(frame) }
-    faults = kernel.run_frame(edit mods)
+    faults = scene.kernel.run_frame(edit mods)
     expect faults == if frame < 3 { [Fault { mod: ann, refusal: :not_held }] } else { [] }
-    expect kernel.read_cell(bo, field, 2, 1) == frame
+    expect scene.kernel.read_cell(bo, field, 2, 1) == frame
   }
 }

@@ -1,21 +1,11 @@
 // What the tests share. It isn't a .tests file, since the scripts in test/ use it too.
 import revocable {
-  Area, Destroyed, Handle, Job, Kernel, ModId, Mods, Next, Refusal, Revocation, Task, Usage, host,
+  Area, Destroyed, Handle, Job, Kernel, ModId, Mods, Next, Refusal, Revocation, Task, Usage,
 }
 
 pub const farm = Area { x: 2, y: 1, width: 4, height: 3 }
 
 pub fn small_kernel() -> Kernel { Kernel.new(8, 6) }
-
-// Two mods, each with a handle to one channel that the host made.
-pub data Pair { ann: ModId, bo: ModId, ann_line: Handle, bo_line: Handle }
-
-pub fn load_pair(edit kernel: Kernel) -> Pair {
-  ann = kernel.load("ann")
-  bo = kernel.load("bo")
-  line = kernel.create_channel(host)
-  Pair { ann, bo, ann_line: kernel.grant(line, ann), bo_line: kernel.grant(line, bo) }
-}
 
 pub fn usage(handles: Size, objects: Size, mail: Size) -> Usage { Usage { handles, objects, mail } }
 

@@ -1,3 +1,5 @@
+import ./core { Memory }
+
 type Step = store(u8) | release(u8)
 
 test "each body reads back as it was stored, and released blocks are reused" (steps: List<Step>) {
@@ -19,4 +21,4 @@ test "each body reads back as it was stored, and released blocks are reused" (st
   }
 }
 
-pub fn count_blocks(bodies: Bodies) -> Size { bodies.blocks.size }
+pub fn measure(bodies: Bodies, edit memory: Memory) { memory.body_blocks = bodies.blocks.size }

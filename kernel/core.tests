@@ -3,34 +3,59 @@
 import random { Rng }
 import /tests/helpers { idle_frame }
 import /tests/scene { Scene, ann, bo }
-import ./channels { Footprint, footprint_of }
-import ./objects { count_object_slots }
-import ./tree { TreeFootprint, count_on_record, owed_removals, tree_footprint }
+import ./tree { count_on_record, owed_removals }
 
-fn Kernel.footprint(self) -> Footprint { footprint_of(@core.mail) }
+// All the memory that the kernel keeps for handles, revocations, objects and messages. It's counted
+// in slots, whether they're in use or vacant. Each module's fields are private, so its own .tests
+// file has a `measure`, which fills in its share.
+pub data Memory {
+  nodes: Size = 0,
+  spans: Size = 0,
+  revocations: Size = 0,
+  objects: Size = 0,
+  mail_pieces: Size = 0,
+  body_blocks: Size = 0,
+}
+
+pub fn memory_of(kernel: Kernel) -> Memory {
+  var memory = Memory {}
+  tree.measure(kernel.core.tree, edit memory)
+  objects.measure(kernel.core.objects, edit memory)
+  channels.measure(kernel.core.mail, edit memory)
+  memory
+}
+
+// A share that was left at 0 would pass every test of a bound.
+test "each kind of memory is measured" {
+  var scene = Scene.new(1)
+  scene.send(ann, "hello", [scene.line(ann)])
+  _ = scene.kernel.unload(ann)
+  expect memory_of(scene.kernel)
+    == Memory { nodes: 3, spans: 3, revocations: 1, objects: 1, mail_pieces: 2, body_blocks: 1 }
+}
 
 test "a received message's memory is reused" {
-  var kernel = Kernel.new(1, 1), first: Footprint? = none
+  var kernel = Kernel.new(1, 1), first: Memory? = none
   line = kernel.create_channel(host)
   body = List.filled(4096, u8(7))
   for round in 0..100_000 {
     kernel.send(host, line, body, [])
     expect kernel.receive(host, line)?.body == body
-    if round == 0 { first = kernel.footprint() }
-    expect kernel.footprint() == first
+    if round == 0 { first = memory_of(kernel) }
+    expect memory_of(kernel) == first
   }
 }
 
 test "a discarded message's memory is reused" {
-  var kernel = Kernel.new(1, 1), first: Footprint? = none, destroyed = 0
+  var kernel = Kernel.new(1, 1), first: Memory? = none, destroyed = 0
   body = List.filled(4096, u8(7))
   for round in 0..100_000 {
     line = kernel.create_channel(host)
     kernel.send(host, line, body, [])
     kernel.close(host, line)
     destroyed += helpers.finish_cleanup(edit kernel).count(notice => notice.kind == :channel)
-    if round == 0 { first = kernel.footprint() }
-    expect kernel.footprint() == first
+    if round == 0 { first = memory_of(kernel) }
+    expect memory_of(kernel) == first
   }
 
   expect destroyed == 100_000
@@ -64,21 +89,11 @@ fn Kernel.carry(edit self, traffic: [Traffic]) {
 test "however messages end, the same traffic again takes no more memory" (traffic: List<Traffic>) {
   var kernel = Kernel.new(1, 1)
   kernel.carry(traffic)
-  first = kernel.footprint()
+  first = memory_of(kernel)
 
   // One round's leak could hide in the room that its busiest moment left.
   for _ in 0..10 { kernel.carry(traffic) }
-  expect kernel.footprint() == first
-}
-
-data Memory { tree: TreeFootprint, objects: Size, mail: Footprint }
-
-fn Kernel.memory(self) -> Memory {
-  Memory {
-    tree: tree_footprint(@core.tree),
-    objects: count_object_slots(@core.objects),
-    mail: @footprint(),
-  }
+  expect memory_of(kernel) == first
 }
 
 test "a mod that goes on past its refusals takes no more memory, and none of another's room" {
@@ -93,11 +108,11 @@ test "a mod that goes on past its refusals takes no more memory, and none of ano
     _ = scene.kernel.revoke(ann, scene.kernel.duplicate(ann, line)) catch :over_quota(_) {}
     scene.kernel.close(ann, scene.kernel.create_timer(ann, :stopped)) catch :over_quota(_) {}
     scene.send(ann, "", []) catch :over_quota(_) {}
-    if round == 2000 { early = scene.kernel.memory() }
+    if round == 2000 { early = memory_of(scene.kernel) }
   }
 
   expect scene.kernel.usage(ann) == Usage { handles: 1000, objects: 100, mail: 65_536 }
-  expect scene.kernel.memory() == early
+  expect memory_of(scene.kernel) == early
   _ = scene.kernel.create_timer(bo, :stopped)
 }
 
@@ -133,10 +148,10 @@ test "quotas bound the kernel's memory, however slow the cleanup is" (seed: u32)
     if rng.below(10) < step_odds { _ = scene.kernel.step() }
 
     // The host has one handle and one object. A revocation lasts a step longer than its handle.
-    memory = scene.kernel.memory()
-    expect memory.tree.nodes <= 3 * handles + 1 and memory.objects <= 3 * objects + 1
-    expect memory.tree.revocations <= 3 * handles + 1 and memory.tree.spans <= 2 * memory.tree.nodes
-    expect memory.mail.slots <= 3 * mail / 64 and memory.mail.blocks <= 3 * mail / 60
+    memory = memory_of(scene.kernel)
+    expect memory.nodes <= 3 * handles + 1 and memory.objects <= 3 * objects + 1
+    expect memory.revocations <= 3 * handles + 1 and memory.spans <= 2 * memory.nodes
+    expect memory.mail_pieces <= 3 * mail / 64 and memory.body_blocks <= 3 * mail / 60
   }
 }
 
@@ -158,10 +173,10 @@ fn expect_ring_stays_small(mod_count: Size, closes_early: Bool, rounds: Size) {
       plot = received
     }
 
-    if round == 10 { early = (scene.kernel.memory(), scene.peaks()) }
+    if round == 10 { early = (memory_of(scene.kernel), scene.peaks()) }
   }
 
-  expect (scene.kernel.memory(), scene.peaks()) == early
+  expect (memory_of(scene.kernel), scene.peaks()) == early
 
   // The plot has still come through each of them.
   _ = scene.kernel.unload(mods[mod_count - 1])
@@ -220,11 +235,11 @@ test "however mods take turns with a plot, many laps take no more than ten" (see
 
     closings.retain(closing => closing.turn > turn)
     _ = helpers.finish_cleanup(edit scene.kernel)
-    if turn == 10 * mods.size { early = (scene.kernel.memory().tree.nodes, scene.peaks()) }
+    if turn == 10 * mods.size { early = (memory_of(scene.kernel).nodes, scene.peaks()) }
   }
 
   // How many blocks the spans fill depends on where they happen to have been split.
-  TreeFootprint { nodes, spans, .. } = scene.kernel.memory().tree
+  Memory { nodes, spans, .. } = memory_of(scene.kernel)
   expect (nodes, scene.peaks()) == early and spans <= 2 * nodes
 
   _ = scene.kernel.unload(mods[rng.below(mods.size)])

@@ -1,3 +1,4 @@
+import ./core { Memory }
 import ./pool { count_slots }
 
-pub fn count_object_slots(objects: Objects) -> Size { count_slots(objects.pool) }
+pub fn measure(objects: Objects, edit memory: Memory) { memory.objects = count_slots(objects.pool) }

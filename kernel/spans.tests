@@ -1,4 +1,5 @@
 import random
+import ./core { Memory }
 import ./pool { count_slots }
 
 // The plain version keeps each span's parent, and follows those to find a cut.
@@ -85,6 +86,6 @@ test "cutting the middle of a long chain cuts just its inner half, in a short B-
   expect height <= 5
 }
 
-pub fn count_span_slots(spans: Spans) -> Size {
-  count_slots(spans.spans) + count_slots(spans.blocks)
+pub fn measure(spans: Spans, edit memory: Memory) {
+  memory.spans = count_slots(spans.spans) + count_slots(spans.blocks)
 }

@@ -1,6 +1,6 @@
 import random
+import ./core { Memory }
 import ./pool { count_slots, used_ids }
-import ./spans { count_span_slots }
 
 type Handle = Key<Node<Int>>
 
@@ -217,15 +217,10 @@ test "nothing is left behind, whatever was closed or revoked along the way" (see
   expect tree.nodes.size == 0 and tree.spans.is_empty()
 }
 
-// All the memory that's kept for handles and revocations, whether it's in use or vacant.
-pub data TreeFootprint { nodes: Size, spans: Size, revocations: Size }
-
-pub fn tree_footprint<T: Plain>(tree: Tree<T>) -> TreeFootprint {
-  TreeFootprint {
-    nodes: count_slots(tree.nodes),
-    spans: count_span_slots(tree.spans),
-    revocations: tree.pending.size,
-  }
+pub fn measure<T: Plain>(tree: Tree<T>, edit memory: Memory) {
+  memory.nodes = count_slots(tree.nodes)
+  memory.revocations = tree.pending.size
+  spans.measure(tree.spans, edit memory)
 }
 
 pub fn count_on_record<T: Plain>(tree: Tree<T>) -> Size { tree.nodes.size }

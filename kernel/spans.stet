@@ -121,8 +121,6 @@ pub fn Spans.is_cut(self, span: Id<Span>) -> Bool {
   true
 }
 
-pub fn Spans.is_empty(self) -> Bool { @spans.size == 0 and @blocks.size == 0 }
-
 fn Spans.link(self, entry: Entry) -> edit Link {
   match entry {
     :opening(span) => @spans.at(span).opening

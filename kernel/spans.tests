@@ -43,7 +43,7 @@ test "a span is cut just when it's inside one that was cut" (seed: u32, reach: u
   }
 
   for at in reverse 0..model.size { remove_if_empty(edit spans, edit model, at) }
-  expect spans.is_empty()
+  expect is_empty(spans)
 }
 
 test "removing a span leaves those inside it in the ones around it" (seed: u32) {
@@ -65,7 +65,7 @@ test "removing a span leaves those inside it in the ones around it" (seed: u32) 
     for depth, span in chain { expect spans.is_cut(span) == (depth >= cut_depth) }
   }
 
-  expect spans.is_empty()
+  expect is_empty(spans)
 }
 
 test "cutting the middle of a long chain cuts just its inner half, in a short B-tree" {
@@ -85,6 +85,8 @@ test "cutting the middle of a long chain cuts just its inner half, in a short B-
 
   expect height <= 5
 }
+
+pub fn is_empty(spans: Spans) -> Bool { spans.spans.size == 0 and spans.blocks.size == 0 }
 
 pub fn measure(spans: Spans, edit memory: Memory) {
   memory.spans = count_slots(spans.spans) + count_slots(spans.blocks)

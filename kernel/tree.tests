@@ -124,7 +124,7 @@ test "a walk carries on when the leaf that it's on is discarded" (steps: u8) {
   // This takes a slot that was just freed, which a walk that hadn't moved would then remove.
   newcomer = tree.add_root(cy, 8)
   expect removed + finish_cleanup(edit tree) == 2
-  expect tree.table(cy) == [newcomer] and tree.nodes.size == 1 and tree.spans.is_empty()
+  expect tree.table(cy) == [newcomer] and tree.nodes.size == 1 and spans.is_empty(tree.spans)
 }
 
 test "a handle can be revoked while one of its descendants is" {
@@ -214,7 +214,7 @@ test "nothing is left behind, whatever was closed or revoked along the way" (see
   }
 
   _ = finish_cleanup(edit tree)
-  expect tree.nodes.size == 0 and tree.spans.is_empty()
+  expect tree.nodes.size == 0 and spans.is_empty(tree.spans)
 }
 
 pub fn measure<T: Plain>(tree: Tree<T>, edit memory: Memory) {

@@ -1,6 +1,8 @@
 // What the kernel keeps of a mod's wait. tests/waiting.tests has the rules for when a mod wakes.
 import random
+import sim
 import /tests/helpers { idle_frame }
+import /tests/scene { Scene }
 
 // A frame can only spend time on what's kept.
 test "whatever a mod waits for, no repeat is kept, and it wakes when it should" (seed: u32) {
@@ -34,4 +36,22 @@ test "whatever a mod waits for, no repeat is kept, and it wakes when it should" 
     chosen = awaited[rng.below(awaited.size)]
     if lines.has(chosen) { kernel.send(mod, chosen, "", []) }
   }
+}
+
+test "a wait that named a handle a million times keeps room for just one" {
+  set_time_limit(120s)
+  var scene = Scene.new(20)
+  waits = scene.mods.map(mod => (mod, Next.wait_for(List.filled(1_000_000, scene.line(mod)))))
+  expect idle_frame(edit scene.kernel, waits) == scene.mods
+
+  // A List doesn't give its capacity, but one with no spare room has to allocate to get more.
+  for edit scheduled in scene.kernel.schedule {
+    :wait_for(kept) = edit scheduled.next else panic("each mod is waiting")
+    expect kept.size == 1
+    expect sim.bytes_allocated(() => kept.reserve(1)) > 0
+  }
+
+  for _ in 0..9 { expect idle_frame(edit scene.kernel) == [] }
+  scene.send(host, "", [])
+  expect idle_frame(edit scene.kernel) == scene.mods
 }

@@ -57,6 +57,16 @@ test "a waiting mod isn't woken by another's turn" {
   expect turns == [[ann, bo], [ann], [ann], [ann], [ann]]
 }
 
+test "a mod that waits for an empty list gets no more turns, and keeps its handles" {
+  var scene = Scene.new(2)
+  expect idle_frame(edit scene.kernel, [(bo, :wait_for([]))]) == [ann, bo]
+  expect idle_frame(edit scene.kernel) == [ann]
+
+  scene.send(host, "hello", [])
+  for _ in 0..9 { expect idle_frame(edit scene.kernel) == [ann] }
+  expect scene.receive(bo)?.body == "hello".bytes
+}
+
 // There are three mods and three channels, and each mod has a handle to each channel.
 type Index = Int where 0 <= it < 3
 data Line { holder: Index, channel: Index }

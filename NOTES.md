@@ -35,8 +35,7 @@ None.
     bound that.
 
 ## Other rules
-- Wrapping only narrows. A wrapper is a child handle with the same or fewer rights, and for a region,
-  the same or a smaller area. It runs no code of the mod's.
+- A wrapper runs no code of the mod's.
 - Channels that hold only each other last until a revocation or an unloading reaches them, and so do
   the objects in their messages. If only the host was involved, that may be never.
 - A peak is the most that a count has been since the mod was loaded. Reading it or setting a quota
@@ -46,14 +45,11 @@ None.
 - Once a handle is forgotten, the one that was sent from it counts as made directly from the one
   before. While it's in a message, it still counts against the mod that really sent it.
 - A handle that's closed, revoked or another mod's is refused in the same way, with `:not_held`.
-- Any holder can copy, wrap or send a handle. Rights only cover reading and writing its object.
-- Sending a handle doesn't give it up. Closing a handle gives up the power to revoke its descendants.
+- Closing a handle gives up the power to revoke its descendants.
 - Only the host makes regions. Regions that overlap share cells, and destroying one leaves them as
   they are.
 - Unloading a mod doesn't undo what it did. Its messages are still delivered, without their handles.
-- A revoked handle keeps its object in existence until a cleanup step removes it. The notice that an
-  object was destroyed always comes from a step, even if its last handle was closed.
-- A handle in a message keeps its object. Destroying a channel discards its messages, with their
-  handles, whichever branch those came from.
-- A mod that doesn't handle a refusal loses the rest of its turn, and runs again in the next frame.
+- The notice that an object was destroyed always comes from a step, even if its last handle was
+  closed.
+- Destroying a channel discards the handles in its messages, whichever branch those came from.
 - Having about four billion handles at once is treated like running out of memory, and panics.

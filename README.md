@@ -1,74 +1,169 @@
 # revocable
 
-A capability kernel for game mods, as a Stet package. Mods run as simulated tasks, and reach timers,
-channels and regions of the world only through the handles in their own tables. The kernel records
-who passed each handle to whom. Revoking a handle, or unloading a mod, cuts off everything that
-descends from it at once, and the cleanup is then done in small steps, as many per frame as you
-choose.
+This Stet package lets a game unload one mod without leaving that mod's helpers with live access.
 
-Add it to your program with `stet add DIR mods/revocable`, where DIR is this folder.
+It's a capability kernel. Mods run as simulated tasks, and reach timers, channels and regions of the
+world only through the handles in their own tables. The kernel records who passed each handle to
+whom. Revoking a handle, or unloading a mod, at once cuts off everything that descends from it. The
+cleanup is then done in small steps, as many in each frame as you choose.
+
+## Unloading a mod
+
+Add the package to your program with `stet add DIR mods/revocable`, where DIR is this folder.
+
+In this game, a farm mod lends its field to a helper. The game then unloads the farm, and the helper
+loses the field. Save it as your program's src/main.stet, and run it with `stet run src/main.stet`.
 
 ```stet
-import mods/revocable { Area, Handle, Job, Kernel, Mods, Next, Refusal, Task }
+import mods/revocable { Area, Handle, Kernel, ModId, Mods, Next, Refusal, Task, host }
 
 // A mod's code is given a Task, and can do nothing to the kernel but make its calls.
-fn on_load(edit task: any Task, plot: Handle) { task.write_cell(plot, 0, 0, 1) }
+type Farm { field: Handle, outbox: Handle }
 
-fn dig(edit task: any Task, plot: Handle) -> Next {
-  task.write_cell(plot, 1, 1, 7)
+fn Farm.run(self, edit task: any Task) -> Next {
+  task.send(@outbox, "please water this", [@field])
+  :finished
+}
+
+type Helper { inbox: Handle, field: Handle? = none }
+
+fn Helper.run(edit self, edit task: any Task) -> Next {
+  if task.receive(@inbox) is some(message) { @field = message.handles.first() else none }
+  field = @field else return :wait_for([@inbox])
+  task.write_cell(field, 0, 0, task.read_cell(field, 0, 0) + 1)
   :next_frame
 }
 
-// A Job runs a mod's code outside a frame. It may return a value, and fail in its own way.
-type StartUp { plot: Handle }
-
-StartUp is Job {
-  fn run(edit self, edit task: any Task) fails Refusal { on_load(edit task, @plot) }
-}
-
-// The game says which code runs in each mod's turn. With several mods, it goes by `task.id()`.
-type Pack { plot: Handle }
+// The game says which code runs in each mod's turn.
+type Pack { farm_id: ModId, farm: Farm, helper: Helper }
 
 Pack is Mods {
-  fn take_turn(edit self, edit task: any Task) -> Next fails Refusal { dig(edit task, @plot) }
+  fn take_turn(edit self, edit task: any Task) -> Next fails Refusal {
+    if task.id() == @farm_id { @farm.run(edit task) } else { @helper.run(edit task) }
+  }
 }
 
 fn main() {
   var kernel = Kernel.new(64, 64)
-  digger = kernel.load("digger")
-  region = kernel.create_region(Area { x: 0, y: 0, width: 8, height: 8 })
-  plot = kernel.grant(region, digger)
+  farm_id = kernel.load("farm")
+  helper_id = kernel.load("helper")
 
-  var start_up = StartUp { plot }
-  kernel.run_as(digger, edit start_up)
+  // Both mods are granted the channel, but only the farm is granted the field.
+  channel = kernel.create_channel(host)
+  field = kernel.create_region(Area { x: 0, y: 0, width: 8, height: 8 })
+  farm = Farm { field: kernel.grant(field, farm_id), outbox: kernel.grant(channel, farm_id) }
+  helper = Helper { inbox: kernel.grant(channel, helper_id) }
+  var pack = Pack { farm_id, farm, helper }
 
-  var pack = Pack { plot }
-  for frame in 1..=2 {
-    if frame == 2 { _ = kernel.revoke(revocable.host, region) }
+  for frame in 1..=3 {
+    if frame == 3 {
+      _ = kernel.unload(farm_id)
+      Console.print("the farm is unloaded")
+    }
 
     faults = kernel.run_frame(edit pack)
     for fault in faults { Console.print("{kernel.name(fault.mod)}: {fault.refusal}") }
+    Console.print("frame {frame}: the water is at {kernel.read_cell(host, field, 0, 0)}")
 
+    // However much there is to clean up, a frame takes at most this many steps.
     _ = kernel.clean_up(1000, destroyed => Console.print("a {destroyed.kind.name} is destroyed"))
   }
 }
 ```
 
 ```text
-digger: the handle was closed or revoked, or is another mod's
-a region is destroyed
+frame 1: the water is at 1
+frame 2: the water is at 2
+the farm is unloaded
+helper: the handle was closed or revoked, or is another mod's
+frame 3: the water is at 2
 ```
 
-demo/main.stet is a longer example, in which a curator unloads a mod that has a helper. To build and
-run it: `stet build demo/main.stet -o tmp/demo && tmp/demo`.
+demo/main.stet is a longer example, with start-up code, a timer, and a helper that keeps a plot of
+its own. Run it from this folder with `stet build demo/main.stet -o tmp/demo && tmp/demo`.
+
+## The basics
+
+### Handles
+
+A handle is for one *object*, which is a timer, a channel or a region. It works only for the mod
+whose table it's in. The game has a table too, under the id `host`. A handle's rights are
+`:read_only`, `:write_only` or `:read_write`, and only cover reading and writing its object.
+
+Copying, wrapping, sending or granting a handle makes a new one, which *descends* from it, and the
+giver keeps its own. A handle's *history* lists the handles that it descends from, and who had them.
+
+### Turns and waiting
+
+Each frame gives a turn to every mod that's ready, in the order that they were loaded. A turn
+returns a `Next`, which says when the mod wants another.
+
+| `Next` | The mod's next turn comes |
+|-|-|
+| `:next_frame` | In the next frame |
+| `:wait_for(handles)` | Once one of the handles has something to read, such as a message or a tick, or reading it would be refused, as when it has been revoked. If the list is empty, that's never |
+| `:finished` | Never. The mod keeps its handles until it's unloaded |
+
+A call that's refused fails with a `Refusal`, and changes nothing. If the mod doesn't handle that,
+it loses the rest of its turn, and runs again in the next frame. The game gets a `Fault` for it.
+
+### Timers
+
+A timer counts frames from when it's made or set, by its `Schedule`. Its ticks add up until a mod
+takes them.
+
+| `Schedule` | The timer ticks |
+|-|-|
+| `:stopped` | Never |
+| `:once(n)` | Once, after n frames |
+| `:repeating(n)` | After every n frames. If n is 0, it's refused with `:zero_period` |
+
+## Calls
+
+A mod makes these calls on its `Task`. kernel/task.stet has their signatures.
+
+| Call | What it does |
+|-|-|
+| `duplicate`, `wrap`, `wrap_region` | Makes a copy, or a wrapper, which may have fewer rights or a smaller area |
+| `close` | Gives up one handle. Its descendants go on working |
+| `revoke` | Cuts off a handle and its descendants. To lend a handle, send a copy, and later revoke the copy |
+| `has_finished` | Says whether cleanup has removed all that a revocation cut off |
+| `holds`, `inspect` | Says whether a handle works, and what it's for |
+| `create_channel`, `send`, `receive` | Passes bytes and handles. A handle that's revoked on the way arrives as `none` |
+| `create_timer`, `set_timer`, `take_ticks` | Makes a timer, replaces its schedule, or returns its ticks since they were last taken |
+| `read_cell`, `write_cell` | Uses a region's cells |
+| `id`, `usage`, `quota` | Gives the mod's own id, its counts and its limits |
+
+The game makes these on the `Kernel`. Their signatures are in host.stet, frames.stet, acting.stet
+and cleanup.stet, in kernel/. Whoever has the kernel can act as the host, so never pass it to a
+mod's code.
+
+| Call | What it does |
+|-|-|
+| `load(name)`, `unload(mod)` | Adds a mod, or revokes every handle that it has ever held |
+| `name(mod)`, `is_loaded(mod)` | Gives a mod's name, or says whether it's still loaded |
+| `create_region(area)`, `grant(handle, mod)` | Makes a region, and passes one of the host's handles to a mod |
+| `run_frame(edit mods)` | Advances the timers, gives the mods their turns, and returns the faults |
+| `clean_up(budget, on_destroyed)`, `step()` | Does some cleanup, and reports the objects that were destroyed. Call one in each frame |
+| `has_finished(revocation)`, `is_idle()`, `exists(object)` | Says how far the cleanup has got. The kernel is *idle* when there's none left to do |
+| `run_as(mod, edit job)` | Runs a `Job`, such as start-up code, as a mod or as `host`, and returns its result or its failure. A job that fails keeps what it had done |
+| `send(mod, …)`, `read_cell(mod, …)` and so on | Makes one of a Task's calls as a mod, or as `host` |
+| `table(mod)`, `history(mod, handle)` | Lists a mod's handles, or gives the history of one |
+| `usage(mod)`, `peak_usage(mod)` | Gives the three counts of the host or any mod, even an unloaded one, or the most that each has been between calls. Both take constant time |
+| `set_quota(mod, quota)`, `quota(mod)` | Sets a mod's limits, or reads them. Setting the host's fails with `:not_allowed`, and an unloaded mod's with `:not_loaded` |
+
+A job isn't a turn, so it advances no timer, and doesn't change when the mod's next turn comes.
+Acting as a mod that isn't loaded fails with `:not_loaded`, and runs nothing.
 
 ## Quotas
 
-The kernel keeps three counts for each mod, and for the host.
+A handle is *on record* for as long as the kernel keeps an entry for it, which can be after it has
+stopped working. A revoked handle is on record until cleanup removes it, and a closed one may stay
+too, as the next section says. The kernel keeps three counts for each mod, and for the host.
 
 | Count | What counts, and for how long |
 |-|-|
-| `handles` | A handle counts against its holder, or its sender while it's in a message. One that's closed stops counting at once if it has no descendants, or if it can be forgotten (see below). Any other that's closed stays until one of those is so. That one, or one that's revoked, counts until cleanup removes it |
+| `handles` | A handle on record counts against its holder, or against its sender while it's in a message |
 | `objects` | An object counts against its maker until cleanup reports it destroyed, whoever holds it |
 | `mail` | A message counts against its sender until it's received or wholly discarded. It costs its body's length, plus 64, plus 64 for each handle that was sent in it |
 
@@ -93,30 +188,31 @@ Receiving is never refused for quota. A message's handles are taken in order, an
 mod that there's no room for is dropped, as if its sender had closed it. It arrives as `none`, and
 the message's `dropped` says how many there were. A mod's own handles already count, so they fit.
 
-### A handle that's sent on and closed
+### When a closed handle stops counting
 
-The kernel forgets a closed handle that has only been sent on. "Only sent on" means that just one
-handle on record counts as made directly from it, and that one was sent, whoever received it. If
-that's so at the close, it goes at once. If it becomes so later, because the others have gone or a
-copy in between has been forgotten, it counts until cleanup forgets it.
+A closed handle stays on record until one of these is so:
+- It has no descendants on record.
+- It was *only sent on*. That means that just one handle on record counts as made directly from it,
+  and that one was sent, whoever received it. The kernel then *forgets* the closed handle.
 
-So mods that take turns with a handle, each closing it after sending it, take no more room after a
-million exchanges than after ten. While cleanup keeps up, that's also so if they wrap it, or lend it
-and take it back.
+If one is so at the close, the handle goes at once. If one becomes so later, because other handles
+have gone or a copy in between has been forgotten, it counts until cleanup removes it.
 
-A forgotten handle stops counting, and drops out of every history. The entry after it is still a
-send to the same receiver, and takes over the forgotten entry's giver. So a history may leave out a
-copy or a wrapper, or show a mod sending to itself, and cleanup may shorten it. The handle that was
-sent allows what it did, and is cut off by the same revocations and unloadings.
-
-These stay on record, and count, for as long as they have descendants:
+These are never forgotten, so they stay for as long as they have descendants:
 - The handle that came with an object, so that a history always begins with the creation.
 - The host's handles.
 - A mod's first handle in a history. It's how unloading that mod finds what it passed on, so a
   history always names every mod that the handle came through. Allow one for it in a quota.
 
-A closed handle also stays while several on record count as made directly from it, or its only one
-is a copy or a wrapper.
+So mods that take turns with a handle, each closing it after sending it, take no more room after a
+million exchanges than after ten. While cleanup keeps up, that's also so if they wrap it, or lend it
+and take it back. But a mod that keeps copying its newest handle and closing the one before takes
+more room each time, until it closes the newest too.
+
+A forgotten handle drops out of every history. The entry after it is still a send to the same
+receiver, and takes over the forgotten entry's giver. So a history may leave out a copy or a
+wrapper, or show a mod sending to itself, and cleanup may shorten it. The handle that was sent
+allows what it did, and is cut off by the same revocations and unloadings.
 
 ### Getting room back from a helper that never reads
 
@@ -148,62 +244,41 @@ unread when the room runs out, even if another helper took most of it.
 Closing the handle wouldn't do, since the helper's keeps the channel. Nor would revoking a handle to
 someone else's channel. There a mod can only receive the messages itself, if it may read them.
 
-## Calls
-
-The game keeps the `Kernel` (kernel/host.stet, kernel/frames.stet and kernel/acting.stet). Whoever
-has it can act as the host, so never pass it to a mod's code.
-
-| Call | What it does |
-|-|-|
-| `load(name)`, `unload(mod)` | Adds a mod, or revokes every handle that it has ever held |
-| `create_region(area)`, `grant(handle, mod)` | Makes a region, and passes one of the host's handles to a mod |
-| `run_frame(edit mods)` | Advances the timers, and gives a turn to each mod that isn't waiting |
-| `clean_up(budget, on_destroyed)`, `step()` | Does some cleanup, and reports the objects that were destroyed. Call one in each frame |
-| `run_as(mod, edit job)` | Runs code as a mod, or as `host`, outside a frame, and returns its result or its failure. A job that fails keeps what it had done |
-| `send(mod, …)`, `read_cell(mod, …)` and so on | Makes one of the calls in the next table as a mod, or as `host` |
-| `table(mod)`, `history(mod, handle)` | Lists a mod's handles, and who passed one to whom, leaving out the handles that were forgotten |
-| `usage(mod)`, `peak_usage(mod)` | Gives the three counts of the host or any mod, even an unloaded one, or the most that each has been between calls. Both take constant time |
-| `set_quota(mod, quota)`, `quota(mod)` | Sets a mod's limits, or reads them. Setting the host's fails with `:not_allowed`, and an unloaded mod's with `:not_loaded` |
-| `has_finished(revocation)`, `is_idle()`, `exists(object)` | Says how far the cleanup has got |
-
-A job isn't a turn, so it advances no timer, and doesn't change when the mod's next turn comes.
-Acting as a mod that isn't loaded fails with `:not_loaded`, and runs nothing.
-
-A mod gets a `Task` (kernel/task.stet). A call that's refused fails with a `Refusal`, and changes
-nothing.
-
-| Call | What it does |
-|-|-|
-| `duplicate`, `wrap`, `wrap_region` | Makes a descendant, which may have fewer rights or a smaller area |
-| `close` | Gives up one handle. Its descendants go on working. If it was only sent on, it may be forgotten |
-| `revoke` | Cuts off a handle and its descendants. To lend a handle, send a copy, and later revoke the copy |
-| `holds`, `inspect` | Says whether a handle works, and what it's for |
-| `create_channel`, `send`, `receive` | Passes bytes and handles. A handle that's revoked on the way arrives as `none` |
-| `create_timer`, `set_timer`, `take_ticks` | Counts frames |
-| `read_cell`, `write_cell` | Uses a region's cells |
-| `usage`, `quota` | Gives the mod's own counts, and its limits |
-
 ## Limits
 
-- Tasks are cooperative: the kernel can't stop a mod whose code loops forever or panics.
-- Quotas don't cover a mod's own memory or time, only what the kernel keeps for it.
-- Room that waits for cleanup comes back only as the game takes steps. Revocations finish in order,
-  so another mod's large revocation can delay it. Closed handles wait their turn too. Once one has
-  no descendants on record, it goes within three steps for each handle that the whole kernel then
-  had on record, whatever any mod does afterward. The same goes once it can be forgotten, unless it
-  has been cut off.
-- A `Handle`, `ObjectId` or `Revocation` means something only to the kernel that made it. Another
-  kernel doesn't detect it, and may take it for one of its own. **If your game starts a new kernel
-  for each level, drop the old handles, objects and revocations,** including those that mods keep.
+- **Tasks are cooperative.** The kernel can't stop a mod whose code loops forever or panics. Quotas
+  don't cover a mod's own memory or time, only what the kernel keeps for it.
+- **A `Handle`, `ObjectId` or `Revocation` means something only to the kernel that made it.** Another
+  kernel doesn't detect it, and may take it for one of its own. If your game starts a new kernel for
+  each level, drop the old ones, including those that mods keep.
+- **Room that waits for cleanup comes back only as the game takes steps.** Revocations finish in the
+  order that they started. So one mod's large revocation can delay another's room, or the end of its
+  unloading, though not the loss of its access. Closed handles wait their turn too. Once one has no
+  descendants on record, it goes within three steps for each handle that the whole kernel then had
+  on record, whatever any mod does afterward. The same goes once it can be forgotten, unless it has
+  been cut off.
+- **A mod can fill another's quota by sending it handles,** since a receiver can't decline them. A
+  mod should close each handle that it receives and doesn't want. The game can get the room back by
+  unloading the sender.
+- **A handle that's sent and then closed can be lost on the way,** and its sender isn't told. That
+  happens if the channel is destroyed, as when its maker is unloaded, or if the receiver has no room.
+  If it was the last handle, its object is destroyed. A mod should keep its own handle until the
+  receiver has replied, and the game can keep the host's handle to a region that has to last.
+- **All of a timer's holders share its ticks,** so one with a read-only handle can take them all. If
+  several wait for it, the one that was loaded first does. A mod that needs its ticks should keep
+  that timer to itself, and make another for its helper.
+- **Reloading a mod gets around its limit on mail,** since its unread messages count against its old
+  id. The game can read that id's `usage` and take it off the new limit. It can also get rid of the
+  messages, by receiving them or by having their channel destroyed.
 
 ## Speed
 
-A step removes at most three nodes of the derivation tree, and removing a handle takes one to three
-steps. While a revocation is under way, checking a handle takes time in proportion to the logarithm
-of its tree's size, plus the number of different mods in its history. Otherwise it takes constant
-time. Closing a handle doesn't visit its descendants. `table` also visits each handle that the mod
-has closed and that's still on record. A frame checks each handle that a mod is waiting for once,
-however often its list named it, since repeats are dropped as the wait starts.
+Removing a handle takes one to three steps. While a revocation is under way, checking a handle takes
+time in proportion to the logarithm of the number on record for its object, plus the number of
+different mods in its history. Otherwise it takes constant time. Closing a handle doesn't visit its
+descendants. `table` also visits each handle that the mod has closed and that's still on record. A
+frame checks each handle that a mod is waiting for once, however often its list named it, since
+repeats are dropped as the wait starts.
 
 test/scale.stet cleans up a million handles in seven shapes, such as a chain a million deep. On the
 machine where this was written, cutting them off took under 0.02 ms. A thousand steps then took 0.02
@@ -219,14 +294,13 @@ steps. They rest on claims at the top of each call, whose terms are defined in k
 and kernel/rules.stet. kernel/proofs/ has the reasons. A program that uses the package checks some
 of them again, which adds about half a minute to its first `stet prove`.
 
-Proved, for every call that returns:
+These are proved for every call that returns:
 - **Revocation.** As soon as a handle is revoked, it and its descendants stop working, even those in
   undelivered messages and those below a closed handle. They never work again. The same goes for
   every handle that came through a mod that's unloaded, whichever handles have been forgotten.
 - **Closing.** `close` never stops another handle from working, or changes what it allows. The
   closed handle stops counting at once in just two cases, and no other count changes:
-  - It has no descendants on record. A revoked one is on record until cleanup removes it, and a
-    closed one may be too.
+  - It has no descendants on record.
   - It was only sent on, and is neither the host's nor its mod's first in its history.
 
   Once the kernel is idle, no closed handle of either kind is on record, whenever it became so.
@@ -254,11 +328,12 @@ Proved, for every call that returns:
   there's room, and closing, revoking, unloading and receiving need none. A working handle in a
   message is dropped only if it's another mod's and the receiver has no room for it.
 - **Cleanup.** Each step makes progress, so the cleanup always ends, with every revocation finished.
-  A step never allocates or frees memory, or loops forever. It removes at most three nodes, takes at
-  most one handle or message out of a channel, and reports at most one object. `clean_up` takes as
-  many steps as it says, which is its whole budget unless the kernel becomes idle.
+  A step never allocates or frees memory, or loops forever. It takes at most three handles off the
+  record, takes at most one handle or message out of a channel, and reports at most one object.
+  `clean_up` takes as many steps as it says, which is its whole budget unless the kernel becomes
+  idle.
 
-Where the proofs stop:
+The proofs leave some things out:
 - They don't show that a call never panics. These are checked at run time, and panic: a link to an
   empty slot, a step's loop passing its constant limit, a handle in a message being delivered twice
   or discarded after delivery, and a handle being put in an unloaded mod's table.
@@ -272,7 +347,7 @@ Where the proofs stop:
   test/confinement.sh tests that a mod can't swap or copy the kernel's state, or pose as another
   mod, in its turn or in a job.
 
-Only tested:
+These are only tested:
 - What `history`, `table`, `inspect`, `quota` and a Task's `usage` return, and that `clean_up`
   passes each notice to its callback once.
 - That a revocation finishes in the next step once its handles have gone and all earlier ones have
@@ -283,11 +358,14 @@ Only tested:
   and when a timer ticks.
 - That later messages reuse the memory of one that's received or discarded.
 - That a call is refused with the right `Refusal`, which names the right count.
-- The `report` example above, which test/readme_report.sh runs just as it's written here.
+- The first example and the `report` example, which test/readme_unloading.sh and
+  test/readme_report.sh run just as they're written here.
+- The last four of the limits above, which tests/limits.tests shows.
 - The peaks, and the number in `dropped`.
 - How many steps a closed handle waits for cleanup, and so that no mod can keep another's waiting.
 - That the counts bound the kernel's memory, including what it keeps for revocations, and that
-  passing a handle around takes no more memory after a million rounds than after ten.
+  passing a handle around takes no more memory after a million rounds than after ten, apart from
+  the two small exceptions in NOTES.md.
 - That checking a handle doesn't read its whole history, that closing one doesn't visit its
   descendants, and the number of steps that a cleanup takes. test/scale.stet prints the times above,
   and sets no limit on them. test/large_message.stet limits the time of a step that discards a large

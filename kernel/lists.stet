@@ -42,7 +42,6 @@ fn Tree.leave_family(edit self, id: Id<Node<T>>) -> Node<T> {
     proof handing_place_keeps_links(old self, self, id, child)
   } else {
     @link_siblings(node.parent, node.previous_sibling, node.next_sibling)
-    prove @has_closed_gap(old self, id)
     proof closing_gap_keeps_links(old self, self, id)
   }
 

@@ -11,9 +11,13 @@ first_block() {
     "$package/README.md"
 }
 
+# This adds a copy of the package, since the other scripts are changing its tmp/ folder.
+mkdir "$folder/package"
+cp -R package.stet revocable.stet kernel tests "$folder/package"
+
 stet new "$folder/game" tool empty
 cd "$folder/game"
-stet add "$package" mods/revocable
+stet add "$folder/package" mods/revocable
 first_block stet > src/main.stet
 stet run src/main.stet > "$folder/printed"
 first_block text | diff - "$folder/printed"

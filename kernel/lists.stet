@@ -90,8 +90,12 @@ fn Tree.leave_list(edit self, id: Id<Node<T>>) {
 
   previous = @nodes.at(id).previous_in_list
   next = @nodes.at(id).next_in_list
-  if @last_spent == id { @last_spent = previous }
-  if next is some(other) { @nodes.at(other).previous_in_list = previous }
+  if next is some(other) {
+    @nodes.at(other).previous_in_list = previous
+  } else if @last_spent == id {
+    @last_spent = previous
+  }
+
   if previous is some(other) {
     @nodes.at(other).next_in_list = next
   } else {
